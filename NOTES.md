@@ -1,0 +1,15 @@
+# Notes
+
+## Open questions
+- SPEC.md leaves the accepted radii open. They are 0 to 32,767 here, which is as far as 32-bit counts go. That window is 65,535 pixels across. Is a wider one ever needed?
+
+## Rules that must always hold
+1. Every pixel that I get back is exactly the median that sorting its window would give, at the edges and corners too.
+2. No count overflows at any radius that's accepted, even if my scan is one flat grey.
+3. My original scan is never changed.
+4. A wider window doesn't take much longer, and twenty million pixels take seconds at most.
+5. Working memory depends on my scan's width, and doesn't grow with its height.
+6. If my sizes or my radius are wrong, I'm told which, and nothing is written.
+
+## Other rules
+- A scan with no pixels is accepted, and gives no pixels.
