@@ -1,0 +1,22 @@
+// The picture that's filtered, and the sizes of the window that moves over it.
+
+// A window of this radius has 65,535 * 65,535 pixels, and a larger one's wouldn't fit in a u32.
+pub const max_radius = 32_767
+
+pub type Radius = Int where 0 <= it <= max_radius
+
+// The pixels are borrowed, so nothing that's given a Scan can change them.
+pub data Scan { pixels: [u8], width: Size, height: Size }
+  where width > 0, height > 0, pixels.size == width * height
+
+// Returns row y. Above the top and below the bottom, the nearest row is repeated.
+pub fn Scan.row(self, y: Int) -> [u8] {
+  claim result.size == @width
+
+  @pixels.chunk(y.clamp(0, @height - 1), @width)
+}
+
+// The number of pixels along one side of a window. It's always odd.
+pub fn window_side(radius: Radius) -> Int { 2 * radius + 1 }
+
+pub fn window_area(radius: Radius) -> Int { window_side(radius) * window_side(radius) }
