@@ -1,0 +1,36 @@
+test "a radius out of range is refused" {
+  radius = each(-1, max_radius + 1, Int.min_value(), Int.max_value())
+  expect median([1, 2], 2, 1, radius) fails :bad_radius(_)
+}
+
+test "dimensions that don't fit the pixels are refused" {
+  // The last pair's product would wrap around to 6.
+  (width, height) = each((2, 2), (4, 2), (0, 6), (-2, -3), (22, 838_488_366_986_797_801))
+  expect median([1, 2, 3, 4, 5, 6], width, height, 1) fails :bad_dimensions(_, _, 6)
+}
+
+test "a refused call writes nothing" {
+  var output = [u8(7); 3]
+  expect median_into([1, 2], 2, 1, 1, edit output) fails :bad_output_size(3, 2)
+  expect median_into([1, 2, 3], 2, 1, 1, edit output) fails :bad_dimensions(2, 1, 3)
+  expect median_into([1, 2, 3], 3, 1, -1, edit output) fails :bad_radius(-1)
+  expect output == [7, 7, 7]
+}
+
+test "each problem says what was wrong" {
+  expect "{Problem.bad_radius(-1)}" == "the radius is -1, but must be from 0 to 32767"
+  expect "{Problem.bad_dimensions(2, 2, 6)}" == "6 pixels don't make a scan of 2 by 2"
+  expect "{Problem.bad_output_size(3, 2)}" == "the output has 3 pixels, but the scan has 2"
+}
+
+test "a scan with no pixels gives none" {
+  (width, height) = each((0, 0), (0, 5), (5, 0), (Int.max_value(), 0))
+  expect median([], width, height, 3) == []
+}
+
+test "a reused buffer is overwritten, and the original is left as it was" {
+  pixels: List<u8> = [5, 5, 250, 5, 5]
+  var output = [u8(99); 5]
+  median_into(pixels, 5, 1, 1, edit output)
+  expect output == [5, 5, 5, 5, 5] and pixels == [5, 5, 250, 5, 5]
+}
