@@ -26,6 +26,16 @@ pub trait Count: Plain + Ordered {
   times(self, other: Self) -> Self
 }
 
+pub u8 is Count {
+  limit = 0xff
+
+  inline fn wrap(n: Int) -> u8 { u8.wrap(n) }
+  inline fn value(self) -> u32 { self }
+  inline fn plus(self, other: u8) -> u8 { self +% other }
+  inline fn minus(self, other: u8) -> u8 { self -% other }
+  inline fn times(self, other: u8) -> u8 { self *% other }
+}
+
 pub u16 is Count {
   limit = 0xffff
 
@@ -47,10 +57,10 @@ pub u32 is Count {
 }
 
 // For each bin, the tally of a single value in that bin.
-pub const single: [Tally<u16>; bin_count] = singles()
+pub const single: [Tally<u8>; bin_count] = singles()
 
-fn singles() -> [Tally<u16>; bin_count] {
-  var tallies = [[u16(0); bin_count]; bin_count]
+fn singles() -> [Tally<u8>; bin_count] {
+  var tallies = [[u8(0); bin_count]; bin_count]
   for bin in 0..bin_count {
     for k in bin + 1..bin_count { tallies[bin][k] = 1 }
   }
