@@ -10,16 +10,11 @@
 
 pub module
 
-import ./histogram/columns { Columns }
-import ./histogram/scan { Radius, Scan, window_area, window_side }
-import ./histogram/tally { Count }
-import ./histogram/window
+import ./histogram/bands
+import ./histogram/scan { Scan }
 
 // The largest radius that's accepted. A radius may be larger than the scan.
 pub const max_radius = scan.max_radius
-
-// A window of this radius is 255 pixels a side, so a column fits in a u8 and all of it in a u16.
-const max_narrow_radius = 127
 
 pub type Problem =
   | bad_radius(Int)
@@ -55,23 +50,5 @@ pub fn median_into(pixels: [u8], width: Int, height: Int, radius: Int, edit outp
   if output.size != pixels.size { fail :bad_output_size(output.size, pixels.size) }
   if pixels.is_empty() { return }
 
-  // Narrow counts take half the memory and half the vector work, so they're used wherever they fit.
-  scan = Scan { pixels, width, height }
-  if radius <= max_narrow_radius {
-    filter_rows<u8, u16>(scan, radius, edit output)
-  } else {
-    filter_rows<u16, u32>(scan, radius, edit output)
-  }
-}
-
-// Each column counts in N, and the window counts in Total.
-fn filter_rows<N: Count, Total: Count>(scan: Scan, radius: Radius, edit output: [u8]) {
-  // No count can be more than the pixels in a column of the window, or in all of it.
-  proved require window_side(radius) <= N.limit, window_area(radius) <= Total.limit
-
-  var columns = Columns<N>.around(scan, 0, radius)
-  for y in 0..scan.height {
-    if y > 0 { columns.move_down_to(scan, y, radius) }
-    window.write_medians<N, Total>(columns, radius, edit output.chunk(y, scan.width))
-  }
+  bands.filter(Scan { pixels, width, height }, radius, edit output)
 }

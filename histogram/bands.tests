@@ -1,0 +1,28 @@
+import random
+import ../tests/plain
+
+type Side = Int where 1 <= it <= 12
+
+test "bands of any height leave no seams" (
+  width: Side,
+  height: Side,
+  rows_per_band: Side,
+  seed: u32,
+) {
+  var rng = random.new(seed)
+  pixels = rng.bytes(width * height)
+  for radius in [0, 1, 3, 9, 127, 128] {
+    var output = List.filled(pixels.size, u8(0))
+    filter_in_bands(Scan { pixels, width, height }, radius, rows_per_band, edit output)
+    expect output == plain.counted_medians(pixels, width, height, radius)
+  }
+}
+
+test "starting the bands counts each row at most four times, on average" (
+  height: u32,
+  radius: Radius,
+) {
+  band_count = Int(height).ceil_div(band_height(height, radius))
+  expect band_count <= 16
+  expect band_count * min(window_side(radius), height) <= 4 * Int(height)
+}
