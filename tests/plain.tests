@@ -1,53 +1,3 @@
-// Slow and obvious medians to compare the filter with. They share no code with it.
-
-// Lists the window around one pixel, sorts it, and returns the middle value.
-pub fn by_sorting(pixels: [u8], width: Int, height: Int, radius: Int, x: Int, y: Int) -> u8 {
-  var window = List<u8>()
-  for row in y - radius..=y + radius {
-    for column in x - radius..=x + radius {
-      window.push(pixels[row.clamp(0, height - 1) * width + column.clamp(0, width - 1)])
-    }
-  }
-
-  window.sort()
-  window[window.size / 2]
-}
-
-// The same, for a window that's too large to list. It counts how often the window repeats each of
-// the scan's pixels, in Ints, which have room to spare.
-pub fn by_counting(pixels: [u8], width: Int, height: Int, radius: Int, x: Int, y: Int) -> u8 {
-  across = repeats(width, x, radius)
-  down = repeats(height, y, radius)
-  var counts = [0; 256]
-  for row in 0..height {
-    for column in 0..width {
-      counts[Int(pixels[row * width + column])] += down[row] * across[column]
-    }
-  }
-
-  var seen = 0
-  for grey, count in counts {
-    seen += count
-    if 2 * seen > (2 * radius + 1).pow(2) { return u8(grey) }
-  }
-
-  panic("the window has too few pixels")
-}
-
-fn repeats(size: Int, center: Int, radius: Int) -> List<Int> {
-  var counts = List.filled(size, 0)
-  for at in center - radius..=center + radius { counts[at.clamp(0, size - 1)] += 1 }
-  counts
-}
-
-pub fn sorted_medians(pixels: [u8], width: Int, height: Int, radius: Int) -> List<u8> {
-  List.filled_by(pixels.size, i => by_sorting(pixels, width, height, radius, i % width, i / width))
-}
-
-pub fn counted_medians(pixels: [u8], width: Int, height: Int, radius: Int) -> List<u8> {
-  List.filled_by(pixels.size, i => by_counting(pixels, width, height, radius, i % width, i / width))
-}
-
 test "the two plain medians agree" (pixels: [u8; 12], reach: u8) {
   radius = Int(reach) % 7
   expect counted_medians(pixels, 4, 3, radius) == sorted_medians(pixels, 4, 3, radius)

@@ -1,0 +1,75 @@
+// Runs the optimized filter, with its vector code and threads, on scans of twenty million pixels.
+
+import error
+import glassplate { max_radius, median }
+import glassplate/sample
+import ./plain
+
+const width = 5000
+const height = 4000
+
+fn main() {
+  var plate = sample.plate(width, height, seed: 7)
+  sample.blemish(edit plate, width, height, seed: 7)
+
+  for radius in [1, 8] { check_lines(plate, radius) }
+  for radius in [127, 128, 1500, max_radius] { check_points(plate, radius) }
+  for radius in [127, 128, max_radius] { check_flat(radius) }
+  check_speed(plate)
+}
+
+// Sorts the windows along all four edges, and along a cross that goes through every band.
+fn check_lines(plate: [u8], radius: Int) {
+  cleaned = median(plate, width, height, radius)
+  var points = List<(Int, Int)>()
+  for x in 0..width { points.extend([(x, 0), (x, height / 2), (x, height - 1)]) }
+  for y in 0..height { points.extend([(0, y), (width / 2, y), (width - 1, y)]) }
+  for (x, y) in points {
+    if cleaned[y * width + x] != plain.by_sorting(plate, width, height, radius, x, y) {
+      fail error.other("the pixel at {x}, {y} is wrong at radius {radius}")
+    }
+  }
+}
+
+fn check_points(plate: [u8], radius: Int) {
+  cleaned = median(plate, width, height, radius)
+  for y in [0, height / 2 - 1, height / 2, height - 1] {
+    for x in [0, 3600, width - 1] {
+      if cleaned[y * width + x] != plain.by_counting(plate, width, height, radius, x, y) {
+        fail error.other("the pixel at {x}, {y} is wrong at radius {radius}")
+      }
+    }
+  }
+}
+
+fn check_flat(radius: Int) {
+  for grey in [u8(0), 119, 255] {
+    flat = List.filled(width * height, grey)
+    if median(flat, width, height, radius) != flat {
+      fail error.other("a flat scan of {grey} changed at radius {radius}")
+    }
+  }
+}
+
+// The margin is for a busy machine. If the cost followed the radius, the ratios would be 16
+// and 128.
+fn check_speed(plate: [u8]) {
+  narrow = best_time(plate, 8)
+  for radius in [127, 1024] {
+    wide = best_time(plate, radius)
+    if wide > 10s or wide > narrow * 6 {
+      fail error.other("radius {radius} took {wide}, and radius 8 took {narrow}")
+    }
+  }
+}
+
+fn best_time(plate: [u8], radius: Int) -> Duration {
+  var output = List.filled(plate.size, u8(0)), best = 24h
+  for _ in 0..5 {
+    start = Clock.monotonic()
+    glassplate.median_into(plate, width, height, radius, edit output)
+    best = min(best, Clock.monotonic() - start)
+  }
+
+  best
+}
