@@ -10,6 +10,8 @@
 
 pub module
 
+must not panic
+
 import ./histogram/bands
 import ./histogram/scan { Scan }
 
@@ -34,6 +36,9 @@ Problem is Shown {
 
 // Returns a new scan of the same size, in which each pixel is the median of its window.
 pub fn median(pixels: [u8], width: Int, height: Int, radius: Int) -> List<u8> fails Problem {
+  claim succeeds == is_accepted(pixels, width, height, radius)
+  claim if succeeds { result.size == pixels.size }
+
   var output = List.filled(pixels.size, u8(0))
   median_into(pixels, width, height, radius, edit output)
   output
@@ -42,6 +47,10 @@ pub fn median(pixels: [u8], width: Int, height: Int, radius: Int) -> List<u8> fa
 // Like `median`, but writes to a buffer of the scan's size, which can be reused for the next scan.
 pub fn median_into(pixels: [u8], width: Int, height: Int, radius: Int, edit output: [u8])
     fails Problem {
+  claim succeeds == (is_accepted(pixels, width, height, radius) and output.size == pixels.size)
+  claim if fails { output == old output }
+  claim terminates
+
   if radius < 0 or radius > max_radius { fail :bad_radius(radius) }
   if width < 0 or height < 0 or width.checked_mul(height) != pixels.size {
     fail :bad_dimensions(width, height, pixels.size)
@@ -51,4 +60,8 @@ pub fn median_into(pixels: [u8], width: Int, height: Int, radius: Int, edit outp
   if pixels.is_empty() { return }
 
   bands.filter(Scan { pixels, width, height }, radius, edit output)
+}
+
+spec fn is_accepted(pixels: [u8], width: Int, height: Int, radius: Int) -> Bool {
+  0 <= radius <= 32_767 and width >= 0 and height >= 0 and width * height == pixels.size
 }

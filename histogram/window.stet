@@ -31,6 +31,8 @@ pub simd fn write_medians<N: Count, Total: Count>(
 
   var x: Size = 0
   while x < output.size {
+    invariant every at in parked_at { at == -radius - 1 or 0 <= at <= x }
+
     bins_reached = tally.bins_reached(coarse, middle)
     bin = tally.bin_at(coarse, middle)
     fine_columns = columns.fine_for(bin)
