@@ -17,11 +17,17 @@ const largest_speck_radius = 3
 const pixels_per_speck = 2500
 const pixels_per_scratch = 100_000
 
+type DiscRadius = Int where 0 <= it <= largest_speck_radius
+
 // Returns a plate that has grain, but no blemishes.
 pub fn plate(width: Size, height: Size, seed: Int) -> List<u8> {
+  claim result.size == width * height
+
   var rng = random.new(seed), pixels = List<u8>()
   skylines = List.filled_by(width, x => skyline_at(F64(x) / F64(width)))
   for y in 0..height {
+    invariant pixels.size == y * width
+
     for x, skyline in skylines {
       light = light_at(F64(x) / F64(width), F64(y) / F64(height), F64(width) / F64(height), skyline)
       grain = 12.0 * (rng.float() - rng.float())
@@ -71,9 +77,11 @@ fn paint_disc(
   height: Size,
   x: Size,
   y: Size,
-  radius: Size,
+  radius: DiscRadius,
   grey: u8,
 ) {
+  require pixels.size == width * height
+
   for row in max(y - radius, 0)..min(y + radius + 1, height) {
     for column in max(x - radius, 0)..min(x + radius + 1, width) {
       if (column - x).pow(2) + (row - y).pow(2) <= radius * radius {

@@ -27,7 +27,7 @@ pub trait Count: Plain + Ordered {
 }
 
 pub u8 is Count {
-  limit = 0xff
+  limit = u8.max_value()
 
   inline fn wrap(n: Int) -> u8 { u8.wrap(n) }
   inline fn value(self) -> u32 { self }
@@ -37,7 +37,7 @@ pub u8 is Count {
 }
 
 pub u16 is Count {
-  limit = 0xffff
+  limit = u16.max_value()
 
   inline fn wrap(n: Int) -> u16 { u16.wrap(n) }
   inline fn value(self) -> u32 { self }
@@ -47,7 +47,7 @@ pub u16 is Count {
 }
 
 pub u32 is Count {
-  limit = 0xffff_ffff
+  limit = u32.max_value()
 
   inline fn wrap(n: Int) -> u32 { u32.wrap(n) }
   inline fn value(self) -> u32 { self }
