@@ -2,6 +2,8 @@
 
 // Lists the window around one pixel, sorts it, and returns the middle value.
 pub fn by_sorting(pixels: [u8], width: Int, height: Int, radius: Int, x: Int, y: Int) -> u8 {
+  require pixels.size == width * height
+
   var window = List<u8>()
   for row in y - radius..=y + radius {
     for column in x - radius..=x + radius {
@@ -16,6 +18,8 @@ pub fn by_sorting(pixels: [u8], width: Int, height: Int, radius: Int, x: Int, y:
 // The same, for a window that's too large to list. It counts how often the window repeats each of
 // the scan's pixels, in Ints, which have room to spare.
 pub fn by_counting(pixels: [u8], width: Int, height: Int, radius: Int, x: Int, y: Int) -> u8 {
+  require pixels.size == width * height
+
   across = repeats(width, x, radius)
   down = repeats(height, y, radius)
   var counts = [0; 256]
@@ -41,9 +45,13 @@ fn repeats(size: Int, center: Int, radius: Int) -> List<Int> {
 }
 
 pub fn sorted_medians(pixels: [u8], width: Int, height: Int, radius: Int) -> List<u8> {
+  require pixels.size == width * height
+
   List.filled_by(pixels.size, i => by_sorting(pixels, width, height, radius, i % width, i / width))
 }
 
 pub fn counted_medians(pixels: [u8], width: Int, height: Int, radius: Int) -> List<u8> {
+  require pixels.size == width * height
+
   List.filled_by(pixels.size, i => by_counting(pixels, width, height, radius, i % width, i / width))
 }
