@@ -13,3 +13,5 @@
 
 ## Other rules
 - A scan with no pixels is accepted, and gives no pixels.
+- If a call is wrong in several ways, the radius is reported first, then the dimensions, and then the output's size.
+- The result is the same on any number of cores.
