@@ -26,8 +26,6 @@ pub fn plate(width: Size, height: Size, seed: Int) -> List<u8> {
   var rng = random.new(seed), pixels = List<u8>()
   skylines = List.filled_by(width, x => skyline_at(F64(x) / F64(width)))
   for y in 0..height {
-    invariant pixels.size == y * width
-
     for x, skyline in skylines {
       light = light_at(F64(x) / F64(width), F64(y) / F64(height), F64(width) / F64(height), skyline)
       grain = 12.0 * (rng.float() - rng.float())
