@@ -26,3 +26,11 @@ test "starting the bands counts each row at most four times, on average" (
   expect band_count <= 16
   expect band_count * min(window_side(radius), height) <= 4 * Int(height)
 }
+
+// The limits above would also be met by one band, which would leave the other cores idle.
+test band_height {
+  4000, 8    => 250
+  4000, 200  => 500
+  4000, 2000 => 1000
+  100, 8     => 64
+}
