@@ -16,7 +16,7 @@ fn main() {
   ]
 
   cleaned = glassplate.median(scan, width: 4, height: 3, radius: 1)
-  Console.print("{cleaned}")  // [90, 90, 200, 200, 90, 90, 200, 200, 90, 90, 200, 200]
+  Console.print("The speck is now {cleaned[5]}")  // The speck is now 90
 }
 ```
 
@@ -51,7 +51,7 @@ These are milliseconds for 5,000 by 4,000 pixels on an AMD EPYC. To measure your
 | A sample plate, four cores | 26 | 18 | 18 | 22 | 26 | 42 | 42 |
 | Pure noise, four cores | 72 | 41 | 35 | 30 | 33 | 51 | 52 |
 
-The time about doubles as the window nears the scan's own height, because each band begins by counting a window's height of rows, and then it stops growing. A pattern that's built to keep the median moving through all the coarse bins took about 150 ms on four cores, at each of the radii 40, 120 and 520.
+The time grows two or three times over as the window nears the scan's own height, because each band begins by counting a window's height of rows, and then it stops growing. A pattern that's built to keep the median moving through all the coarse bins took about 150 ms on four cores, at each of the radii 40, 120 and 520.
 
 ## What's proved
 - `median` and `median_into` never panic, short of running out of memory, and the filter always finishes.
