@@ -3,12 +3,13 @@
 // seams.
 
 import ./columns { Columns }
+import ./narrow
 import ./scan { Radius, Scan, window_area, window_side }
 import ./tally { Count }
 import ./window
 
 // A window of this radius is 255 pixels a side, so a column fits in a u8 and all of it in a u16.
-const max_narrow_radius = 127
+const max_byte_radius = 127
 
 // Below this, clearing a band's histograms would be a large part of its work.
 const min_band_height = 64
@@ -36,9 +37,9 @@ fn filter_in_bands(scan: Scan, radius: Radius, rows_per_band: Size, edit output:
 
   band_size = min(rows_per_band, scan.height) * scan.width
   output.parallel_chunks(band_size, (start, edit band) => {
-    // Narrow counts take half the memory and half the vector work, so they're used wherever they
-    // fit.
-    if radius <= max_narrow_radius {
+    if 1 <= radius <= narrow.max_radius {
+      narrow.filter_band(scan, radius, start / scan.width, edit band)
+    } else if radius <= max_byte_radius {
       filter_band<u8, u16>(scan, radius, start / scan.width, edit band)
     } else {
       filter_band<u16, u32>(scan, radius, start / scan.width, edit band)

@@ -1,5 +1,7 @@
 // The picture that's filtered, and the sizes of the window that moves over it.
 
+import ./tile { Row, lanes }
+
 // A window of this radius has 65,535 * 65,535 pixels, and a larger one's wouldn't fit in a u32.
 pub const max_radius = 32_767
 
@@ -14,6 +16,29 @@ pub fn Scan.row(self, y: Int) -> [u8] {
   claim result.size == @width
 
   @pixels.chunk(y.clamp(0, @height - 1), @width)
+}
+
+// Copies the pixels from (x, y) rightward and downward. Past any border, the nearest is repeated.
+pub inline fn Scan.copy_block(self, x: Int, y: Int, edit block: [Row]) {
+  if 0 <= x <= @width - lanes and 0 <= y <= @height - block.size {
+    for i, edit into in block {
+      row = @pixels.chunk(y + i, @width)
+      for k in 0..lanes { into[k] = row[x + k] }
+      row.prefetch(x + tile.lookahead)
+    }
+  } else {
+    for i, edit into in block { copy_past_ends(@row(y + i), x, edit into) }
+  }
+}
+
+simd fn copy_past_ends(row: [u8], x: Int, edit into: Row) {
+  (start, end) = ((-x).clamp(0, lanes), (row.size - x).clamp(0, lanes))
+  (first, last) = (row[0], row[row.size - 1])
+  for k in 0..lanes {
+    into[k] = if u8(k) < u8(start) { first } else { last }
+  }
+
+  if start < end { into[start..end].copy_from(row[x + start..x + end]) }
 }
 
 // The number of pixels along one side of a window. It's always odd.

@@ -1,0 +1,113 @@
+// Filters with a window that's narrow enough for a tile and all that its windows cover to fit in
+// one vector's width.
+//
+// Each lane holds one level of one column's histogram, and follows the window down the tile. So few
+// rows are in a window that it's quicker to count them again for each tile than to store the
+// histograms, and so few columns that adding them up takes fewer steps than sliding does.
+
+import cpu/simd512
+import ./scan { Scan }
+import ./search { Windows }
+import ./tile { Row, Tile, lanes }
+
+// Half of this window is 220 pixels. Half of a wider one wouldn't fit in a byte.
+pub const max_radius = 10
+
+pub type Radius = Int where 1 <= it <= max_radius
+
+type Pixels = [Row; tile.height + 2 * max_radius]
+
+// A tile's medians, and the pixels from `radius` above it and to its left.
+type Patch { pixels: Pixels, medians: Tile, radius: Radius }
+
+// Fills a band whose first row is `top`.
+pub simd fn filter_band(scan: Scan, radius: Radius, top: Size, edit band: [u8]) {
+  simd512.enable()
+
+  var patch = Patch {
+    pixels: [[u8(0); lanes]; tile.height + 2 * max_radius],
+    medians: tile.blank(),
+    radius,
+  }
+
+  for y in 0..band.size / scan.width by tile.height {
+    var guess = scan.row(top + y)[0]
+
+    // A tile's spare lanes are written too, and then the next tile covers them.
+    for x in 0..scan.width by tile_width(radius) {
+      scan.copy_block(x - radius, top + y - radius, edit patch.pixels[..tile.height + 2 * radius])
+      patch.medians = tile.blank()
+      search.settle(edit patch, guess)
+      tile.write(patch.medians, edit band, scan.width, x, y)
+      guess = patch.medians[tile.height / 2][tile_width(radius) - 1]
+    }
+  }
+}
+
+// The number of lanes that have a whole window to their right.
+inline fn tile_width(radius: Radius) -> Size { lanes - 2 * radius }
+
+Patch is Windows {
+  inline fn size(self) -> Int { tile.height * tile_width(@radius) }
+
+  // Lanes can only be moved quickly by a fixed distance, so each radius has its own machine code.
+  fn raise_to(edit self, grey: u8) -> Int {
+    match @radius {
+      1 => raise<1>(@pixels, grey, edit @medians)
+      2 => raise<2>(@pixels, grey, edit @medians)
+      3 => raise<3>(@pixels, grey, edit @medians)
+      4 => raise<4>(@pixels, grey, edit @medians)
+      5 => raise<5>(@pixels, grey, edit @medians)
+      6 => raise<6>(@pixels, grey, edit @medians)
+      7 => raise<7>(@pixels, grey, edit @medians)
+      8 => raise<8>(@pixels, grey, edit @medians)
+      9 => raise<9>(@pixels, grey, edit @medians)
+      else => raise<10>(@pixels, grey, edit @medians)
+    }
+  }
+}
+
+simd fn raise<radius>(pixels: Pixels, grey: u8, edit medians: Tile) -> Int {
+  simd512.enable()
+
+  half = u8(scan.window_area(radius) / 2)
+  var columns = [u8(0); lanes], reached = [u8(0); lanes]
+  for y in 0..2 * radius { tile.count_in(edit columns, pixels[y], grey) }
+
+  for y in 0..tile.height {
+    tile.count_in(edit columns, pixels[y + 2 * radius], grey)
+    windows = add_up<radius>(columns)
+    for k in 0..lanes {
+      medians[y][k] = if windows[k] > half { max(medians[y][k], grey) } else { medians[y][k] }
+    }
+
+    tile.count_in(edit reached, windows, half + 1)
+    tile.count_out(edit columns, pixels[y], grey)
+  }
+
+  tile.sum(reached, tile_width(radius))
+}
+
+// Adds up each run of 2 * radius + 1 columns, from runs whose lengths are powers of two.
+inline fn add_up<radius>(columns: Row) -> Row {
+  two = join(columns, 1, columns)
+  four = join(two, 2, two)
+  eight = join(four, 4, four)
+  sixteen = join(eight, 8, eight)
+
+  var run = columns
+  if radius & 1 != 0 { run = join(two, 2, run) }
+  if radius & 2 != 0 { run = join(four, 4, run) }
+  if radius & 4 != 0 { run = join(eight, 8, run) }
+  if radius & 8 != 0 { run = join(sixteen, 16, run) }
+  run
+}
+
+// Adds each run in `first` to the run in `second` that starts where it ends. A sum stops at 255,
+// which is more than half of any of these windows, and that's all that is asked of it.
+inline fn join(first: Row, first_length: Size, second: Row) -> Row {
+  var next = [u8(0); lanes], sum = [u8(0); lanes]
+  for k in 0..lanes { next[k] = second[(k + first_length) % lanes] }
+  for k in 0..lanes { sum[k] = first[k].saturating_add(next[k]) }
+  sum
+}
