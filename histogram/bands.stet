@@ -2,14 +2,10 @@
 // own column histograms, and reads past its own rows as far as its windows reach, so there are no
 // seams.
 
-import ./columns { Columns }
 import ./narrow
-import ./scan { Radius, Scan, window_area, window_side }
-import ./tally { Count }
-import ./window
-
-// A window of this radius is 255 pixels a side, so a column fits in a u8 and all of it in a u16.
-const max_byte_radius = 127
+import ./scan { Radius, Scan, window_side }
+import ./slide
+import ./wide
 
 // Below this, clearing a band's histograms would be a large part of its work.
 const min_band_height = 64
@@ -37,26 +33,15 @@ fn filter_in_bands(scan: Scan, radius: Radius, rows_per_band: Size, edit output:
 
   band_size = min(rows_per_band, scan.height) * scan.width
   output.parallel_chunks(band_size, (start, edit band) => {
-    if 1 <= radius <= narrow.max_radius {
-      narrow.filter_band(scan, radius, start / scan.width, edit band)
-    } else if radius <= max_byte_radius {
-      filter_band<u8, u16>(scan, radius, start / scan.width, edit band)
+    top = start / scan.width
+    if radius == 0 {
+      band.copy_from(scan.pixels[start..start + band.size])
+    } else if radius <= narrow.max_radius {
+      narrow.filter_band(scan, radius, top, edit band)
+    } else if slide.largest_gain(radius) < i16.max_value() {
+      wide.filter_band<i16>(scan, radius, top, edit band)
     } else {
-      filter_band<u16, u32>(scan, radius, start / scan.width, edit band)
+      wide.filter_band<i32>(scan, radius, top, edit band)
     }
   })
-}
-
-// Fills a band whose first row is `top`. Each column counts in N, and the window counts in Total.
-fn filter_band<N: Count, Total: Count>(scan: Scan, radius: Radius, top: Size, edit band: [u8]) {
-  require top < scan.height
-
-  // No count can be more than the pixels in a column of the window, or in all of it.
-  proved require window_side(radius) <= N.limit, window_area(radius) <= Total.limit
-
-  var columns = Columns<N>.around(scan, top, radius)
-  for row in 0..band.size / scan.width {
-    if row > 0 { columns.move_down_to(scan, top + row, radius) }
-    window.write_medians<N, Total>(columns, radius, edit band.chunk(row, scan.width))
-  }
 }

@@ -11,7 +11,7 @@ test "bands of any height leave no seams" (
 ) {
   var rng = random.new(seed)
   pixels = rng.bytes(width * height)
-  for radius in [0, 1, 3, 9, 127, 128] {
+  for radius in [0, 1, 3, 9, 11, 127, 128, 244] {
     var output = List.filled(pixels.size, u8(0))
     filter_in_bands(Scan { pixels, width, height }, radius, rows_per_band, edit output)
     expect output == plain.counted_medians(pixels, width, height, radius)

@@ -1,52 +1,68 @@
 import random
 import ./scan { max_radius }
 
-type Small = Int where 1 <= it <= 6
+type Width = Int where 1 <= it <= 150
+type Height = Int where 1 <= it <= 60
+type SmallRadius = Int where 0 <= it <= 40
 
-// Checks both levels of every column against the pixels that it should have counted.
-fn counts_match(columns: Columns<u16>, scan: Scan, y: Int, radius: Int) -> Bool {
-  for x in 0..scan.width {
-    var greys = List<Int>()
-    for row in y - radius..=y + radius {
-      greys.push(scan.pixels[row.clamp(0, scan.height - 1) * scan.width + x])
-    }
-
-    for bin in 0..16 {
-      if columns.coarse[x][bin] != greys.count(grey => grey < 16 * bin) { return false }
-      for k in 0..16 {
-        expected = greys.count(grey => 16 * bin <= grey < 16 * bin + k)
-        if columns.fine_for(bin)[x][k] != expected { return false }
-      }
-    }
+// Counts the pixels that are at least `grey`, in the column of the window at (x, y).
+fn column_count(scan: Scan, radius: Int, grey: u8, x: Int, y: Int) -> Int {
+  var count = 0
+  for row in y - radius..=y + radius {
+    at = row.clamp(0, scan.height - 1) * scan.width + x.clamp(0, scan.width - 1)
+    count += Int(scan.pixels[at] >= grey)
   }
 
-  true
+  count
 }
 
-test "columns count their rows, wherever they start and however far they move" (
-  width: Small,
-  height: Small,
-  reach: Small,
+test "columns count their rows, however long a level has gone unused" (
+  width: Width,
+  height: Height,
+  radius: SmallRadius,
   seed: u32,
 ) {
   var rng = random.new(seed)
   pixels = rng.bytes(width * height)
   scan = Scan { pixels, width, height }
-  radius = reach - 1
-  start = rng.below(height)
 
-  var columns = Columns<u16>.around(scan, start, radius)
-  expect counts_match(columns, scan, start, radius)
-  for y in start + 1..height {
-    columns.move_down_to(scan, y, radius)
-    expect counts_match(columns, scan, y, radius)
+  var columns = Columns(scan, radius)
+  for top in rng.below(height)..height by tile.height {
+    columns.move_to(top)
+    grey = u8(126 + rng.below(4))
+    x = rng.between(-70, width + 5)
+    for k, count in columns.counts_from(grey, x) {
+      expect count == column_count(scan, radius, grey, x + k, top - 1)
+    }
+  }
+}
+
+test "totals add up any range of columns, in each row of a tile" (
+  width: Width,
+  height: Height,
+  radius: SmallRadius,
+  grey: u8,
+  seed: u32,
+) {
+  var rng = random.new(seed)
+  pixels = rng.bytes(width * height)
+  scan = Scan { pixels, width, height }
+  (top, from) = (rng.below(height), rng.between(-20, width + 10))
+  to = from + rng.between(1, 140)
+
+  var columns = Columns(scan, radius)
+  columns.move_to(top)
+  for i, total in columns.totals(grey, from, to) {
+    counts = List.filled_by(to - from, k => column_count(scan, radius, grey, from + k, top + i))
+    expect total == counts.sum()
   }
 }
 
 test "a flat column doesn't overflow at the largest radius" {
-  pixels = [u8(0); 3]
-  scan = Scan { pixels, width: 1, height: 3 }
-  var columns = Columns<u16>.around(scan, 0, max_radius)
-  columns.move_down_to(scan, 1, max_radius)
-  expect columns.coarse[0][1] == 65_535 and columns.fine_for(0)[0][1] == 65_535
+  pixels = [u8(255); 600]
+  var columns = Columns(Scan { pixels, width: 1, height: 600 }, max_radius)
+  for top in [0, 16, 592] {
+    columns.move_to(top)
+    expect columns.counts_from(255, 0) == [u16(65_535); lanes]
+  }
 }

@@ -27,18 +27,8 @@ pub inline fn Scan.copy_block(self, x: Int, y: Int, edit block: [Row]) {
       row.prefetch(x + tile.lookahead)
     }
   } else {
-    for i, edit into in block { copy_past_ends(@row(y + i), x, edit into) }
+    for i, edit into in block { tile.copy_past_ends(@row(y + i), x, edit into) }
   }
-}
-
-simd fn copy_past_ends(row: [u8], x: Int, edit into: Row) {
-  (start, end) = ((-x).clamp(0, lanes), (row.size - x).clamp(0, lanes))
-  (first, last) = (row[0], row[row.size - 1])
-  for k in 0..lanes {
-    into[k] = if u8(k) < u8(start) { first } else { last }
-  }
-
-  if start < end { into[start..end].copy_from(row[x + start..x + end]) }
 }
 
 // The number of pixels along one side of a window. It's always odd.

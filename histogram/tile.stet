@@ -1,6 +1,8 @@
 // Medians are found for a tile of pixels at a time. Each of a tile's rows is one vector, with a
 // pixel in each lane.
 
+import hint
+
 pub const lanes = 64
 
 // A taller tile has a wider spread of medians, and so needs more levels of the histograms. A
@@ -15,6 +17,37 @@ pub type Row = [u8; lanes]
 pub type Tile = [Row; height]
 
 pub inline fn blank() -> Tile { [[u8(0); lanes]; height] }
+
+// Returns the items from `start` onward. Past either end, the nearest one is repeated.
+pub inline fn lanes_from<T: Plain>(items: [T], start: Int) -> [T; lanes] {
+  require items.size > 0
+
+  if start < 0 or start > items.size - lanes { return lanes_past_ends(items, start) }
+  var found = [items[0]; lanes]
+  for k in 0..lanes { found[k] = items[start + k] }
+  found
+}
+
+fn lanes_past_ends<T: Plain>(items: [T], start: Int) -> [T; lanes] {
+  require items.size > 0
+
+  hint.no_inline()
+  var found = [items[0]; lanes]
+  copy_past_ends(items, start, edit found)
+  found
+}
+
+pub simd fn copy_past_ends<T: Plain>(items: [T], start: Int, edit into: [T; lanes]) {
+  require items.size > 0
+
+  (from, to) = ((-start).clamp(0, lanes), (items.size - start).clamp(0, lanes))
+  (first, last) = (items[0], items[items.size - 1])
+  for k in 0..lanes {
+    into[k] = if u8(k) < u8(from) { first } else { last }
+  }
+
+  if from < to { into[from..to].copy_from(items[start + from..start + to]) }
+}
 
 // Writes a tile to a band whose rows are `width` long, with its top left corner at (x, y). What
 // falls outside the band is left out.

@@ -5,7 +5,7 @@ import random
 import ./plain
 
 type Side = Int where 1 <= it <= 20
-type SmallRadius = Int where 0 <= it <= 7
+type SmallRadius = Int where 0 <= it <= 14
 
 // Each of these moves the median between coarse bins in a different way.
 type Texture = noise | black_and_white | across_two_bins | ramp | stripes
@@ -55,21 +55,39 @@ test "wide windows inside a long scan match" {
   texture = each(Texture.all)
   (width, height) = each((300, 2), (2, 300))
   pixels = picture(texture, width, height, 1)
-  for radius in [40, 127, 128] {
+  for radius in [40, 127, 128, 244] {
     expect median(pixels, width, height, radius)
       == plain.counted_medians(pixels, width, height, radius)
   }
 }
 
-// These radii are on each side of where a column or a window outgrows 8, 15, 16 or 31 bits.
-const boundary_radii = [63, 64, 90, 91, 127, 128, 16_383, 16_384, 23_169, 23_170, max_radius]
+// These radii are on each side of where a column, a window or what it gains across a tile outgrows
+// 8, 15, 16 or 31 bits.
+const boundary_radii = [
+  7,
+  8,
+  10,
+  11,
+  63,
+  64,
+  90,
+  91,
+  127,
+  128,
+  243,
+  244,
+  16_383,
+  16_384,
+  23_169,
+  23_170,
+  max_radius,
+]
 
 test "a flat scan stays flat, where counts are at their largest" {
-  for radius in boundary_radii {
-    for grey in 0..256 {
-      pixels = List.filled(6, u8(grey))
-      expect median(pixels, 3, 2, radius) == pixels
-    }
+  radius = each(boundary_radii)
+  for grey in 0..256 {
+    pixels = List.filled(6, u8(grey))
+    expect median(pixels, 3, 2, radius) == pixels
   }
 }
 

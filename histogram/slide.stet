@@ -1,0 +1,195 @@
+// Slides a window across a tile, for one level of the histograms.
+//
+// At each step to the right, the window's count gains the column that enters and loses the one that
+// leaves. A running sum of those steps gives the count at every pixel of a row. One row further
+// down, each of the two columns has gained a pixel and lost one, so a step differs only by the four
+// pixels at the window's corners. Their running sum fits in bytes, whatever the radius is.
+//
+// A running sum across lanes is the costly part, so it's taken over pairs of steps, and for two
+// rows at once. That's why the pixels are woven together, and the medians have to be unwoven.
+
+import cpu/simd512
+import ./columns { Counts }
+import ./scan { Radius, Scan, window_side }
+import ./tile { Row, Tile, lanes }
+
+// A step's corners add up to between -2 and 2, so the sum of a 64th might not fit in a byte.
+pub const width = lanes - 1
+
+const half = lanes / 2
+
+// Signed bytes are slow to widen, so each row's sums are raised by this much.
+const bias = 128
+
+// For each row, a window's median reaches the level if its count grows by more than this.
+pub type Shortfalls = [i32; tile.height]
+
+// A signed integer for how much a window's count has grown since the tile's left edge. Its
+// arithmetic wraps, because an overflow test on each lane would cost more than the filter does. So
+// choose the type by `largest_gain`.
+pub trait Gain: Plain + Ordered {
+  const limit: Int
+
+  wrap(n: Int) -> Self
+  nearest(n: i32) -> Self
+  value(self) -> i32
+  plus(self, other: Self) -> Self
+  minus(self, other: Self) -> Self
+}
+
+pub i16 is Gain {
+  limit = i16.max_value()
+
+  inline fn wrap(n: Int) -> i16 { i16.wrap(n) }
+  inline fn nearest(n: i32) -> i16 { i16(n.clamp(i16.min_value(), i16.max_value())) }
+  inline fn value(self) -> i32 { self }
+  inline fn plus(self, other: i16) -> i16 { self +% other }
+  inline fn minus(self, other: i16) -> i16 { self -% other }
+}
+
+pub i32 is Gain {
+  limit = i32.max_value()
+
+  inline fn wrap(n: Int) -> i32 { i32.wrap(n) }
+  inline fn nearest(n: i32) -> i32 { n }
+  inline fn value(self) -> i32 { self }
+  inline fn plus(self, other: i32) -> i32 { self +% other }
+  inline fn minus(self, other: i32) -> i32 { self -% other }
+}
+
+// At most, each step adds a full column and takes away an empty one.
+pub fn largest_gain(radius: Radius) -> Int { width * window_side(radius) + bias * tile.height }
+
+// For each of a tile's pixels, the four that change its step from that of the pixel above.
+pub type Corners { top_left: Tile, top_right: Tile, bottom_left: Tile, bottom_right: Tile }
+
+pub inline fn Corners.new() -> Corners {
+  blank = tile.blank()
+  Corners { top_left: blank, top_right: blank, bottom_left: blank, bottom_right: blank }
+}
+
+// Reads the corners of the tile at (x, y).
+pub inline fn Corners.load(edit self, scan: Scan, radius: Radius, x: Size, y: Size) {
+  load_woven(scan, x - radius - 1, y - radius - 1, edit @top_left)
+  load_woven(scan, x + radius, y - radius - 1, edit @top_right)
+  load_woven(scan, x - radius - 1, y + radius, edit @bottom_left)
+  load_woven(scan, x + radius, y + radius, edit @bottom_right)
+}
+
+// Each two rows become a vector of their even columns and one of their odd columns. In both, the
+// upper row's pixels take turns with the lower row's.
+simd fn load_woven(scan: Scan, x: Int, y: Int, edit woven: Tile) {
+  simd512.enable()
+
+  scan.copy_block(x, y, edit woven)
+  for i in 0..tile.height by 2 {
+    var even = [u8(0); lanes], odd = [u8(0); lanes]
+    for k in 0..lanes {
+      even[k] = if k % 2 == 0 { woven[i][k] } else { woven[i + 1][k - 1] }
+    }
+
+    for k in 0..lanes {
+      odd[k] = if k % 2 == 0 { woven[i][k + 1] } else { woven[i + 1][k] }
+    }
+
+    (woven[i], woven[i + 1]) = (even, odd)
+  }
+}
+
+// `across` leaves each row with its even columns first, and then its odd ones.
+pub inline fn unweave(edit medians: Tile) {
+  for i in 0..tile.height {
+    var row = [u8(0); lanes]
+    for k in 0..lanes { row[k] = medians[i][k / 2 + k % 2 * half] }
+    medians[i] = row
+  }
+}
+
+// Raises each pixel whose median is at least `grey`, and returns their number. `entering` and
+// `leaving` are the columns of each step in the row above the tile. The shortfalls start as those
+// of the windows just left of the tile, and end as those of its last column.
+pub inline fn across<G: Gain>(
+  corners: Corners,
+  entering: Counts,
+  leaving: Counts,
+  grey: u8,
+  edit shortfalls: Shortfalls,
+  edit medians: Tile,
+) -> Int {
+  var gains = gains_above<G>(entering, leaving), reached = [u8(0); lanes]
+  var limits = [G.wrap(0); tile.height], last_gains = [G.wrap(0); tile.height]
+  for i in 0..tile.height { shortfalls[i] +%= i32(bias * (i + 1)) }
+  for i in 0..tile.height { limits[i] = G.nearest(shortfalls[i]) }
+
+  for upper in 0..tile.height by 2 {
+    (even, odd) = corners.running_sums(upper, grey)
+    for j in 0..2 {
+      i = upper + j
+      for k in 0..half { gains[k] = gains[k].plus(G.wrap(even[2 * k + j])) }
+      for k in 0..half {
+        gains[half + k] = gains[half + k].plus(G.wrap(odd[2 * k + j]))
+      }
+
+      for k in 0..lanes {
+        medians[i][k] = if gains[k] > limits[i] { max(medians[i][k], grey) } else { medians[i][k] }
+        reached[k] = if gains[k] > limits[i] { reached[k] +% 1 } else { reached[k] }
+      }
+
+      last_gains[i] = gains[(width - 1) / 2]
+    }
+  }
+
+  for i in 0..tile.height { shortfalls[i] -%= last_gains[i].value() }
+  tile.sum(reached, width)
+}
+
+// Returns the running sums of the steps in the row above a tile, with the even columns' first.
+inline fn gains_above<G: Gain>(entering: Counts, leaving: Counts) -> [G; lanes] {
+  var steps = [G.wrap(0); lanes], sums = [G.wrap(0); half], gains = [G.wrap(0); lanes]
+  for k in 0..lanes { steps[k] = G.wrap(entering[k]).minus(G.wrap(leaving[k])) }
+  for k in 0..half { sums[k] = steps[2 * k].plus(steps[2 * k + 1]) }
+  for power in 0..5 {
+    earlier = moved_right(sums, 1 << power, G.wrap(0))
+    for k in 0..half { sums[k] = sums[k].plus(earlier[k]) }
+  }
+
+  for k in 0..half { gains[k] = sums[k].minus(steps[2 * k + 1]) }
+  for k in 0..half { gains[half + k] = sums[k] }
+  gains
+}
+
+// Returns the running sums of the corners in two rows, woven as the pixels are, and biased.
+inline fn Corners.running_sums(self, upper: Size, grey: u8) -> (Row, Row) {
+  require upper + 1 < tile.height
+
+  var odd_steps = [u8(0); lanes]
+  @count(upper + 1, grey, edit odd_steps)
+  var odd = copy odd_steps, even = [u8(0); lanes]
+  @count(upper, grey, edit odd)
+  for power in 0..5 {
+    earlier = moved_right(odd, 2 << power, 0)
+    for k in 0..lanes { odd[k] +%= earlier[k] }
+  }
+
+  for k in 0..lanes { odd[k] +%= bias }
+  for k in 0..lanes { even[k] = odd[k] -% odd_steps[k] }
+  (even, odd)
+}
+
+inline fn Corners.count(self, i: Size, grey: u8, edit counts: Row) {
+  require i < tile.height
+
+  tile.count_in(edit counts, @bottom_right[i], grey)
+  tile.count_out(edit counts, @top_right[i], grey)
+  tile.count_out(edit counts, @bottom_left[i], grey)
+  tile.count_in(edit counts, @top_left[i], grey)
+}
+
+inline fn moved_right<T: Plain, n>(items: [T; n], distance: Size, fill: T) -> [T; n] {
+  var moved = [fill; n]
+  for k in 0..n {
+    moved[k] = if k >= distance { items[k - distance] } else { fill }
+  }
+
+  moved
+}

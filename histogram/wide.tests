@@ -1,0 +1,30 @@
+import random
+
+// Filters a scan of one row. Each window is that row's pixels several times over, so it has the
+// same median as they do.
+fn medians_of(row: [u8], radius: Radius) -> List<u8> {
+  var output = List.filled(row.size, u8(0))
+  filter_band<i32>(Scan { pixels: row, width: row.size, height: 1 }, radius, 0, edit output)
+  output
+}
+
+test "a row, worked by hand" {
+  expect medians_of([9, 200, 3, 40, 41], 0) == [9, 200, 3, 40, 41]
+  expect medians_of([9, 200, 3, 40, 41], 1) == [9, 9, 40, 40, 41]
+  expect medians_of([9, 200, 3, 40, 41], 2) == [9, 9, 40, 41, 41]
+}
+
+// The gaps run from well under the radius, where a level catches up, to well over it, where it's
+// added up afresh.
+test "a level is right again after the median has been away, for any distance" {
+  radius = each(0, 6, 62, 63, 130)
+  var rng = random.new(radius)
+  for gap in [1, 20, 63, 140, 200, 270, 400] {
+    dark = List.filled_by(150, _ => u8(16 + rng.below(4)))
+    row = dark + List.filled_by(gap, _ => u8(224 + rng.below(4))) + dark.reversed()
+    for x, found in medians_of(row, radius) {
+      around = List.filled_by(2 * radius + 1, i => row[(x - radius + i).clamp(0, row.size - 1)])
+      expect found == around.sorted()[radius]
+    }
+  }
+}
