@@ -6,7 +6,7 @@
 // catches up on the rows that it missed, or is counted afresh if that's less work. Neither costs
 // more than following every row would have, apart from its first use in a band.
 
-import masks
+import hint
 import cpu/simd512
 import ./scan { Radius, Scan }
 import ./tile { Tile, lanes }
@@ -76,9 +76,17 @@ pub inline fn Columns.counts_from(edit self, grey: u8, x: Int) -> Counts {
 // either side, the nearest column is repeated.
 pub inline fn Columns.totals(edit self, grey: u8, from: Int, to: Int) -> Totals {
   width = @scan.width
-  (start, end) = (max(from, 0), min(to, width))
-  var totals = [i32(0); tile.height]
-  if start < end { @add_columns(grey, start, end, 1, edit totals) }
+  for number in from.clamp(0, width - 1) / lanes..to.clamp(1, width).ceil_div(lanes) {
+    _ = @fresh_slot(grey, number)
+  }
+
+  var totals = [i32(0); tile.height], start = max(from, 0)
+  while start < min(to, width) {
+    end = min(start.round_down(lanes) + max_blocks * lanes, min(to, width))
+    @add_columns(grey, start, end, 1, edit totals)
+    start = end
+  }
+
   if from < 0 { @add_columns(grey, 0, 1, min(to, 0) - from, edit totals) }
   if to > width {
     @add_columns(grey, width - 1, width, to - max(from, width), edit totals)
@@ -87,47 +95,63 @@ pub inline fn Columns.totals(edit self, grey: u8, from: Int, to: Int) -> Totals 
   totals
 }
 
+// Each block changes a lane by at most 1, so one that starts at this number stays below 16.
+const max_blocks = 7
+
+// The columns have to be up to date already, since a call would push the sums out of their
+// registers.
 simd fn Columns.add_columns(
-  edit self,
+  self,
   grey: u8,
   from: Size,
   to: Size,
   copies: Int,
   edit totals: Totals,
 ) {
-  require from < to <= @scan.width
+  require from < to <= @scan.width, to.ceil_div(lanes) - from / lanes <= max_blocks
 
   simd512.enable()
+  hint.no_inline()
 
-  var above = [i32(0); lanes], changes = [0; tile.height]
+  var above = [i32(0); lanes / 2], changes = [[u8(max_blocks); lanes]; tile.height]
   for number in from / lanes..to.ceil_div(lanes) {
-    slot = @fresh_slot(grey, number)
-    counts = @groups[slot][grey % group_size]
-    (start, end) = (u8(max(from - number * lanes, 0)), u8(min(to - number * lanes, lanes)))
+    block = @blocks[number]
+    counts = @groups[block.entries[grey / group_size].slot][grey % group_size]
+    inside = lane_mask(from - number * lanes, to - number * lanes)
 
     // A column outside the range is counted from 0, so that what enters it cancels what leaves.
-    var least = [u8(0); lanes]
+    var least = [u8(0); lanes], kept = [u16(0); lanes]
     for k in 0..lanes {
-      least[k] = if start <= u8(k) < end { grey } else { 0 }
+      least[k] = if (inside >> k) & 1 == 1 { grey } else { 0 }
     }
 
     for k in 0..lanes {
-      above[k] +%= if start <= u8(k) < end { counts[k] } else { 0 }
+      kept[k] = if (inside >> k) & 1 == 1 { counts[k] } else { 0 }
     }
 
-    block = @blocks[number]
+    for k in 0..lanes / 2 { above[k] += i32(kept[2 * k]) + i32(kept[2 * k + 1]) }
     for i in 0..tile.height {
-      changes[i] +%= masks.bitmask_x64(k => block.entering[i][k] >= least[k]).count_ones()
-        - masks.bitmask_x64(k => block.leaving[i][k] >= least[k]).count_ones()
+      for k in 0..lanes { changes[i][k] +%= u8(block.entering[i][k] >= least[k]) }
+      for k in 0..lanes { changes[i][k] -%= u8(block.leaving[i][k] >= least[k]) }
     }
   }
 
-  var total = i32(0)
-  for k in 0..lanes { total +%= above[k] }
-  for i in 0..tile.height {
-    total +%= i32.wrap(changes[i])
-    totals[i] +%= total *% i32.wrap(copies)
+  var total = i32(0), gains = tile.row_sums(changes)
+  for k in 0..lanes / 2 { total +%= above[k] }
+  for i in 0..tile.height { gains[i] -= max_blocks * lanes }
+  for power in 0..4 {
+    earlier = tile.moved_right(gains, 1 << power, 0)
+    for i in 0..tile.height { gains[i] +%= earlier[i] }
   }
+
+  for i in 0..tile.height { totals[i] +%= (total +% gains[i]) *% i32.wrap(copies) }
+}
+
+// Returns a bit for each lane that's in `from..to`.
+inline fn lane_mask(from: Int, to: Int) -> u64 {
+  require from < lanes, to > 0
+
+  (u64.max_value() <<% max(from, 0)) & (u64.max_value() >> max(lanes - to, 0))
 }
 
 // Brings a level of one block up to date, and returns where its group is.
@@ -170,30 +194,53 @@ data Rows { scan: Scan, x: Size, lowest: u8 }
 // all of its repeats, so a radius costs nothing beyond the scan.
 inline fn Rows.add(self, from: Int, to: Int, sign: Int, edit group: Group) {
   height = @scan.height
-  end = min(to, height)
-  for first in max(from, 0)..end by 255 {
-    @add_copies(first, min(first + 255, end), sign, edit group)
+
+  // A block's spare lanes run on into the rows below it, and the scan's last rows have too few.
+  padded_from = if @scan.width >= lanes { height - 1 } else { max(height - lanes, 0) }
+  end = min(to, padded_from)
+  for start in max(from, 0)..end by max_run {
+    @add_run(start, min(start + max_run, end), sign, edit group)
   }
 
-  if from < 0 { @add_copies(0, 1, sign * (min(to, 0) - from), edit group) }
+  for y in max(from, padded_from)..min(to, height) { @add_copies(y, sign, edit group) }
+  if from < 0 { @add_copies(0, sign * (min(to, 0) - from), edit group) }
   if to > height {
-    @add_copies(height - 1, height, sign * (to - max(from, height)), edit group)
+    @add_copies(height - 1, sign * (to - max(from, height)), edit group)
   }
 }
 
-simd fn Rows.add_copies(self, from: Size, to: Size, copies: Int, edit group: Group) {
-  require to <= @scan.height, to - from <= 255
+// This many rows can be counted in bytes.
+const max_run = 255
+
+// A call in here would push the counts out of their registers.
+simd fn Rows.add_run(self, from: Size, to: Size, sign: Int, edit group: Group) {
+  require to - from <= max_run
 
   simd512.enable()
+  hint.no_inline()
 
-  // The last block's spare lanes run on into the next row. Their counts are never used.
   var counts = [[u8(0); lanes]; group_size]
+  (pixels, width) = (@scan.pixels, @scan.width)
   for y in from..to {
-    pixels = tile.lanes_from(@scan.pixels, y * @scan.width + @x)
-    for j in 0..group_size { tile.count_in(edit counts[j], pixels, @lowest | u8(j)) }
+    at = y * width + @x
+    var row = [u8(0); lanes]
+    for k in 0..lanes { row[k] = pixels[at + k] }
+    for j in 0..group_size { tile.count_in(edit counts[j], row, @lowest | u8(j)) }
   }
 
   for j in 0..group_size {
-    for k in 0..lanes { group[j][k] +%= u16(counts[j][k]) *% u16.wrap(copies) }
+    for k in 0..lanes { group[j][k] +%= u16(counts[j][k]) *% u16.wrap(sign) }
+  }
+}
+
+simd fn Rows.add_copies(self, y: Size, copies: Int, edit group: Group) {
+  simd512.enable()
+  hint.no_inline()
+
+  row = tile.lanes_from(@scan.row(y), @x)
+  for j in 0..group_size {
+    for k in 0..lanes {
+      group[j][k] +%= if row[k] >= @lowest | u8(j) { u16.wrap(copies) } else { 0 }
+    }
   }
 }

@@ -66,3 +66,12 @@ test "a flat column doesn't overflow at the largest radius" {
     expect columns.counts_from(255, 0) == [u16(65_535); lanes]
   }
 }
+
+test "totals are exact when every column of a long range gains or loses a pixel" {
+  (upper, lower) = each((u8(0), u8(255)), (u8(255), u8(0)))
+  pixels = List.filled(1000, upper) + List.filled(1000, lower)
+  var columns = Columns(Scan { pixels, width: 1000, height: 2 }, 0)
+  columns.move_to(0)
+  totals = columns.totals(128, 3, 1000)
+  expect totals[0] == 997 * Int(upper > 0) and totals[1] == 997 * Int(lower > 0)
+}

@@ -149,7 +149,7 @@ inline fn gains_above<G: Gain>(entering: Counts, leaving: Counts) -> [G; lanes] 
   for k in 0..lanes { steps[k] = G.wrap(entering[k]).minus(G.wrap(leaving[k])) }
   for k in 0..half { sums[k] = steps[2 * k].plus(steps[2 * k + 1]) }
   for power in 0..5 {
-    earlier = moved_right(sums, 1 << power, G.wrap(0))
+    earlier = tile.moved_right(sums, 1 << power, G.wrap(0))
     for k in 0..half { sums[k] = sums[k].plus(earlier[k]) }
   }
 
@@ -167,7 +167,7 @@ inline fn Corners.running_sums(self, upper: Size, grey: u8) -> (Row, Row) {
   var odd = copy odd_steps, even = [u8(0); lanes]
   @count(upper, grey, edit odd)
   for power in 0..5 {
-    earlier = moved_right(odd, 2 << power, 0)
+    earlier = tile.moved_right(odd, 2 << power, 0)
     for k in 0..lanes { odd[k] +%= earlier[k] }
   }
 
@@ -183,13 +183,4 @@ inline fn Corners.count(self, i: Size, grey: u8, edit counts: Row) {
   tile.count_out(edit counts, @top_right[i], grey)
   tile.count_out(edit counts, @bottom_left[i], grey)
   tile.count_in(edit counts, @top_left[i], grey)
-}
-
-inline fn moved_right<T: Plain, n>(items: [T; n], distance: Size, fill: T) -> [T; n] {
-  var moved = [fill; n]
-  for k in 0..n {
-    moved[k] = if k >= distance { items[k - distance] } else { fill }
-  }
-
-  moved
 }

@@ -89,3 +89,39 @@ pub inline fn sum(counts: Row, width: Size) -> Int {
   for k in 0..lanes { total += kept[k] }
   total
 }
+
+// Moves each item along by a distance, and fills the lanes that it leaves.
+pub inline fn moved_right<T: Plain, n>(items: [T; n], distance: Size, fill: T) -> [T; n] {
+  var moved = [fill; n]
+  for k in 0..n {
+    moved[k] = if k >= distance { items[k - distance] } else { fill }
+  }
+
+  moved
+}
+
+// Adds up each row. Sixteen lanes are added in a byte, so each has to be less than 16.
+pub inline fn row_sums(take rows: Tile) -> [i32; height] {
+  for i in 0..8 { rows[i] = halved(rows[2 * i], rows[2 * i + 1]) }
+  for i in 0..4 { rows[i] = halved(rows[2 * i], rows[2 * i + 1]) }
+  for i in 0..2 { rows[i] = halved(rows[2 * i], rows[2 * i + 1]) }
+  all = halved(rows[0], rows[1])
+
+  var sums = [i32(0); height]
+  for i in 0..height {
+    sums[i] = i32(all[4 * i]) + i32(all[4 * i + 1]) + i32(all[4 * i + 2]) + i32(all[4 * i + 3])
+  }
+
+  sums
+}
+
+// Fits two vectors into one, by adding each four lanes to the next four.
+inline fn halved(first: Row, second: Row) -> Row {
+  var both = [u8(0); 2 * lanes], even = [u8(0); lanes], odd = [u8(0); lanes]
+  for k in 0..lanes { both[k] = first[k] }
+  for k in 0..lanes { both[lanes + k] = second[k] }
+  for k in 0..lanes { even[k] = both[k / 4 * 8 + k % 4] }
+  for k in 0..lanes { odd[k] = both[k / 4 * 8 + k % 4 + 4] }
+  for k in 0..lanes { even[k] +%= odd[k] }
+  even
+}
