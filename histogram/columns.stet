@@ -21,8 +21,8 @@ pub type Counts = [u16; lanes]
 
 type Group = [Counts; group_size]
 
-// A count for each of a tile's rows. The largest windows' counts wrap around to negative numbers.
-pub type Totals = [i32; tile.height]
+// How much a count has grown from the row above a tile to each of its rows.
+pub type Growth = [i32; tile.height]
 
 // Where a group is stored, if it has ever been needed, and the top of the tiles that it's right
 // for.
@@ -72,79 +72,96 @@ pub inline fn Columns.counts_from(edit self, grey: u8, x: Int) -> Counts {
   tile.lanes_from(both.first_items(@scan.width - number * lanes), x - number * lanes)
 }
 
-// Adds up one level of the columns in `from..to`, as they are in each of the tiles' rows. Past
-// either side, the nearest column is repeated.
-pub inline fn Columns.totals(edit self, grey: u8, from: Int, to: Int) -> Totals {
+// Adds up one level of the columns in `from..to`. Past either side, the nearest one is repeated.
+// The largest windows' totals wrap around to negative numbers.
+pub inline fn Columns.total(edit self, grey: u8, from: Int, to: Int) -> i32 {
   width = @scan.width
-  for number in from.clamp(0, width - 1) / lanes..to.clamp(1, width).ceil_div(lanes) {
-    _ = @fresh_slot(grey, number)
+  var total = i32(0)
+  if max(from, 0) < min(to, width) { total = @total_inside(grey, max(from, 0), min(to, width)) }
+  if from < 0 {
+    total +%= @total_inside(grey, 0, 1) *% i32.wrap(min(to, 0) - from)
   }
 
-  var totals = [i32(0); tile.height], start = max(from, 0)
+  if to > width {
+    total +%= @total_inside(grey, width - 1, width) *% i32.wrap(to - max(from, width))
+  }
+
+  total
+}
+
+simd fn Columns.total_inside(edit self, grey: u8, from: Size, to: Size) -> i32 {
+  require from < to <= @scan.width
+
+  simd512.enable()
+
+  var sums = [i32(0); lanes / 2], total = i32(0)
+  for number in from / lanes..to.ceil_div(lanes) {
+    slot = @fresh_slot(grey, number)
+    counts = @groups[slot][grey % group_size]
+    inside = lane_mask(from - number * lanes, to - number * lanes)
+    var kept = [u16(0); lanes]
+    for k in 0..lanes {
+      kept[k] = if (inside >> k) & 1 == 1 { counts[k] } else { 0 }
+    }
+
+    for k in 0..lanes / 2 { sums[k] +%= i32(kept[2 * k]) + i32(kept[2 * k + 1]) }
+  }
+
+  for k in 0..lanes / 2 { total +%= sums[k] }
+  total
+}
+
+// Returns how much that total has grown by each of the tiles' rows.
+pub inline fn Columns.growth(self, grey: u8, from: Int, to: Int) -> Growth {
+  width = @scan.width
+  var growth = [i32(0); tile.height], start = max(from, 0)
   while start < min(to, width) {
     end = min(start.round_down(lanes) + max_blocks * lanes, min(to, width))
-    @add_columns(grey, start, end, 1, edit totals)
+    @add_growth(grey, start, end, 1, edit growth)
     start = end
   }
 
-  if from < 0 { @add_columns(grey, 0, 1, min(to, 0) - from, edit totals) }
+  if from < 0 { @add_growth(grey, 0, 1, min(to, 0) - from, edit growth) }
   if to > width {
-    @add_columns(grey, width - 1, width, to - max(from, width), edit totals)
+    @add_growth(grey, width - 1, width, to - max(from, width), edit growth)
   }
 
-  totals
+  growth
 }
 
 // Each block changes a lane by at most 1, so one that starts at this number stays below 16.
 const max_blocks = 7
 
-// The columns have to be up to date already, since a call would push the sums out of their
-// registers.
-simd fn Columns.add_columns(
-  self,
-  grey: u8,
-  from: Size,
-  to: Size,
-  copies: Int,
-  edit totals: Totals,
-) {
+simd fn Columns.add_growth(self, grey: u8, from: Size, to: Size, copies: Int, edit growth: Growth) {
   require from < to <= @scan.width, to.ceil_div(lanes) - from / lanes <= max_blocks
 
   simd512.enable()
   hint.no_inline()
 
-  var above = [i32(0); lanes / 2], changes = [[u8(max_blocks); lanes]; tile.height]
+  var changes = [[u8(max_blocks); lanes]; tile.height]
   for number in from / lanes..to.ceil_div(lanes) {
-    block = @blocks[number]
-    counts = @groups[block.entries[grey / group_size].slot][grey % group_size]
-    inside = lane_mask(from - number * lanes, to - number * lanes)
-
     // A column outside the range is counted from 0, so that what enters it cancels what leaves.
-    var least = [u8(0); lanes], kept = [u16(0); lanes]
+    inside = lane_mask(from - number * lanes, to - number * lanes)
+    var least = [u8(0); lanes]
     for k in 0..lanes {
       least[k] = if (inside >> k) & 1 == 1 { grey } else { 0 }
     }
 
-    for k in 0..lanes {
-      kept[k] = if (inside >> k) & 1 == 1 { counts[k] } else { 0 }
-    }
-
-    for k in 0..lanes / 2 { above[k] += i32(kept[2 * k]) + i32(kept[2 * k + 1]) }
+    block = @blocks[number]
     for i in 0..tile.height {
       for k in 0..lanes { changes[i][k] +%= u8(block.entering[i][k] >= least[k]) }
       for k in 0..lanes { changes[i][k] -%= u8(block.leaving[i][k] >= least[k]) }
     }
   }
 
-  var total = i32(0), gains = tile.row_sums(changes)
-  for k in 0..lanes / 2 { total +%= above[k] }
-  for i in 0..tile.height { gains[i] -= max_blocks * lanes }
+  var sums = tile.row_sums(changes)
+  for i in 0..tile.height { sums[i] -= max_blocks * lanes }
   for power in 0..4 {
-    earlier = tile.moved_right(gains, 1 << power, 0)
-    for i in 0..tile.height { gains[i] +%= earlier[i] }
+    earlier = tile.moved_right(sums, 1 << power, 0)
+    for i in 0..tile.height { sums[i] +%= earlier[i] }
   }
 
-  for i in 0..tile.height { totals[i] +%= (total +% gains[i]) *% i32.wrap(copies) }
+  for i in 0..tile.height { growth[i] +%= sums[i] *% i32.wrap(copies) }
 }
 
 // Returns a bit for each lane that's in `from..to`.

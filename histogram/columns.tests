@@ -52,9 +52,10 @@ test "totals add up any range of columns, in each row of a tile" (
 
   var columns = Columns(scan, radius)
   columns.move_to(top)
-  for i, total in columns.totals(grey, from, to) {
+  total = columns.total(grey, from, to)
+  for i, growth in columns.growth(grey, from, to) {
     counts = List.filled_by(to - from, k => column_count(scan, radius, grey, from + k, top + i))
-    expect total == counts.sum()
+    expect total + growth == counts.sum()
   }
 }
 
@@ -72,6 +73,7 @@ test "totals are exact when every column of a long range gains or loses a pixel"
   pixels = List.filled(1000, upper) + List.filled(1000, lower)
   var columns = Columns(Scan { pixels, width: 1000, height: 2 }, 0)
   columns.move_to(0)
-  totals = columns.totals(128, 3, 1000)
-  expect totals[0] == 997 * Int(upper > 0) and totals[1] == 997 * Int(lower > 0)
+  expect columns.total(128, 3, 1000) == 997 * Int(upper > 0)
+  growth = columns.growth(128, 3, 1000)
+  expect growth[0] == 0 and growth[1] == if lower > 0 { 997 } else { -997 }
 }

@@ -57,6 +57,9 @@ pub i32 is Gain {
   inline fn minus(self, other: i32) -> i32 { self -% other }
 }
 
+// The gain at each pixel of a row, with the even columns' first and then the odd ones'.
+pub type Gains<G: Gain> = [G; lanes]
+
 // At most, each step adds a full column and takes away an empty one.
 pub fn largest_gain(radius: Radius) -> Int { width * window_side(radius) + bias * tile.height }
 
@@ -105,18 +108,17 @@ pub inline fn unweave(edit medians: Tile) {
   }
 }
 
-// Raises each pixel whose median is at least `grey`, and returns their number. `entering` and
-// `leaving` are the columns of each step in the row above the tile. The shortfalls start as those
-// of the windows just left of the tile, and end as those of its last column.
+// Raises each pixel whose median is at least `grey`, and returns their number. The gains start as
+// those of the row above the tile, and end as those of its last row. The shortfalls start as those
+// of the windows just left of it, and end as those of its last column.
 pub inline fn across<G: Gain>(
   corners: Corners,
-  entering: Counts,
-  leaving: Counts,
   grey: u8,
+  edit edge_gains: Gains<G>,
   edit shortfalls: Shortfalls,
   edit medians: Tile,
 ) -> Int {
-  var gains = gains_above<G>(entering, leaving), reached = [u8(0); lanes]
+  var gains = copy edge_gains, reached = [u8(0); lanes]
   var limits = [G.wrap(0); tile.height], last_gains = [G.wrap(0); tile.height]
   for i in 0..tile.height { shortfalls[i] +%= i32(bias * (i + 1)) }
   for i in 0..tile.height { limits[i] = G.nearest(shortfalls[i]) }
@@ -135,16 +137,20 @@ pub inline fn across<G: Gain>(
         reached[k] = if gains[k] > limits[i] { reached[k] +% 1 } else { reached[k] }
       }
 
-      last_gains[i] = gains[(width - 1) / 2]
+      last_gains[i] = last_gain(gains)
     }
   }
 
   for i in 0..tile.height { shortfalls[i] -%= last_gains[i].value() }
+  for k in 0..lanes { edge_gains[k] = gains[k].minus(G.wrap(bias * tile.height)) }
   tile.sum(reached, width)
 }
 
-// Returns the running sums of the steps in the row above a tile, with the even columns' first.
-inline fn gains_above<G: Gain>(entering: Counts, leaving: Counts) -> [G; lanes] {
+// The gain in a tile's last column.
+pub inline fn last_gain<G: Gain>(gains: Gains<G>) -> G { gains[(width - 1) / 2] }
+
+// Returns a row's gains, from the columns that enter and leave at each step.
+pub inline fn gains_from<G: Gain>(entering: Counts, leaving: Counts) -> Gains<G> {
   var steps = [G.wrap(0); lanes], sums = [G.wrap(0); half], gains = [G.wrap(0); lanes]
   for k in 0..lanes { steps[k] = G.wrap(entering[k]).minus(G.wrap(leaving[k])) }
   for k in 0..half { sums[k] = steps[2 * k].plus(steps[2 * k + 1]) }

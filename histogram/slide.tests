@@ -11,7 +11,8 @@ fn check_steepest<G: Gain>(side: Int, is_rising: Bool, shortfall: Int) {
   (entering, leaving) = if is_rising { (full, empty) } else { (empty, full) }
   var shortfalls = [i32(shortfall); tile.height], medians = tile.blank()
   corners = steepest_corners(is_rising)
-  reached = across<G>(corners, entering, leaving, 9, edit shortfalls, edit medians)
+  var gains = gains_from<G>(entering, leaving)
+  reached = across<G>(corners, 9, edit gains, edit shortfalls, edit medians)
   unweave(edit medians)
 
   var expected = 0
@@ -26,6 +27,7 @@ fn check_steepest<G: Gain>(side: Int, is_rising: Bool, shortfall: Int) {
   }
 
   expect reached == expected
+  expect last_gain(gains).value() == width * if is_rising { side } else { -side }
 }
 
 test "the steepest steps don't overflow, at the largest radius for each type" {

@@ -4,25 +4,37 @@
 // otherwise stays where it was last used. When it's needed again it catches up, or is added up
 // afresh if that's less work. Neither costs more than the steps that it missed, apart from its
 // first use in a row. So a pixel takes at most a fixed amount of work, whatever the radius is.
+//
+// Sliding across a tile also moves the window's steps down to the tile's last row. They're kept as
+// a lid for the tile below, which then needn't bring its columns up to date.
 
 import cpu/simd512
 import ./columns { Columns }
 import ./scan { Radius, Scan, window_area }
 import ./search { Windows }
-import ./slide { Corners, Gain, Shortfalls }
+import ./slide { Corners, Gain, Gains, Shortfalls }
 import ./tile { Tile }
 
-// The windows of the tile whose left edge is at x.
+// One level of the windows just left of the tile at x. `corner` is the shortfall one row higher.
+data Side { shortfalls: Shortfalls, corner: i32, x: Int }
+
+// One level of the windows just above the tile at `top`. `corner` is the shortfall to their left.
+data Lid<G: Gain> { gains: Gains<G>, corner: i32, grey: u8, top: Int }
+
+// A tile leaves this many levels for the one below it, which mostly needs the same ones. The number
+// is odd so that the coarse levels don't all take the same place.
+const lid_count = 61
+
+// The windows of the tile at (x, top).
 type Slider<G: Gain> {
   corners: Corners,
   medians: Tile,
-
-  // For each level, the shortfalls of the windows just left of some tile, and that tile's x.
-  parked: [Shortfalls; 256],
-  parked_at: [Int; 256],
+  sides: [Side; 256],
+  lids: List<Lid<G>>,
   columns: Columns,
   radius: Radius,
   x: Size,
+  top: Size,
 }
 
 // Fills a band whose first row is `top`.
@@ -31,20 +43,24 @@ pub simd fn filter_band<G: Gain>(scan: Scan, radius: Radius, top: Size, edit ban
 
   simd512.enable()
 
+  // Level 0 is never asked for.
+  no_lid = Lid<G> { gains: [G.wrap(0); tile.lanes], corner: 0, grey: 0, top: 0 }
   var slider = Slider<G> {
     corners: Corners(),
     medians: tile.blank(),
-    parked: [[i32(0); tile.height]; 256],
-    parked_at: [0; 256],
+    sides: [Side { shortfalls: [i32(0); tile.height], corner: 0, x: 0 }; 256],
+    lids: List.filled(scan.width.ceil_div(slide.width) * lid_count, no_lid),
     columns: Columns(scan, radius),
     radius,
     x: 0,
+    top,
   }
 
   var first_guess = scan.row(top)[0]
   for y in 0..band.size / scan.width by tile.height {
     slider.columns.move_to(top + y)
-    slider.parked_at.fill(-radius - 1)  // That's too far back to be reused.
+    slider.top = top + y
+    for edit side in slider.sides { side.x = -radius - 1 }  // That's too far back to be reused.
 
     // A tile's spare lane is written too, and then the next tile covers it.
     var guess = first_guess
@@ -70,26 +86,67 @@ Slider<G: Gain> is Windows {
 simd fn Slider.slide_level(edit self, grey: u8) -> Int {
   simd512.enable()
 
-  if @parked_at[grey] != @x { @catch_up(grey) }
-  @parked_at[grey] = @x + slide.width
+  edit side = @sides[grey]
+  edit lid = @lids[@x / slide.width * lid_count + grey % lid_count]
+  has_lid = lid.grey == grey and lid.top == @top
+  if side.x != @x {
+    corner = if has_lid { lid.corner } else { corner_at(edit @columns, side, @radius, grey, @x) }
+    side.move_to(@columns, @radius, grey, @x, corner)
+  }
 
-  entering = @columns.counts_from(grey, @x + @radius)
-  leaving = @columns.counts_from(grey, @x - @radius - 1)
-  slide.across<G>(@corners, entering, leaving, grey, edit @parked[grey], edit @medians)
+  if not has_lid {
+    read_gains<G>(edit @columns, @radius, grey, @x, edit lid.gains)
+  }
+
+  // The slide leaves what the tiles to the right and below will start from.
+  (side.x, side.corner) = (@x + slide.width, side.corner -% slide.last_gain(lid.gains).value())
+  (lid.grey, lid.top, lid.corner) = (grey, @top + tile.height, side.shortfalls[tile.height - 1])
+  slide.across<G>(@corners, grey, edit lid.gains, edit side.shortfalls, edit @medians)
 }
 
-// Brings a level to the windows just left of this tile.
-simd fn Slider.catch_up(edit self, grey: u8) {
+simd fn read_gains<G: Gain>(
+  edit columns: Columns,
+  radius: Radius,
+  grey: u8,
+  x: Size,
+  edit gains: Gains<G>,
+) {
   simd512.enable()
 
-  (x, radius, was) = (@x, @radius, @parked_at[grey])
-  edit shortfalls = @parked[grey]
-  if x - was > radius {
-    counts = @columns.totals(grey, x - radius - 1, x + radius)
-    for i in 0..tile.height { shortfalls[i] = i32(window_area(radius) / 2) -% counts[i] }
-  } else {
-    entered = @columns.totals(grey, was + radius, x + radius)
-    left = @columns.totals(grey, was - radius - 1, x - radius - 1)
-    for i in 0..tile.height { shortfalls[i] = shortfalls[i] -% entered[i] +% left[i] }
+  entering = columns.counts_from(grey, x + radius)
+  leaving = columns.counts_from(grey, x - radius - 1)
+  gains = slide.gains_from<G>(entering, leaving)
+}
+
+// Returns the shortfall of the window that's just above and left of the tile at x.
+fn corner_at(edit columns: Columns, side: Side, radius: Radius, grey: u8, x: Size) -> i32 {
+  (left, right) = (x - radius - 1, x + radius)
+  missed = x - side.x
+  if missed > radius {
+    return i32(window_area(radius) / 2) -% columns.total(grey, left, right)
   }
+
+  side.corner
+    -% columns.total(grey, right - missed, right)
+    +% columns.total(grey, left - missed, left)
+}
+
+// Brings a level to the tile at x, whose corner is known.
+simd fn Side.move_to(edit self, columns: Columns, radius: Radius, grey: u8, x: Size, corner: i32) {
+  simd512.enable()
+
+  (left, right) = (x - radius - 1, x + radius)
+  missed = x - @x
+  if missed > radius {
+    growth = columns.growth(grey, left, right)
+    for i in 0..tile.height { @shortfalls[i] = corner -% growth[i] }
+  } else {
+    entered = columns.growth(grey, right - missed, right)
+    gone = columns.growth(grey, left - missed, left)
+    for i in 0..tile.height {
+      @shortfalls[i] +%= corner -% @corner -% entered[i] +% gone[i]
+    }
+  }
+
+  (@corner, @x) = (corner, x)
 }

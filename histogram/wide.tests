@@ -1,4 +1,5 @@
 import random
+import ../tests/plain
 
 // Filters a scan of one row. Each window is that row's pixels several times over, so it has the
 // same median as they do.
@@ -27,4 +28,19 @@ test "a level is right again after the median has been away, for any distance" {
       expect found == around.sorted()[radius]
     }
   }
+}
+
+// Levels come and go from tile to tile, so each is met with and without a lid, and with its side
+// just to the left, some way back, or too far back.
+test "a patchwork of many tiles matches a plain count" (seed: u32) {
+  (width, height) = (400, 70)
+  var rng = random.new(seed), output = List.filled(width * height, u8(0))
+  radius = [11, 30, 64, 130][rng.below(4)]
+  shades = List.filled_by(64, _ => [20, 81, 142][rng.below(3)])
+  pixels = List.filled_by(width * height, i => {
+    u8(shades[i / width / 20 * 8 + i % width / 50] + rng.below(6))
+  })
+
+  filter_band<i16>(Scan { pixels, width, height }, radius, 0, edit output)
+  expect output == plain.slid_medians(pixels, width, height, radius)
 }

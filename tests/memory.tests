@@ -16,7 +16,9 @@ test "a narrow window takes no memory for its columns" {
 
 // Here each window's medians are within a few greys of the middle.
 test "a wider window takes memory only for the levels that it needs" {
-  for radius in [127, 128, max_radius] { expect bytes_used(1000, 8, radius) <= 272 * 1000 }
+  for (radius, per_column) in [(127, 272), (128, 272), (max_radius, 544)] {
+    expect bytes_used(1000, 8, radius) <= per_column * 1000
+  }
 }
 
 test "a taller scan takes no more memory, once it has all sixteen bands" {

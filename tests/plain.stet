@@ -29,6 +29,10 @@ pub fn by_counting(pixels: [u8], width: Int, height: Int, radius: Int, x: Int, y
     }
   }
 
+  middle_of(counts, radius)
+}
+
+fn middle_of(counts: [Int; 256], radius: Int) -> u8 {
   var seen = 0
   for grey, count in counts {
     seen += count
@@ -54,4 +58,33 @@ pub fn counted_medians(pixels: [u8], width: Int, height: Int, radius: Int) -> Li
   require pixels.size == width * height
 
   List.filled_by(pixels.size, i => by_counting(pixels, width, height, radius, i % width, i / width))
+}
+
+// The same, for a scan that's too large to count each window of. It keeps one 256-bin histogram,
+// and exchanges a column of pixels at each step along a row.
+pub fn slid_medians(pixels: [u8], width: Int, height: Int, radius: Int) -> List<u8> {
+  require pixels.size == width * height
+
+  var medians = List<u8>()
+  for y in 0..height {
+    down = repeats(height, y, radius)
+    rows = List.filled_by(height, row => row).filter(row => down[row] > 0)
+    var counts = [0; 256]
+    for column, copies in repeats(width, 0, radius) {
+      if copies == 0 { break }
+      for row in rows {
+        counts[Int(pixels[row * width + column])] += down[row] * copies
+      }
+    }
+
+    for x in 0..width {
+      medians.push(middle_of(counts, radius))
+      for row in rows {
+        counts[Int(pixels[row * width + max(x - radius, 0)])] -= down[row]
+        counts[Int(pixels[row * width + min(x + radius + 1, width - 1)])] += down[row]
+      }
+    }
+  }
+
+  medians
 }
