@@ -2,50 +2,49 @@
 // just above a row of tiles.
 //
 // Level g of a histogram counts the pixels whose grey is at least g. A level is only brought up to
-// date when it's asked for, along with three neighbors and for a block of 64 columns at once. It
+// date when it's asked for, along with seven neighbors and for a block of 64 columns at once. It
 // catches up on the rows that it missed, or is counted afresh if that's less work. Neither costs
 // more than following every row would have, apart from its first use in a band.
 
+import arrays
 import hint
 import cpu/simd512
-import ./scan { Radius, Scan }
-import ./tile { Tile, lanes }
+import ./marks
+import ./scan { Level, Radius, Scan }
+import ./tile { Row, Tile, lanes }
 
-// Neighboring levels are usually needed together, and counting four of them takes about as long as
-// fetching the pixels does.
-const group_size = 4
+// Neighboring levels are usually needed together, and eight cost little more to count than one.
+const group_size = marks.level_count
 const group_count = 256 / group_size
 
 // One level of 64 columns. Counts wrap, but the tallest window has only 65,535 rows.
 pub type Counts = [u16; lanes]
 
-type Group = [Counts; group_size]
+inline fn group_of(grey: Level) -> Int { (grey - 1) / group_size }
+
+inline fn place_of(grey: Level) -> Int { (grey - 1) % group_size }
 
 // How much a count has grown from the row above a tile to each of its rows.
 pub type Growth = [i32; tile.height]
 
-// Where a group is stored, if it has ever been needed, and the top of the tiles that it's right
-// for.
-data Entry { slot: Int, top: Int }
+// Some levels of 64 columns, and the top of the tiles that they're right for. A block seldom needs
+// more than a few of its groups, so the others have no levels stored.
+type Group { levels: List<Counts>, top: Int } where levels.size == 0 or levels.size == group_size
 
 // The pixels that enter and leave 64 columns on their way down the tiles, and their levels.
-type Block { entering: Tile, leaving: Tile, entries: [Entry; group_count] }
+type Block { entering: Tile, leaving: Tile, groups: [Group; group_count] }
 
-pub type Columns {
-  scan: Scan,
-  radius: Radius,
-  top: Size,
-  blocks: List<Block>,
-
-  // A block seldom needs more than a few of its groups, so they're only stored once they're used.
-  groups: List<Group>,
-} where blocks.size == scan.width.ceil_div(lanes)
+pub type Columns { scan: Scan, radius: Radius, top: Size, blocks: List<Block> }
+  where blocks.size == scan.width.ceil_div(lanes)
 
 pub fn Columns.new(scan: Scan, radius: Radius) -> Columns {
-  unused = Entry { slot: -1, top: -radius - 1 }
-  block = Block { entering: tile.blank(), leaving: tile.blank(), entries: [unused; group_count] }
-  blocks = List.filled(scan.width.ceil_div(lanes), block)
-  Columns { scan, radius, top: 0, blocks, groups: [] }
+  blocks = List.filled_by(scan.width.ceil_div(lanes), _ => Block {
+    entering: tile.blank(),
+    leaving: tile.blank(),
+    groups: arrays.filled_by(_ => Group { levels: [], top: 0 }),
+  })
+
+  Columns { scan, radius, top: 0, blocks }
 }
 
 // Moves down to the tiles whose first row is `top`.
@@ -60,21 +59,20 @@ pub simd fn Columns.move_to(edit self, top: Size) {
 }
 
 // Returns one level of the columns from x onward. Past either side, the nearest one is repeated.
-pub inline fn Columns.counts_from(edit self, grey: u8, x: Int) -> Counts {
+pub inline fn Columns.counts_from(edit self, grey: Level, x: Int) -> Counts {
   last = @scan.width - 1
   number = x.clamp(0, last) / lanes
-  left = @fresh_slot(grey, number)
-  right = @fresh_slot(grey, (x + lanes - 1).clamp(0, last) / lanes)
-
   var both = [u16(0); 2 * lanes]
-  for k in 0..lanes { both[k] = @groups[left][grey % group_size][k] }
-  for k in 0..lanes { both[lanes + k] = @groups[right][grey % group_size][k] }
+  left = @level(grey, number)
+  for k in 0..lanes { both[k] = left[k] }
+  right = @level(grey, (x + lanes - 1).clamp(0, last) / lanes)
+  for k in 0..lanes { both[lanes + k] = right[k] }
   tile.lanes_from(both.first_items(@scan.width - number * lanes), x - number * lanes)
 }
 
 // Adds up one level of the columns in `from..to`. Past either side, the nearest one is repeated.
 // The largest windows' totals wrap around to negative numbers.
-pub inline fn Columns.total(edit self, grey: u8, from: Int, to: Int) -> i32 {
+pub inline fn Columns.total(edit self, grey: Level, from: Int, to: Int) -> i32 {
   width = @scan.width
   var total = i32(0)
   if max(from, 0) < min(to, width) { total = @total_inside(grey, max(from, 0), min(to, width)) }
@@ -89,15 +87,14 @@ pub inline fn Columns.total(edit self, grey: u8, from: Int, to: Int) -> i32 {
   total
 }
 
-simd fn Columns.total_inside(edit self, grey: u8, from: Size, to: Size) -> i32 {
+simd fn Columns.total_inside(edit self, grey: Level, from: Size, to: Size) -> i32 {
   require from < to <= @scan.width
 
   simd512.enable()
 
   var sums = [i32(0); lanes / 2], total = i32(0)
   for number in from / lanes..to.ceil_div(lanes) {
-    slot = @fresh_slot(grey, number)
-    counts = @groups[slot][grey % group_size]
+    counts = @level(grey, number)
     inside = lane_mask(from - number * lanes, to - number * lanes)
     var kept = [u16(0); lanes]
     for k in 0..lanes {
@@ -112,7 +109,7 @@ simd fn Columns.total_inside(edit self, grey: u8, from: Size, to: Size) -> i32 {
 }
 
 // Returns how much that total has grown by each of the tiles' rows.
-pub inline fn Columns.growth(self, grey: u8, from: Int, to: Int) -> Growth {
+pub inline fn Columns.growth(self, grey: Level, from: Int, to: Int) -> Growth {
   width = @scan.width
   var growth = [i32(0); tile.height], start = max(from, 0)
   while start < min(to, width) {
@@ -132,7 +129,14 @@ pub inline fn Columns.growth(self, grey: u8, from: Int, to: Int) -> Growth {
 // Each block changes a lane by at most 1, so one that starts at this number stays below 16.
 const max_blocks = 7
 
-simd fn Columns.add_growth(self, grey: u8, from: Size, to: Size, copies: Int, edit growth: Growth) {
+simd fn Columns.add_growth(
+  self,
+  grey: Level,
+  from: Size,
+  to: Size,
+  copies: Int,
+  edit growth: Growth,
+) {
   require from < to <= @scan.width, to.ceil_div(lanes) - from / lanes <= max_blocks
 
   simd512.enable()
@@ -171,93 +175,105 @@ inline fn lane_mask(from: Int, to: Int) -> u64 {
   (u64.max_value() <<% max(from, 0)) & (u64.max_value() >> max(lanes - to, 0))
 }
 
-// Brings a level of one block up to date, and returns where its group is.
-inline fn Columns.fresh_slot(edit self, grey: u8, number: Size) -> Int {
+// Brings a level of one block up to date, and returns it.
+inline fn Columns.level(edit self, grey: Level, number: Size) -> Counts {
   require number < @blocks.size
 
-  if @blocks[number].entries[grey / group_size].top != @top { @update(grey, number) }
-  @blocks[number].entries[grey / group_size].slot
+  edit group = @blocks[number].groups[group_of(grey)]
+  if group.levels.is_empty() or group.top != @top {
+    rows = Rows { scan: @scan, x: number * lanes, base: u8(group_of(grey) * group_size) }
+    group.move_to(@top, @radius, rows)
+  }
+
+  group.levels[place_of(grey)]
 }
 
-simd fn Columns.update(edit self, grey: u8, number: Size) {
-  require number < @blocks.size
+simd fn Group.move_to(edit self, top: Size, radius: Radius, rows: Rows) {
+  claim @levels.size == group_size
 
   simd512.enable()
 
-  edit entry = @blocks[number].entries[grey / group_size]
-  if entry.slot < 0 {
-    entry.slot = @groups.size
-    @groups.push([[u16(0); lanes]; group_size])
-  }
-
-  edit group = @groups[entry.slot]
-  (top, radius, was) = (@top, @radius, entry.top)
-  rows = Rows { scan: @scan, x: number * lanes, lowest: grey.round_down(group_size) }
-  if top - was > radius {
-    group = [[u16(0); lanes]; group_size]
-    rows.add(top - radius - 1, top + radius, 1, edit group)
+  if @levels.is_empty() or top - @top > radius {
+    @levels.clear()
+    @levels.grow_to(group_size, [u16(0); lanes])
+    rows.add(top - radius - 1, top + radius, 1, edit @levels)
   } else {
-    rows.add(was + radius, top + radius, 1, edit group)
-    rows.add(was - radius - 1, top - radius - 1, -1, edit group)
+    rows.add(@top + radius, top + radius, 1, edit @levels)
+    rows.add(@top - radius - 1, top - radius - 1, -1, edit @levels)
   }
 
-  entry.top = top
+  @top = top
 }
 
-// The rows of the block that starts at x, to be counted for the group that starts at `lowest`.
-data Rows { scan: Scan, x: Size, lowest: u8 }
+// The rows of the block that starts at x, to be counted for the group that's just above `base`.
+data Rows { scan: Scan, x: Size, base: u8 }
 
 // Adds the rows in `from..to`, or subtracts them if the sign is -1. An edge row is counted once for
 // all of its repeats, so a radius costs nothing beyond the scan.
-inline fn Rows.add(self, from: Int, to: Int, sign: Int, edit group: Group) {
+inline fn Rows.add(self, from: Int, to: Int, sign: Int, edit levels: [Counts]) {
   height = @scan.height
 
   // A block's spare lanes run on into the rows below it, and the scan's last rows have too few.
   padded_from = if @scan.width >= lanes { height - 1 } else { max(height - lanes, 0) }
   end = min(to, padded_from)
   for start in max(from, 0)..end by max_run {
-    @add_run(start, min(start + max_run, end), sign, edit group)
+    @add_run(start, min(start + max_run, end), sign, edit levels)
   }
 
-  for y in max(from, padded_from)..min(to, height) { @add_copies(y, sign, edit group) }
-  if from < 0 { @add_copies(0, sign * (min(to, 0) - from), edit group) }
+  for y in max(from, padded_from)..min(to, height) { @add_copies(y, sign, edit levels) }
+  if from < 0 { @add_copies(0, sign * (min(to, 0) - from), edit levels) }
   if to > height {
-    @add_copies(height - 1, sign * (to - max(from, height)), edit group)
+    @add_copies(height - 1, sign * (to - max(from, height)), edit levels)
   }
 }
 
-// This many rows can be counted in bytes.
-const max_run = 255
+// This many rows can be counted in bytes, and eight at a time.
+const max_run = 248
+
+// The processor doesn't follow a stride as long as a row, so it's asked to fetch this far ahead.
+const rows_ahead = 32
 
 // A call in here would push the counts out of their registers.
-simd fn Rows.add_run(self, from: Size, to: Size, sign: Int, edit group: Group) {
-  require to - from <= max_run
+simd fn Rows.add_run(self, from: Size, to: Size, sign: Int, edit levels: [Counts]) {
+  require to - from <= max_run, levels.size == group_size
 
   simd512.enable()
   hint.no_inline()
 
-  var counts = [[u8(0); lanes]; group_size]
-  (pixels, width) = (@scan.pixels, @scan.width)
-  for y in from..to {
-    at = y * width + @x
-    var row = [u8(0); lanes]
-    for k in 0..lanes { row[k] = pixels[at + k] }
-    for j in 0..group_size { tile.count_in(edit counts[j], row, @lowest | u8(j)) }
+  var digits = [[u8(0); lanes]; 8]
+  rest = to - (to - from) % 8
+  for y in from..rest by 8 {
+    var rows = [[u8(0); lanes]; 8]
+    for i in 0..8 { rows[i] = @marks_in(y + i) }
+    marks.add_eight(edit digits, rows)
   }
 
+  for y in rest..to { marks.add_one(edit digits, @marks_in(y)) }
+  counts = marks.by_level(digits)
   for j in 0..group_size {
-    for k in 0..lanes { group[j][k] +%= u16(counts[j][k]) *% u16.wrap(sign) }
+    for k in 0..lanes { levels[j][k] +%= u16(counts[j][k]) *% u16.wrap(sign) }
   }
 }
 
-simd fn Rows.add_copies(self, y: Size, copies: Int, edit group: Group) {
+inline fn Rows.marks_in(self, y: Size) -> Row {
+  at = y * @scan.width + @x
+  var pixels = [u8(0); lanes]
+  for k in 0..lanes { pixels[k] = @scan.pixels[at + k] }
+
+  @scan.pixels.prefetch(at + lanes - 1 + rows_ahead * @scan.width)
+  marks.of(pixels, @base)
+}
+
+simd fn Rows.add_copies(self, y: Size, copies: Int, edit levels: [Counts]) {
+  require levels.size == group_size
+
   simd512.enable()
   hint.no_inline()
 
   row = tile.lanes_from(@scan.row(y), @x)
   for j in 0..group_size {
     for k in 0..lanes {
-      group[j][k] +%= if row[k] >= @lowest | u8(j) { u16.wrap(copies) } else { 0 }
+      levels[j][k] +%= if row[k] > @base | u8(j) { u16.wrap(copies) } else { 0 }
     }
   }
 }

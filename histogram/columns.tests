@@ -41,7 +41,7 @@ test "totals add up any range of columns, in each row of a tile" (
   width: Width,
   height: Height,
   radius: SmallRadius,
-  grey: u8,
+  grey: Level,
   seed: u32,
 ) {
   var rng = random.new(seed)

@@ -6,7 +6,7 @@
 // histograms, and so few columns that adding them up takes fewer steps than sliding does.
 
 import cpu/simd512
-import ./scan { Scan }
+import ./scan { Level, Scan }
 import ./search { Windows }
 import ./tile { Row, Tile, lanes }
 
@@ -51,7 +51,7 @@ Patch is Windows {
   inline fn size(self) -> Int { tile.height * tile_width(@radius) }
 
   // Lanes can only be moved quickly by a fixed distance, so each radius has its own machine code.
-  fn raise_to(edit self, grey: u8) -> Int {
+  fn raise_to(edit self, grey: Level) -> Int {
     match @radius {
       1 => raise<1>(@pixels, grey, edit @medians)
       2 => raise<2>(@pixels, grey, edit @medians)
@@ -67,7 +67,7 @@ Patch is Windows {
   }
 }
 
-simd fn raise<radius>(pixels: Pixels, grey: u8, edit medians: Tile) -> Int {
+simd fn raise<radius>(pixels: Pixels, grey: Level, edit medians: Tile) -> Int {
   simd512.enable()
 
   half = u8(scan.window_area(radius) / 2)

@@ -7,6 +7,9 @@ pub const max_radius = 32_767
 
 pub type Radius = Int where 0 <= it <= max_radius
 
+// A level of a histogram counts the pixels whose grey is at least this. They're all at least 0.
+pub type Level = u8 where it > 0
+
 // The pixels are borrowed, so nothing that's given a Scan can change them.
 pub data Scan { pixels: [u8], width: Size, height: Size }
   where width > 0, height > 0, pixels.size == width * height

@@ -6,6 +6,8 @@
 // reached by the same number of medians, there are none between them, and the levels there are
 // never counted.
 
+import ./scan { Level }
+
 // Every sixteenth level is a coarse one, and those in between are fine.
 const bin_size = 16
 
@@ -14,11 +16,11 @@ pub trait Windows {
   size(self) -> Int
 
   // Raises each pixel whose median is at least `grey` to at least that, and returns their number.
-  raise_to(edit self, grey: u8) -> Int
+  raise_to(edit self, grey: Level) -> Int
 }
 
 // A grey, and the number of medians that are at least that.
-data Level { grey: Int where 0 <= it <= 256, reached: Int }
+data Trial { grey: Int where 0 <= it <= 256, reached: Int }
 
 // Raises each pixel from 0 to its median. Any guess will do, but one of the medians is quickest. No
 // level is tried twice.
@@ -28,7 +30,7 @@ pub fn settle<W: Windows>(edit windows: W, guess: u8) {
   settle_below(edit windows, start)
 }
 
-fn settle_above<W: Windows>(edit windows: W, start: Level) {
+fn settle_above<W: Windows>(edit windows: W, start: Trial) {
   // In most tiles, the medians are a run of greys with no gap in it.
   var level = start
   while level.reached > 0 and level.grey < 256 {
@@ -45,7 +47,7 @@ fn settle_above<W: Windows>(edit windows: W, start: Level) {
   }
 }
 
-fn settle_below<W: Windows>(edit windows: W, start: Level) {
+fn settle_below<W: Windows>(edit windows: W, start: Trial) {
   var level = start
   while level.reached < windows.size() and level.grey > 0 {
     above = level
@@ -61,7 +63,7 @@ fn settle_below<W: Windows>(edit windows: W, start: Level) {
 }
 
 // Tries the fine levels that are needed inside one coarse bin.
-fn settle_between<W: Windows>(edit windows: W, low: Level, high: Level) {
+fn settle_between<W: Windows>(edit windows: W, low: Trial, high: Trial) {
   decreases high.grey - low.grey
 
   if low.reached == high.reached or high.grey - low.grey < 2 { return }
@@ -70,7 +72,7 @@ fn settle_between<W: Windows>(edit windows: W, low: Level, high: Level) {
   settle_between(edit windows, middle, high)
 }
 
-inline fn try_level<W: Windows>(edit windows: W, grey: Int) -> Level {
+inline fn try_level<W: Windows>(edit windows: W, grey: Int) -> Trial {
   require 0 <= grey <= 256
 
   reached = match grey {
@@ -79,5 +81,5 @@ inline fn try_level<W: Windows>(edit windows: W, grey: Int) -> Level {
     else => windows.raise_to(u8(grey))
   }
 
-  Level { grey, reached }
+  Trial { grey, reached }
 }

@@ -4,7 +4,7 @@ type Known { medians: List<u8>, pixels: List<u8>, tried: List<u8> = [] }
 Known is Windows {
   fn size(self) -> Int { @medians.size }
 
-  fn raise_to(edit self, grey: u8) -> Int {
+  fn raise_to(edit self, grey: Level) -> Int {
     @tried.push(grey)
     for i, median in @medians {
       if median >= grey { @pixels[i] = max(@pixels[i], grey) }

@@ -10,7 +10,7 @@
 
 import cpu/simd512
 import ./columns { Columns }
-import ./scan { Radius, Scan, window_area }
+import ./scan { Level, Radius, Scan, window_area }
 import ./search { Windows }
 import ./slide { Corners, Gain, Gains, Shortfalls }
 import ./tile { Tile }
@@ -23,7 +23,7 @@ data Lid<G: Gain> { gains: Gains<G>, corner: i32, grey: u8, top: Int }
 
 // A tile leaves this many levels for the one below it, which mostly needs the same ones. The number
 // is odd so that the coarse levels don't all take the same place.
-const lid_count = 61
+const lid_count = 59
 
 // The windows of the tile at (x, top).
 type Slider<G: Gain> {
@@ -80,10 +80,10 @@ pub simd fn filter_band<G: Gain>(scan: Scan, radius: Radius, top: Size, edit ban
 
 Slider<G: Gain> is Windows {
   inline fn size(self) -> Int { tile.height * slide.width }
-  inline fn raise_to(edit self, grey: u8) -> Int { @slide_level(grey) }
+  inline fn raise_to(edit self, grey: Level) -> Int { @slide_level(grey) }
 }
 
-simd fn Slider.slide_level(edit self, grey: u8) -> Int {
+simd fn Slider.slide_level(edit self, grey: Level) -> Int {
   simd512.enable()
 
   edit side = @sides[grey]
@@ -107,7 +107,7 @@ simd fn Slider.slide_level(edit self, grey: u8) -> Int {
 simd fn read_gains<G: Gain>(
   edit columns: Columns,
   radius: Radius,
-  grey: u8,
+  grey: Level,
   x: Size,
   edit gains: Gains<G>,
 ) {
@@ -119,7 +119,7 @@ simd fn read_gains<G: Gain>(
 }
 
 // Returns the shortfall of the window that's just above and left of the tile at x.
-fn corner_at(edit columns: Columns, side: Side, radius: Radius, grey: u8, x: Size) -> i32 {
+fn corner_at(edit columns: Columns, side: Side, radius: Radius, grey: Level, x: Size) -> i32 {
   (left, right) = (x - radius - 1, x + radius)
   missed = x - side.x
   if missed > radius {
@@ -132,7 +132,14 @@ fn corner_at(edit columns: Columns, side: Side, radius: Radius, grey: u8, x: Siz
 }
 
 // Brings a level to the tile at x, whose corner is known.
-simd fn Side.move_to(edit self, columns: Columns, radius: Radius, grey: u8, x: Size, corner: i32) {
+simd fn Side.move_to(
+  edit self,
+  columns: Columns,
+  radius: Radius,
+  grey: Level,
+  x: Size,
+  corner: i32,
+) {
   simd512.enable()
 
   (left, right) = (x - radius - 1, x + radius)
