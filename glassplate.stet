@@ -59,7 +59,7 @@ pub fn median_into(pixels: [u8], width: Int, height: Int, radius: Int, edit outp
   if output.size != pixels.size { fail :bad_output_size(output.size, pixels.size) }
   if pixels.is_empty() { return }
 
-  bands.filter(Scan { pixels, width, height }, radius, edit output)
+  bands.filter(Scan(pixels, width, height), radius, edit output)
 }
 
 spec fn is_accepted(pixels: [u8], width: Int, height: Int, radius: Int) -> Bool {

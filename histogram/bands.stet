@@ -35,7 +35,7 @@ fn filter_in_bands(scan: Scan, radius: Radius, rows_per_band: Size, edit output:
   output.parallel_chunks(band_size, (start, edit band) => {
     top = start / scan.width
     if radius == 0 {
-      band.copy_from(scan.pixels[start..start + band.size])
+      for y in 0..band.size / scan.width { band.chunk(y, scan.width).copy_from(scan.row(top + y)) }
     } else if radius <= narrow.max_radius {
       narrow.filter_band(scan, radius, top, edit band)
     } else if slide.largest_gain(radius) < i16.max_value() {

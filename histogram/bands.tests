@@ -13,7 +13,7 @@ test "bands of any height leave no seams" (
   pixels = rng.bytes(width * height)
   for radius in [0, 1, 3, 9, 11, 127, 128, 244] {
     var output = List.filled(pixels.size, u8(0))
-    filter_in_bands(Scan { pixels, width, height }, radius, rows_per_band, edit output)
+    filter_in_bands(Scan(pixels, width, height), radius, rows_per_band, edit output)
     expect output == plain.counted_medians(pixels, width, height, radius)
   }
 }

@@ -214,7 +214,7 @@ inline fn Rows.add(self, from: Int, to: Int, sign: Int, edit levels: [Counts]) {
   height = @scan.height
 
   // A block's spare lanes run on into the rows below it, and the scan's last rows have too few.
-  padded_from = if @scan.width >= lanes { height - 1 } else { max(height - lanes, 0) }
+  padded_from = if @scan.stride >= lanes { height - 1 } else { max(height - lanes, 0) }
   end = min(to, padded_from)
   for start in max(from, 0)..end by max_run {
     @add_run(start, min(start + max_run, end), sign, edit levels)
@@ -256,11 +256,11 @@ simd fn Rows.add_run(self, from: Size, to: Size, sign: Int, edit levels: [Counts
 }
 
 inline fn Rows.marks_in(self, y: Size) -> Row {
-  at = y * @scan.width + @x
+  at = y * @scan.stride + @x
   var pixels = [u8(0); lanes]
   for k in 0..lanes { pixels[k] = @scan.pixels[at + k] }
 
-  @scan.pixels.prefetch(at + lanes - 1 + rows_ahead * @scan.width)
+  @scan.pixels.prefetch(at + lanes - 1 + rows_ahead * @scan.stride)
   marks.of(pixels, @base)
 }
 

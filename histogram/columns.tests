@@ -24,7 +24,7 @@ test "columns count their rows, however long a level has gone unused" (
 ) {
   var rng = random.new(seed)
   pixels = rng.bytes(width * height)
-  scan = Scan { pixels, width, height }
+  scan = Scan(pixels, width, height)
 
   var columns = Columns(scan, radius)
   for top in rng.below(height)..height by tile.height {
@@ -46,7 +46,7 @@ test "totals add up any range of columns, in each row of a tile" (
 ) {
   var rng = random.new(seed)
   pixels = rng.bytes(width * height)
-  scan = Scan { pixels, width, height }
+  scan = Scan(pixels, width, height)
   (top, from) = (rng.below(height), rng.between(-20, width + 10))
   to = from + rng.between(1, 140)
 
@@ -61,7 +61,7 @@ test "totals add up any range of columns, in each row of a tile" (
 
 test "a flat column doesn't overflow at the largest radius" {
   pixels = [u8(255); 600]
-  var columns = Columns(Scan { pixels, width: 1, height: 600 }, max_radius)
+  var columns = Columns(Scan(pixels, width: 1, height: 600), max_radius)
   for top in [0, 16, 592] {
     columns.move_to(top)
     expect columns.counts_from(255, 0) == [u16(65_535); lanes]
@@ -71,7 +71,7 @@ test "a flat column doesn't overflow at the largest radius" {
 test "totals are exact when every column of a long range gains or loses a pixel" {
   (upper, lower) = each((u8(0), u8(255)), (u8(255), u8(0)))
   pixels = List.filled(1000, upper) + List.filled(1000, lower)
-  var columns = Columns(Scan { pixels, width: 1000, height: 2 }, 0)
+  var columns = Columns(Scan(pixels, width: 1000, height: 2), 0)
   columns.move_to(0)
   expect columns.total(128, 3, 1000) == 997 * Int(upper > 0)
   growth = columns.growth(128, 3, 1000)

@@ -6,7 +6,7 @@ test "each radius matches sorting, across the seams between tiles" {
   (width, height) = (lanes + 3, tile.height + 2)
   var rng = random.new(radius), output = List.filled(width * height, u8(0))
   pixels = List.filled_by(width * height, i => u8(i % width + i / width + rng.below(40)))
-  filter_band(Scan { pixels, width, height }, radius, 0, edit output)
+  filter_band(Scan(pixels, width, height), radius, 0, edit output)
   expect output == plain.sorted_medians(pixels, width, height, radius)
 }
 

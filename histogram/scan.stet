@@ -10,22 +10,35 @@ pub type Radius = Int where 0 <= it <= max_radius
 // A level of a histogram counts the pixels whose grey is at least this. They're all at least 0.
 pub type Level = u8 where it > 0
 
-// The pixels are borrowed, so nothing that's given a Scan can change them.
-pub data Scan { pixels: [u8], width: Size, height: Size }
-  where width > 0, height > 0, pixels.size == width * height
+// The pixels are borrowed, so nothing that's given a Scan can change them. Each row starts `stride`
+// pixels after the one above.
+pub data Scan { pixels: [u8], width: Size, height: Size, stride: Size }
+  where 0 < width <= stride, height > 0, pixels.size == (height - 1) * stride + width
+
+pub fn Scan.new(pixels: [u8], width: Size, height: Size) -> Scan {
+  require width > 0, height > 0, pixels.size == width * height
+
+  Scan { pixels, width, height, stride: width }
+}
+
+// Returns the columns in `from..to`, as a scan of their own.
+pub fn Scan.crop(self, from: Size, to: Size) -> Scan {
+  require from < to <= @width
+
+  Scan { ..self, pixels: @pixels[from..@pixels.size - (@width - to)], width: to - from }
+}
 
 // Returns row y. Above the top and below the bottom, the nearest row is repeated.
-pub fn Scan.row(self, y: Int) -> [u8] {
-  claim result.size == @width
-
-  @pixels.chunk(y.clamp(0, @height - 1), @width)
+pub inline fn Scan.row(self, y: Int) -> [u8] {
+  start = y.clamp(0, @height - 1) * @stride
+  @pixels[start..start + @width]
 }
 
 // Copies the pixels from (x, y) rightward and downward. Past any border, the nearest is repeated.
 pub inline fn Scan.copy_block(self, x: Int, y: Int, edit block: [Row]) {
-  if 0 <= x <= @width - lanes and 0 <= y <= @height - block.size {
+  if 0 <= x <= @width - lanes {
     for i, edit into in block {
-      row = @pixels.chunk(y + i, @width)
+      row = @row(y + i)
       for k in 0..lanes { into[k] = row[x + k] }
       row.prefetch(x + tile.lookahead)
     }

@@ -10,7 +10,7 @@
 
 import cpu/simd512
 import ./columns { Columns }
-import ./scan { Level, Radius, Scan, window_area }
+import ./scan { Level, Radius, Scan, window_area, window_side }
 import ./search { Windows }
 import ./slide { Corners, Gain, Gains, Shortfalls }
 import ./tile { Tile }
@@ -19,13 +19,14 @@ import ./tile { Tile }
 data Side { shortfalls: Shortfalls, corner: i32, x: Int }
 
 // One level of the windows just above the tile at `top`. `corner` is the shortfall to their left.
+// Its grey is 0 until it's first used.
 data Lid<G: Gain> { gains: Gains<G>, corner: i32, grey: u8, top: Int }
 
 // A tile leaves this many levels for the one below it, which mostly needs the same ones. The number
 // is odd so that the coarse levels don't all take the same place.
 const lid_count = 59
 
-// The windows of the tile at (x, top).
+// The windows of the tile at (x, top), whose own lids start at `first_lid`.
 type Slider<G: Gain> {
   corners: Corners,
   medians: Tile,
@@ -33,49 +34,84 @@ type Slider<G: Gain> {
   lids: List<Lid<G>>,
   columns: Columns,
   radius: Radius,
-  x: Size,
-  top: Size,
+  x: Size = 0,
+  top: Size = 0,
+  first_lid: Size = 0,
 }
 
-// Fills a band whose first row is `top`.
-pub simd fn filter_band<G: Gain>(scan: Scan, radius: Radius, top: Size, edit band: [u8]) {
+inline fn Slider.new(scan: Scan, radius: Radius, tiles_across: Size) -> Slider<G> {
+  no_lid = Lid<G> { gains: [G.wrap(0); tile.lanes], corner: 0, grey: 0, top: 0 }
+  Slider {
+    corners: Corners(),
+    medians: tile.blank(),
+    sides: [Side { shortfalls: [i32(0); tile.height], corner: 0, x: 0 }; 256],
+    lids: List.filled(tiles_across * lid_count, no_lid),
+    columns: Columns(scan, radius),
+    radius,
+  }
+}
+
+// Fills a band whose first row is `top`. It's done in strips, so that a wide scan takes no more
+// memory than a narrow one, and the rows that a window covers stay in the processor's cache.
+pub fn filter_band<G: Gain>(scan: Scan, radius: Radius, top: Size, edit band: [u8]) {
+  proved require slide.largest_gain(radius) < G.limit
+
+  width = strip_width(scan.width, radius)
+  for left in 0..scan.width by width {
+    filter_strip<G>(scan, radius, top, left, min(left + width, scan.width), edit band)
+  }
+}
+
+// A strip also has to count the columns that its windows reach on each side, so it's kept several
+// windows wide.
+fn strip_width(width: Size, radius: Radius) -> Size {
+  require width > 0
+
+  strip_count = width.ceil_div(max(2048, 8 * window_side(radius)))
+  width.ceil_div(strip_count).round_up(slide.width)
+}
+
+// Fills a band's columns in `left..right`. A tile's spare lanes are written too, and then the next
+// tile or strip covers them.
+simd fn filter_strip<G: Gain>(
+  scan: Scan,
+  radius: Radius,
+  top: Size,
+  left: Size,
+  right: Size,
+  edit band: [u8],
+) {
+  require left < right <= scan.width
   proved require slide.largest_gain(radius) < G.limit
 
   simd512.enable()
 
-  // Level 0 is never asked for.
-  no_lid = Lid<G> { gains: [G.wrap(0); tile.lanes], corner: 0, grey: 0, top: 0 }
-  var slider = Slider<G> {
-    corners: Corners(),
-    medians: tile.blank(),
-    sides: [Side { shortfalls: [i32(0); tile.height], corner: 0, x: 0 }; 256],
-    lids: List.filled(scan.width.ceil_div(slide.width) * lid_count, no_lid),
-    columns: Columns(scan, radius),
-    radius,
-    x: 0,
-    top,
-  }
-
-  var first_guess = scan.row(top)[0]
+  origin = max(left - radius - 1, 0)
+  strip = scan.crop(origin, min(right + radius, scan.width))
+  tiles_across = (right - left).ceil_div(slide.width)
+  var slider = Slider<G>(strip, radius, tiles_across), first_guess = scan.row(top)[left]
   for y in 0..band.size / scan.width by tile.height {
-    slider.columns.move_to(top + y)
-    slider.top = top + y
-    for edit side in slider.sides { side.x = -radius - 1 }  // That's too far back to be reused.
-
-    // A tile's spare lane is written too, and then the next tile covers it.
+    slider.start_row(top + y)
     var guess = first_guess
-    for x in 0..scan.width by slide.width {
-      slider.x = x
-      slider.corners.load(scan, radius, x, top + y)
+    for number in 0..tiles_across {
+      x = left + number * slide.width
+      (slider.x, slider.first_lid) = (x - origin, number * lid_count)
+      slider.corners.load(strip, radius, x - origin, top + y)
       slider.medians = tile.blank()
       search.settle(edit slider, guess)
       slide.unweave(edit slider.medians)
       tile.write(slider.medians, edit band, scan.width, x, y)
 
       guess = slider.medians[tile.height / 2][slide.width - 1]
-      if x == 0 { first_guess = slider.medians[tile.height - 1][0] }
+      if number == 0 { first_guess = slider.medians[tile.height - 1][0] }
     }
   }
+}
+
+inline fn Slider.start_row(edit self, top: Size) {
+  @top = top
+  @columns.move_to(top)
+  for edit side in @sides { side.x = -@radius - 1 }  // That's too far back to be reused.
 }
 
 Slider<G: Gain> is Windows {
@@ -87,7 +123,7 @@ simd fn Slider.slide_level(edit self, grey: Level) -> Int {
   simd512.enable()
 
   edit side = @sides[grey]
-  edit lid = @lids[@x / slide.width * lid_count + grey % lid_count]
+  edit lid = @lids[@first_lid + grey % lid_count]
   has_lid = lid.grey == grey and lid.top == @top
   if side.x != @x {
     corner = if has_lid { lid.corner } else { corner_at(edit @columns, side, @radius, grey, @x) }

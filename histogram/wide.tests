@@ -5,7 +5,7 @@ import ../tests/plain
 // same median as they do.
 fn medians_of(row: [u8], radius: Radius) -> List<u8> {
   var output = List.filled(row.size, u8(0))
-  filter_band<i32>(Scan { pixels: row, width: row.size, height: 1 }, radius, 0, edit output)
+  filter_band<i32>(Scan(row, width: row.size, height: 1), radius, 0, edit output)
   output
 }
 
@@ -41,6 +41,22 @@ test "a patchwork of many tiles matches a plain count" (seed: u32) {
     u8(shades[i / width / 20 * 8 + i % width / 50] + rng.below(6))
   })
 
-  filter_band<i16>(Scan { pixels, width, height }, radius, 0, edit output)
+  filter_band<i16>(Scan(pixels, width, height), radius, 0, edit output)
   expect output == plain.slid_medians(pixels, width, height, radius)
+}
+
+test "strips leave no seams" {
+  (width, height) = (4200, 3)
+  radius = each(11, 130)
+  var rng = random.new(radius), output = List.filled(width * height, u8(0))
+  pixels = List.filled_by(width * height, i => u8(i % width / 20 + rng.below(30)))
+  filter_band<i16>(Scan(pixels, width, height), radius, 0, edit output)
+  expect output == plain.slid_medians(pixels, width, height, radius)
+}
+
+test strip_width {
+  1, 16       => 63
+  4200, 130   => 1449
+  12_000, 16  => 2016
+  12_000, 200 => 3024
 }
