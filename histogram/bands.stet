@@ -5,6 +5,7 @@
 import ./narrow
 import ./scan { Radius, Scan, window_side }
 import ./slide
+import ./tile
 import ./wide
 
 // Below this, clearing a band's histograms would be a large part of its work.
@@ -16,16 +17,17 @@ pub fn filter(scan: Scan, radius: Radius, edit output: [u8]) {
   filter_in_bands(scan, radius, band_height(scan.height, radius), edit output)
 }
 
-// Before its first median, a band has to count a whole window's height of rows. So a tall window
-// gets fewer bands, which keeps that work from growing with the radius: it's at most one more count
-// of each pixel, or four once there are only four bands. These numbers divide evenly among most
-// cores.
+// A busy band takes several times as long as a smooth one, so many bands keep the cores more evenly
+// loaded. But before its first median, a band has to count a whole window's height of rows. So a
+// tall window gets fewer, which keeps that work from growing with the radius: it's at most two more
+// counts of each pixel, or four once there are only four bands. These numbers divide evenly among
+// most cores.
 fn band_height(height: Size, radius: Radius) -> Size {
   claim result > 0
 
   side = window_side(radius)
-  band_count = if height >= 16 * side { 16 } else if height >= 8 * side { 8 } else { 4 }
-  max(height.ceil_div(band_count), min_band_height)
+  band_count = [32, 16, 8].first_where(count => count * side <= 2 * height) else 4
+  max(height.ceil_div(band_count), min_band_height).round_up(tile.height)
 }
 
 fn filter_in_bands(scan: Scan, radius: Radius, rows_per_band: Size, edit output: [u8]) {

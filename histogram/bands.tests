@@ -23,14 +23,14 @@ test "starting the bands counts each row at most four times, on average" (
   radius: Radius,
 ) {
   band_count = Int(height).ceil_div(band_height(height, radius))
-  expect band_count <= 16
+  expect band_count <= 32
   expect band_count * min(window_side(radius), height) <= 4 * Int(height)
 }
 
 // The limits above would also be met by one band, which would leave the other cores idle.
 test band_height {
-  4000, 8    => 250
-  4000, 200  => 500
-  4000, 2000 => 1000
+  4000, 8    => 128
+  4000, 200  => 256
+  4000, 2000 => 1008
   100, 8     => 64
 }

@@ -21,7 +21,7 @@ test "a wider window takes memory only for the levels that it needs" {
   }
 }
 
-test "a taller scan takes no more memory, once it has all sixteen bands" {
-  expect bytes_used(8, 20_000, 3) == bytes_used(8, 1024, 3)
-  expect bytes_used(8, 20_000, 200) <= 16 * 544 * 64 + 1024
+test "a taller scan takes no more memory, once it has all thirty-two bands" {
+  expect bytes_used(8, 20_000, 3) == bytes_used(8, 2048, 3)
+  expect bytes_used(8, 20_000, 200) <= 32 * 544 * 64 + 1024
 }
