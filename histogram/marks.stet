@@ -4,6 +4,7 @@
 // added up as a circuit would do it: a count is a vector for each of its binary digits, and in each
 // lane of those, bit j belongs to level j. So one operation works on 512 counts.
 
+import arrays
 import ./tile { Row, lanes }
 
 pub const level_count = 8
@@ -11,28 +12,39 @@ pub const level_count = 8
 // The binary digits of some counts, from the ones upward.
 pub type Digits<n> = [Row; n]
 
-// A pixel's marks, by how far it's above the base. The table fills a vector, to be read by a
-// shuffle.
-const marks_by_excess: Row = excess_table()
+// A pixel's marks, by how far it's above the base. AVX-512 is quickest with a table that fills a
+// vector, and narrower vectors with one of sixteen items.
+const long_table = marks_by_excess<lanes>()
+const short_table = marks_by_excess<16>()
 
-fn excess_table() -> Row {
-  var table = [u8(255); lanes]
-  for excess in 0..level_count { table[excess] = u8((1 << excess) - 1) }
-  table
+fn marks_by_excess<n>() -> [u8; n] {
+  arrays.filled_by(excess => u8((1 << min(excess, level_count)) - 1))
 }
 
 // Sets bit j for each pixel that reaches level `base + 1 + j`.
 pub inline fn of(pixels: Row, base: u8) -> Row {
+  claim same as from_long_table
+
+  if has_avx512() or not has_vectors() { return from_long_table(pixels, base) }
   var marks = [u8(0); lanes]
   for k in 0..lanes {
-    marks[k] = marks_by_excess[min(pixels[k].saturating_sub(base), level_count)]
+    marks[k] = short_table[min(pixels[k].saturating_sub(base), level_count)]
+  }
+
+  marks
+}
+
+inline fn from_long_table(pixels: Row, base: u8) -> Row {
+  var marks = [u8(0); lanes]
+  for k in 0..lanes {
+    marks[k] = long_table[min(pixels[k].saturating_sub(base), level_count)]
   }
 
   marks
 }
 
 // Adds two digits to a third, and returns the carry.
-pub inline fn add_digits(edit sum: Row, a: Row, b: Row = [u8(0); lanes]) -> Row {
+inline fn add_digits(edit sum: Row, a: Row, b: Row = [u8(0); lanes]) -> Row {
   var carry = [u8(0); lanes]
   for k in 0..lanes { carry[k] = (a[k] & b[k]) | (sum[k] & (a[k] ^ b[k])) }
   for k in 0..lanes { sum[k] ^= a[k] ^ b[k] }
