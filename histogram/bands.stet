@@ -19,14 +19,13 @@ pub fn filter(scan: Scan, radius: Radius, edit output: [u8]) {
 
 // A busy band takes several times as long as a smooth one, so many bands keep the cores more evenly
 // loaded. But before its first median, a band has to count a whole window's height of rows. So a
-// tall window gets fewer, which keeps that work from growing with the radius: it's at most two more
-// counts of each pixel, or four once there are only four bands. These numbers divide evenly among
-// most cores.
+// tall window gets fewer, which keeps that work from growing with the radius: it's at most four
+// more counts of each pixel.
 fn band_height(height: Size, radius: Radius) -> Size {
   claim result > 0
 
   side = window_side(radius)
-  band_count = [32, 16, 8].first_where(count => count * side <= 2 * height) else 4
+  band_count = if 16 * side <= height { 32 } else { (4 * height / side).clamp(4, 16) }
   max(height.ceil_div(band_count), min_band_height).round_up(tile.height)
 }
 

@@ -31,6 +31,7 @@ test "starting the bands counts each row at most four times, on average" (
 test band_height {
   4000, 8    => 128
   4000, 200  => 256
+  4000, 1024 => 576
   4000, 2000 => 1008
   100, 8     => 64
 }

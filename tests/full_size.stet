@@ -52,24 +52,21 @@ fn check_flat(radius: Int) {
 }
 
 // The margin is for a busy machine. If the cost followed the radius, the ratios would be 16
-// and 128.
+// and 128. The radii take turns, so that a busy spell doesn't fall on just one of them.
 fn check_speed(plate: [u8]) {
-  narrow = best_time(plate, 8)
-  for radius in [127, 1024] {
-    wide = best_time(plate, radius)
-    if wide > 10s or wide > narrow * 6 {
-      fail error.other("radius {radius} took {wide}, and radius 8 took {narrow}")
+  radii = [8, 127, 1024]
+  var output = List.filled(plate.size, u8(0)), best = [24h; 3]
+  for _ in 0..30 {
+    for i, radius in radii {
+      start = Clock.monotonic()
+      glassplate.median_into(plate, width, height, radius, edit output)
+      best[i] = min(best[i], Clock.monotonic() - start)
     }
   }
-}
 
-fn best_time(plate: [u8], radius: Int) -> Duration {
-  var output = List.filled(plate.size, u8(0)), best = 24h
-  for _ in 0..5 {
-    start = Clock.monotonic()
-    glassplate.median_into(plate, width, height, radius, edit output)
-    best = min(best, Clock.monotonic() - start)
+  for i in 1..radii.size {
+    if best[i] > 10s or best[i] > best[0] * 6 {
+      fail error.other("radius {radii[i]} took {best[i]}, and radius 8 took {best[0]}")
+    }
   }
-
-  best
 }
