@@ -12,7 +12,7 @@ import ./wide
 const min_band_height = 64
 
 pub fn filter(scan: Scan, radius: Radius, edit output: [u8]) {
-  require output.size == scan.pixels.size
+  require output.size == scan.width * scan.height
 
   filter_in_bands(scan, radius, band_height(scan.height, radius), edit output)
 }
@@ -30,11 +30,12 @@ fn band_height(height: Size, radius: Radius) -> Size {
 }
 
 fn filter_in_bands(scan: Scan, radius: Radius, rows_per_band: Size, edit output: [u8]) {
-  require output.size == scan.pixels.size, rows_per_band > 0
+  require output.size == scan.width * scan.height, rows_per_band > 0
 
   band_size = min(rows_per_band, scan.height) * scan.width
   output.parallel_chunks(band_size, (start, edit band) => {
     top = start / scan.width
+    proof band_is_inside(start, band.size, scan.width, scan.height)
     if radius == 0 {
       for y in 0..band.size / scan.width { band.chunk(y, scan.width).copy_from(scan.row(top + y)) }
     } else if radius <= narrow.max_radius {
@@ -45,4 +46,9 @@ fn filter_in_bands(scan: Scan, radius: Radius, rows_per_band: Size, edit output:
       wide.filter_band<i32>(scan, radius, top, edit band)
     }
   })
+}
+
+proof fn band_is_inside(start: Size, size: Size, width: Size, height: Size) {
+  require width > 0, start + size <= width * height
+  claim start / width + size / width <= height
 }

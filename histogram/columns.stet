@@ -10,15 +10,19 @@ import arrays
 import hint
 import cpu/simd512
 import ./marks
-import ./scan { Level, Radius, Scan }
-import ./tile { Row, Tile, lanes }
+import ./scan { Level, Radius, Scan, window_side }
+import ./tile { Position, Row, Tile, lanes }
 
 // Neighboring levels are usually needed together, and eight cost little more to count than one.
 const group_size = marks.level_count
 const group_count = 256 / group_size
 
-// One level of 64 columns. Counts wrap, but the tallest window has only 65,535 rows.
-pub type Counts = [u16; lanes]
+// A count may wrap on its way, as when rows enter a full column before others leave. The result is
+// exact as long as the true count fits.
+type Count = u16
+
+// One level of 64 columns.
+pub type Counts = [Count; lanes]
 
 inline fn group_of(grey: Level) -> Int { (grey - 1) / group_size }
 
@@ -29,7 +33,7 @@ pub type Growth = [i32; tile.height]
 
 // Some levels of 64 columns, and the top of the tiles that they're right for. A block seldom needs
 // more than a few of its groups, so the others have no levels stored.
-type Group { levels: List<Counts>, top: Int } where levels.size == 0 or levels.size == group_size
+type Group { levels: List<Counts>, top: Size } where levels.size == 0 or levels.size == group_size
 
 // The pixels that enter and leave 64 columns on their way down the tiles, and their levels.
 type Block { entering: Tile, leaving: Tile, groups: [Group; group_count] }
@@ -38,6 +42,8 @@ pub type Columns { scan: Scan, radius: Radius, top: Size, blocks: List<Block> }
   where blocks.size == scan.width.ceil_div(lanes)
 
 pub fn Columns.new(scan: Scan, radius: Radius) -> Columns {
+  proved require window_side(radius) <= Count.max_value()
+
   blocks = List.filled_by(scan.width.ceil_div(lanes), _ => Block {
     entering: tile.blank(),
     leaving: tile.blank(),
@@ -59,7 +65,7 @@ pub simd fn Columns.move_to(edit self, top: Size) {
 }
 
 // Returns one level of the columns from x onward. Past either side, the nearest one is repeated.
-pub inline fn Columns.counts_from(edit self, grey: Level, x: Int) -> Counts {
+pub inline fn Columns.counts_from(edit self, grey: Level, x: Position) -> Counts {
   last = @scan.width - 1
   number = x.clamp(0, last) / lanes
   var both = [u16(0); 2 * lanes]
@@ -72,7 +78,7 @@ pub inline fn Columns.counts_from(edit self, grey: Level, x: Int) -> Counts {
 
 // Adds up one level of the columns in `from..to`. Past either side, the nearest one is repeated.
 // The largest windows' totals wrap around to negative numbers.
-pub inline fn Columns.total(edit self, grey: Level, from: Int, to: Int) -> i32 {
+pub inline fn Columns.total(edit self, grey: Level, from: Position, to: Position) -> i32 {
   width = @scan.width
   var total = i32(0)
   if max(from, 0) < min(to, width) { total = @total_inside(grey, max(from, 0), min(to, width)) }
@@ -109,7 +115,7 @@ simd fn Columns.total_inside(edit self, grey: Level, from: Size, to: Size) -> i3
 }
 
 // Returns how much that total has grown by each of the tiles' rows.
-pub inline fn Columns.growth(self, grey: Level, from: Int, to: Int) -> Growth {
+pub inline fn Columns.growth(self, grey: Level, from: Position, to: Position) -> Growth {
   width = @scan.width
   var growth = [i32(0); tile.height], start = max(from, 0)
   while start < min(to, width) {
@@ -189,6 +195,7 @@ inline fn Columns.level(edit self, grey: Level, number: Size) -> Counts {
 }
 
 simd fn Group.move_to(edit self, top: Size, radius: Radius, rows: Rows) {
+  require rows.x < rows.scan.width
   claim @levels.size == group_size
 
   simd512.enable()
@@ -211,10 +218,10 @@ data Rows { scan: Scan, x: Size, base: u8 }
 // Adds the rows in `from..to`, or subtracts them if the sign is -1. An edge row is counted once for
 // all of its repeats, so a radius costs nothing beyond the scan.
 inline fn Rows.add(self, from: Int, to: Int, sign: Int, edit levels: [Counts]) {
-  height = @scan.height
+  require @x < @scan.width, levels.size == group_size
 
-  // A block's spare lanes run on into the rows below it, and the scan's last rows have too few.
-  padded_from = if @scan.stride >= lanes { height - 1 } else { max(height - lanes, 0) }
+  height = @scan.height
+  padded_from = unpadded_rows(@scan)
   end = min(to, padded_from)
   for start in max(from, 0)..end by max_run {
     @add_run(start, min(start + max_run, end), sign, edit levels)
@@ -227,6 +234,11 @@ inline fn Rows.add(self, from: Int, to: Int, sign: Int, edit levels: [Counts]) {
   }
 }
 
+// A block's spare lanes run on into the rows below it. Returns how many rows have enough of those.
+fn unpadded_rows(scan: Scan) -> Size {
+  if scan.stride >= lanes { scan.height - 1 } else { max(scan.height - lanes, 0) }
+}
+
 // This many rows can be counted in bytes, and eight at a time.
 const max_run = 248
 
@@ -235,7 +247,8 @@ const rows_ahead = 32
 
 // A call in here would push the counts out of their registers.
 simd fn Rows.add_run(self, from: Size, to: Size, sign: Int, edit levels: [Counts]) {
-  require to - from <= max_run, levels.size == group_size
+  require @x < @scan.width, to <= unpadded_rows(@scan), to - from <= max_run
+  require levels.size == group_size
 
   simd512.enable()
   hint.no_inline()
@@ -256,6 +269,8 @@ simd fn Rows.add_run(self, from: Size, to: Size, sign: Int, edit levels: [Counts
 }
 
 inline fn Rows.marks_in(self, y: Size) -> Row {
+  require @x < @scan.width, y < unpadded_rows(@scan)
+
   at = y * @scan.stride + @x
   var pixels = [u8(0); lanes]
   for k in 0..lanes { pixels[k] = @scan.pixels[at + k] }

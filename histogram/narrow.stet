@@ -15,6 +15,8 @@ pub const max_radius = 10
 
 pub type Radius = Int where 1 <= it <= max_radius
 
+claim every radius: Radius { scan.window_area(radius) / 2 < u8.max_value() }
+
 type Pixels = [Row; tile.height + 2 * max_radius]
 
 // A tile's medians, and the pixels from `radius` above it and to its left.

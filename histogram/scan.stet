@@ -1,6 +1,6 @@
 // The picture that's filtered, and the sizes of the window that moves over it.
 
-import ./tile { Row, lanes }
+import ./tile { Position, Row, lanes }
 
 // A window of this radius has 65,535 * 65,535 pixels, and a larger one's wouldn't fit in a u32.
 pub const max_radius = 32_767
@@ -35,7 +35,7 @@ pub inline fn Scan.row(self, y: Int) -> [u8] {
 }
 
 // Copies the pixels from (x, y) rightward and downward. Past any border, the nearest is repeated.
-pub inline fn Scan.copy_block(self, x: Int, y: Int, edit block: [Row]) {
+pub inline fn Scan.copy_block(self, x: Position, y: Position, edit block: [Row]) {
   if 0 <= x <= @width - lanes {
     for i, edit into in block {
       row = @row(y + i)

@@ -10,8 +10,8 @@
 
 import cpu/simd512
 import ./columns { Counts }
-import ./scan { Radius, Scan, window_side }
-import ./tile { Row, Tile, lanes }
+import ./scan { Radius, Scan, window_area, window_side }
+import ./tile { Position, Row, Tile, lanes }
 
 // A step's corners add up to between -2 and 2, so the sum of a 64th might not fit in a byte.
 pub const width = lanes - 1
@@ -22,7 +22,14 @@ const half = lanes / 2
 const bias = 128
 
 // For each row, a window's median reaches the level if its count grows by more than this.
-pub type Shortfalls = [i32; tile.height]
+pub type Shortfalls = [Shortfall; tile.height]
+
+// It's half of the window less the count, so it fits where the largest counts themselves don't.
+type Shortfall = i32
+
+claim every radius: Radius {
+  window_area(radius) / 2 + bias * tile.height <= Shortfall.max_value()
+}
 
 // A signed integer for how much a window's count has grown since the tile's left edge. Its
 // arithmetic wraps, because an overflow test on each lane would cost more than the filter does. So
@@ -81,7 +88,7 @@ pub inline fn Corners.load(edit self, scan: Scan, radius: Radius, x: Size, y: Si
 
 // Each two rows become a vector of their even columns and one of their odd columns. In both, the
 // upper row's pixels take turns with the lower row's.
-simd fn load_woven(scan: Scan, x: Int, y: Int, edit woven: Tile) {
+simd fn load_woven(scan: Scan, x: Position, y: Position, edit woven: Tile) {
   simd512.enable()
 
   scan.copy_block(x, y, edit woven)

@@ -13,13 +13,16 @@ pub const height = 16
 // rows at once for it to see the pattern by itself.
 pub const lookahead = 3 * lanes
 
+// A column or a row. A window can reach past a scan's border, but not this far.
+pub type Position = Int where -(1 << 57) <= it <= 1 << 57
+
 pub type Row = [u8; lanes]
 pub type Tile = [Row; height]
 
 pub inline fn blank() -> Tile { [[u8(0); lanes]; height] }
 
 // Returns the items from `start` onward. Past either end, the nearest one is repeated.
-pub inline fn lanes_from<T: Plain>(items: [T], start: Int) -> [T; lanes] {
+pub inline fn lanes_from<T: Plain>(items: [T], start: Position) -> [T; lanes] {
   require items.size > 0
 
   if start < 0 or start > items.size - lanes { return lanes_past_ends(items, start) }
@@ -28,7 +31,7 @@ pub inline fn lanes_from<T: Plain>(items: [T], start: Int) -> [T; lanes] {
   found
 }
 
-fn lanes_past_ends<T: Plain>(items: [T], start: Int) -> [T; lanes] {
+fn lanes_past_ends<T: Plain>(items: [T], start: Position) -> [T; lanes] {
   require items.size > 0
 
   hint.no_inline()
@@ -37,7 +40,7 @@ fn lanes_past_ends<T: Plain>(items: [T], start: Int) -> [T; lanes] {
   found
 }
 
-pub simd fn copy_past_ends<T: Plain>(items: [T], start: Int, edit into: [T; lanes]) {
+pub simd fn copy_past_ends<T: Plain>(items: [T], start: Position, edit into: [T; lanes]) {
   require items.size > 0
 
   (from, to) = ((-start).clamp(0, lanes), (items.size - start).clamp(0, lanes))

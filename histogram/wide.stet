@@ -16,7 +16,11 @@ import ./slide { Corners, Gain, Gains, Shortfalls }
 import ./tile { Tile }
 
 // One level of the windows just left of the tile at x. `corner` is the shortfall one row higher.
-data Side { shortfalls: Shortfalls, corner: i32, x: Int }
+data Side {
+  shortfalls: Shortfalls,
+  corner: i32,
+  x: Int where -(1 << 16) <= it <= (1 << 56) + slide.width,
+}
 
 // One level of the windows just above the tile at `top`. `corner` is the shortfall to their left.
 // Its grey is 0 until it's first used.
@@ -37,9 +41,11 @@ type Slider<G: Gain> {
   x: Size = 0,
   top: Size = 0,
   first_lid: Size = 0,
-}
+} where first_lid + lid_count <= lids.size
 
 inline fn Slider.new(scan: Scan, radius: Radius, tiles_across: Size) -> Slider<G> {
+  require tiles_across > 0
+
   no_lid = Lid<G> { gains: [G.wrap(0); tile.lanes], corner: 0, grey: 0, top: 0 }
   Slider {
     corners: Corners(),
@@ -54,6 +60,7 @@ inline fn Slider.new(scan: Scan, radius: Radius, tiles_across: Size) -> Slider<G
 // Fills a band whose first row is `top`. It's done in strips, so that a wide scan takes no more
 // memory than a narrow one, and the rows that a window covers stay in the processor's cache.
 pub fn filter_band<G: Gain>(scan: Scan, radius: Radius, top: Size, edit band: [u8]) {
+  require top + band.size / scan.width <= scan.height
   proved require slide.largest_gain(radius) < G.limit
 
   width = strip_width(scan.width, radius)
@@ -81,7 +88,7 @@ simd fn filter_strip<G: Gain>(
   right: Size,
   edit band: [u8],
 ) {
-  require left < right <= scan.width
+  require left < right <= scan.width, top + band.size / scan.width <= scan.height
   proved require slide.largest_gain(radius) < G.limit
 
   simd512.enable()
