@@ -2,7 +2,9 @@
 
 import error
 import glassplate { max_radius, median }
+import random
 import glassplate/sample
+import ../bench/negative
 import ./plain
 
 const width = 5000
@@ -12,10 +14,43 @@ fn main() {
   var plate = sample.plate(width, height, seed: 7)
   sample.blemish(edit plate, width, height, seed: 7)
 
-  for radius in [1, 8] { check_lines(plate, radius) }
-  for radius in [127, 128, 1500, max_radius] { check_points(plate, radius) }
-  for radius in [127, 128, max_radius] { check_flat(radius) }
+  for radius in [1, 2, 8, 16] { check_lines(plate, radius) }
+  for radius in [127, 128, 243, 244, 1500, max_radius] { check_points(plate, radius) }
+  for radius in [10, 127, 128, 243, max_radius] { check_flat(radius) }
+  check_busy_scans()
+  check_generated_scans()
   check_speed(plate)
+}
+
+// Compares every pixel of scans that have several strips, and several bands.
+fn check_busy_scans() {
+  for (across, down) in [(4300, 140), (500, 700)] {
+    pixels = negative.make(across, down, seed: 3)
+    for radius in [2, 4, 8, 10, 11, 16, 40, 100, 200, 244] {
+      check_every_pixel(pixels, across, down, radius)
+    }
+  }
+}
+
+// Each is a patchwork of any shape, whose patches and grain are of any size.
+fn check_generated_scans() {
+  var rng = random.new(1)
+  for _ in 0..400 {
+    (across, down) = (1 + rng.below(1 << rng.between(1, 9)), 1 + rng.below(1 << rng.between(1, 8)))
+    (patch, grain) = (rng.between(1, 90), 1 << rng.between(0, 8))
+    shades = rng.bytes(251)
+    pixels = List.filled_by(across * down, i => {
+      shades[(i % across / patch + i / across / patch * 17) % 251] +% u8(rng.below(grain))
+    })
+
+    check_every_pixel(pixels, across, down, rng.below(1 << rng.between(2, 10)))
+  }
+}
+
+fn check_every_pixel(pixels: [u8], across: Int, down: Int, radius: Int) {
+  if median(pixels, across, down, radius) != plain.slid_medians(pixels, across, down, radius) {
+    fail error.other("a scan of {across} by {down} is wrong at radius {radius}")
+  }
 }
 
 // Sorts the windows along all four edges, and along a cross that goes through every band.
