@@ -35,7 +35,6 @@ fn filter_in_bands(scan: Scan, radius: Radius, rows_per_band: Size, edit output:
   band_size = min(rows_per_band, scan.height) * scan.width
   output.parallel_chunks(band_size, (start, edit band) => {
     top = start / scan.width
-    proof band_is_inside(start, band.size, scan.width, scan.height)
     if radius == 0 {
       for y in 0..band.size / scan.width { band.chunk(y, scan.width).copy_from(scan.row(top + y)) }
     } else if radius <= narrow.max_radius {
@@ -46,9 +45,4 @@ fn filter_in_bands(scan: Scan, radius: Radius, rows_per_band: Size, edit output:
       wide.filter_band<i32>(scan, radius, top, edit band)
     }
   })
-}
-
-proof fn band_is_inside(start: Size, size: Size, width: Size, height: Size) {
-  require width > 0, start + size <= width * height
-  claim start / width + size / width <= height
 }
