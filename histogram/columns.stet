@@ -6,9 +6,6 @@
 // catches up on the rows that it missed, or is counted afresh if that's less work. Neither costs
 // more than following every row would have, apart from its first use in a band.
 
-import arrays
-import hint
-import cpu/simd512
 import ./marks
 import ./scan { Level, Radius, Scan, window_side }
 import ./tile { Position, Row, Tile, lanes }
@@ -47,7 +44,7 @@ pub fn Columns.new(scan: Scan, radius: Radius) -> Columns {
   blocks = List.filled_by(scan.width.ceil_div(lanes), _ => Block {
     entering: tile.blank(),
     leaving: tile.blank(),
-    groups: arrays.filled_by(_ => Group { levels: [], top: 0 }),
+    groups: [Group { levels: [], top: 0 }; group_count],
   })
 
   Columns { scan, radius, top: 0, blocks }
@@ -55,8 +52,6 @@ pub fn Columns.new(scan: Scan, radius: Radius) -> Columns {
 
 // Moves down to the tiles whose first row is `top`.
 pub simd fn Columns.move_to(edit self, top: Size) {
-  simd512.enable()
-
   @top = top
   for number, edit block in @blocks {
     @scan.copy_block(number * lanes, top + @radius, edit block.entering)
@@ -95,8 +90,6 @@ pub inline fn Columns.total(edit self, grey: Level, from: Position, to: Position
 
 simd fn Columns.total_inside(edit self, grey: Level, from: Size, to: Size) -> i32 {
   require from < to <= @scan.width
-
-  simd512.enable()
 
   var sums = [i32(0); lanes / 2], total = i32(0)
   for number in from / lanes..to.ceil_div(lanes) {
@@ -144,9 +137,6 @@ simd fn Columns.add_growth(
   edit growth: Growth,
 ) {
   require from < to <= @scan.width, to.ceil_div(lanes) - from / lanes <= max_blocks
-
-  simd512.enable()
-  hint.no_inline()
 
   var changes = [[u8(max_blocks); lanes]; tile.height]
   for number in from / lanes..to.ceil_div(lanes) {
@@ -198,8 +188,6 @@ simd fn Group.move_to(edit self, top: Size, radius: Radius, rows: Rows) {
   require rows.x < rows.scan.width
   claim @levels.size == group_size
 
-  simd512.enable()
-
   if @levels.is_empty() or top - @top > radius {
     @levels.clear()
     @levels.grow_to(group_size, [u16(0); lanes])
@@ -250,9 +238,6 @@ simd fn Rows.add_run(self, from: Size, to: Size, sign: Int, edit levels: [Counts
   require @x < @scan.width, to <= unpadded_rows(@scan), to - from <= max_run
   require levels.size == group_size
 
-  simd512.enable()
-  hint.no_inline()
-
   var digits = [[u8(0); lanes]; 8]
   rest = to - (to - from) % 8
   for y in from..rest by 8 {
@@ -281,9 +266,6 @@ inline fn Rows.marks_in(self, y: Size) -> Row {
 
 simd fn Rows.add_copies(self, y: Size, copies: Int, edit levels: [Counts]) {
   require levels.size == group_size
-
-  simd512.enable()
-  hint.no_inline()
 
   row = tile.lanes_from(@scan.row(y), @x)
   for j in 0..group_size {

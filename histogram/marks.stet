@@ -4,7 +4,6 @@
 // added up as a circuit would do it: a count is a vector for each of its binary digits, and in each
 // lane of those, bit j belongs to level j. So one operation works on 512 counts.
 
-import arrays
 import ./tile { Row, lanes }
 
 pub const level_count = 8
@@ -18,7 +17,9 @@ const long_table = marks_by_excess<lanes>()
 const short_table = marks_by_excess<16>()
 
 fn marks_by_excess<n>() -> [u8; n] {
-  arrays.filled_by(excess => u8((1 << min(excess, level_count)) - 1))
+  var table = [u8(255); n]
+  for excess in 0..level_count { table[excess] = u8((1 << excess) - 1) }
+  table
 }
 
 // Sets bit j for each pixel that reaches level `base + 1 + j`.

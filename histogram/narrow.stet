@@ -5,7 +5,6 @@
 // rows are in a window that it's quicker to count them again for each tile than to store the
 // histograms, and so few columns that adding them up takes fewer steps than sliding does.
 
-import cpu/simd512
 import ./scan { Level, Scan }
 import ./search { Windows }
 import ./tile { Row, Tile, lanes }
@@ -24,8 +23,6 @@ type Patch { pixels: Pixels, medians: Tile, radius: Radius }
 
 // Fills a band whose first row is `top`.
 pub simd fn filter_band(scan: Scan, radius: Radius, top: Size, edit band: [u8]) {
-  simd512.enable()
-
   var patch = Patch {
     pixels: [[u8(0); lanes]; tile.height + 2 * max_radius],
     medians: tile.blank(),
@@ -70,8 +67,6 @@ Patch is Windows {
 }
 
 simd fn raise<radius>(pixels: Pixels, grey: Level, edit medians: Tile) -> Int {
-  simd512.enable()
-
   half = u8(scan.window_area(radius) / 2)
   var columns = [u8(0); lanes], reached = [u8(0); lanes]
   for y in 0..2 * radius { tile.count_in(edit columns, pixels[y], grey) }

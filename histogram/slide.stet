@@ -8,7 +8,6 @@
 // A running sum across lanes is the costly part, so it's taken over pairs of steps, and for two
 // rows at once. That's why the pixels are woven together, and the medians have to be unwoven.
 
-import cpu/simd512
 import ./columns { Counts }
 import ./scan { Radius, Scan, window_area, window_side }
 import ./tile { Position, Row, Tile, lanes }
@@ -89,8 +88,6 @@ pub inline fn Corners.load(edit self, scan: Scan, radius: Radius, x: Size, y: Si
 // Each two rows become a vector of their even columns and one of their odd columns. In both, the
 // upper row's pixels take turns with the lower row's.
 simd fn load_woven(scan: Scan, x: Position, y: Position, edit woven: Tile) {
-  simd512.enable()
-
   scan.copy_block(x, y, edit woven)
   for i in 0..tile.height by 2 {
     var even = [u8(0); lanes], odd = [u8(0); lanes]

@@ -1,8 +1,6 @@
 // Medians are found for a tile of pixels at a time. Each of a tile's rows is one vector, with a
 // pixel in each lane.
 
-import hint
-
 pub const lanes = 64
 
 // A taller tile has a wider spread of medians, and so needs more levels of the histograms. A
@@ -34,7 +32,6 @@ pub inline fn lanes_from<T: Plain>(items: [T], start: Position) -> [T; lanes] {
 fn lanes_past_ends<T: Plain>(items: [T], start: Position) -> [T; lanes] {
   require items.size > 0
 
-  hint.no_inline()
   var found = [items[0]; lanes]
   copy_past_ends(items, start, edit found)
   found

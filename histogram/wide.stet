@@ -8,7 +8,6 @@
 // Sliding across a tile also moves the window's steps down to the tile's last row. They're kept as
 // a lid for the tile below, which then needn't bring its columns up to date.
 
-import cpu/simd512
 import ./columns { Columns }
 import ./scan { Level, Radius, Scan, window_area, window_side }
 import ./search { Windows }
@@ -91,8 +90,6 @@ simd fn filter_strip<G: Gain>(
   require left < right <= scan.width, top + band.size / scan.width <= scan.height
   proved require slide.largest_gain(radius) < G.limit
 
-  simd512.enable()
-
   origin = max(left - radius - 1, 0)
   strip = scan.crop(origin, min(right + radius, scan.width))
   tiles_across = (right - left).ceil_div(slide.width)
@@ -127,8 +124,6 @@ Slider<G: Gain> is Windows {
 }
 
 simd fn Slider.slide_level(edit self, grey: Level) -> Int {
-  simd512.enable()
-
   edit side = @sides[grey]
   edit lid = @lids[@first_lid + grey % lid_count]
   has_lid = lid.grey == grey and lid.top == @top
@@ -154,8 +149,6 @@ simd fn read_gains<G: Gain>(
   x: Size,
   edit gains: Gains<G>,
 ) {
-  simd512.enable()
-
   entering = columns.counts_from(grey, x + radius)
   leaving = columns.counts_from(grey, x - radius - 1)
   gains = slide.gains_from<G>(entering, leaving)
@@ -183,8 +176,6 @@ simd fn Side.move_to(
   x: Size,
   corner: i32,
 ) {
-  simd512.enable()
-
   (left, right) = (x - radius - 1, x + radius)
   missed = x - @x
   if missed > radius {
