@@ -73,7 +73,7 @@ pub fn filter_band<G: Gain>(scan: Scan, radius: Radius, top: Size, edit band: [u
 fn strip_width(width: Size, radius: Radius) -> Size {
   require width > 0
 
-  strip_count = width.ceil_div(max(2048, 8 * window_side(radius)))
+  strip_count = width.ceil_div(max(1536, 4 * window_side(radius)))
   width.ceil_div(strip_count).round_up(slide.width)
 }
 

@@ -55,8 +55,8 @@ test "strips leave no seams" {
 }
 
 test strip_width {
-  1, 16       => 63
-  4200, 130   => 1449
-  12_000, 16  => 2016
-  12_000, 200 => 3024
+  1, 16        => 63
+  4200, 130    => 1449
+  12_000, 16   => 1512
+  12_000, 1000 => 6048
 }

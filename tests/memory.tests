@@ -28,8 +28,8 @@ test "a taller scan takes no more memory, once it has all thirty-two bands" {
 
 // The greys rise and fall through their whole range every 128 columns, and so do most medians.
 test "a scan that needs almost every level takes at most 700 bytes a column" {
-  pixels = List.filled_by(2016, x => u8(min((x % 128 - 64).abs() * 4, 255)))
+  pixels = List.filled_by(1512, x => u8(min((x % 128 - 64).abs() * 4, 255)))
   var output = List.filled(pixels.size, u8(0))
-  used = sim.bytes_allocated(() => median_into(pixels, 2016, 1, 11, edit output))
-  expect 544 * 2016 <= used <= 700 * 2016
+  used = sim.bytes_allocated(() => median_into(pixels, 1512, 1, 11, edit output))
+  expect 544 * 1512 <= used <= 700 * 1512
 }
