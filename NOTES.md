@@ -2,16 +2,18 @@
 
 ## Open questions
 - SPEC.md leaves the accepted radii open. They are 0 to 32,767 here, which is as far as 32-bit counts go. That window is 65,535 pixels across. Is a wider one ever needed?
+- SPEC.md says that the cost for each pixel should stay "about the same" as the radius grows. How close is that? On busy scans it varies by about half from radius 2 to 200. On a smooth plate, a radius of thousands is about four times the work of radius 8, and up to eight times the wait on four cores. It has a ceiling, but it isn't flat.
+- SPEC.md describes a coarse level that locates the median, and a window that slides. Both are used where they save work. A tile first tries the fine levels around its neighbor's median, and up to radius 10 a window's columns are added up directly. Is that close enough to the method?
 
 ## Rules that must always hold
 1. Every pixel that I get back is exactly the median that sorting its window would give, at the edges and corners too.
 2. No count overflows at any radius that's accepted, even if my scan is one flat grey.
 3. My original scan is never changed.
 4. A wider window doesn't take much longer, and twenty million pixels take seconds at most.
-5. Working memory depends on my scan's width, and doesn't grow with its height.
+5. Working memory is bounded by my scan's width, and doesn't grow with its height.
 6. If my sizes or my radius are wrong, I'm told which, and nothing is written.
 
 ## Other rules
 - A scan with no pixels is accepted, and gives no pixels.
 - If a call is wrong in several ways, the radius is reported first, then the dimensions, and then the output's size.
-- The result is the same on any number of cores.
+- The result is the same on any number of cores, and on any processor.

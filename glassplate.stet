@@ -1,4 +1,4 @@
-// A median filter for eight-bit greyscale scans, whose cost for each pixel doesn't grow with the
+// A median filter for eight-bit greyscale scans, whose cost for each pixel has a ceiling at any
 // radius. It clears dust and scratches, and keeps edges sharp.
 //
 //     cleaned = glassplate.median(pixels, width, height, radius: 8)
