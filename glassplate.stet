@@ -37,6 +37,10 @@ Problem is Shown {
 // Returns a new scan of the same size, in which each pixel is the median of its window.
 pub fn median(pixels: [u8], width: Int, height: Int, radius: Int) -> List<u8> fails Problem {
   claim succeeds == is_accepted(pixels, width, height, radius)
+  claim if problem_with(pixels, width, height, radius, pixels.size) is some(first) {
+    fails problem and problem == first
+  }
+
   claim if succeeds { result.size == pixels.size }
 
   var output = List.filled(pixels.size, u8(0))
@@ -48,6 +52,10 @@ pub fn median(pixels: [u8], width: Int, height: Int, radius: Int) -> List<u8> fa
 pub fn median_into(pixels: [u8], width: Int, height: Int, radius: Int, edit output: [u8])
     fails Problem {
   claim succeeds == (is_accepted(pixels, width, height, radius) and output.size == pixels.size)
+  claim if problem_with(pixels, width, height, radius, output.size) is some(first) {
+    fails problem and problem == first
+  }
+
   claim if fails { output == old output }
   claim terminates
 
@@ -64,4 +72,20 @@ pub fn median_into(pixels: [u8], width: Int, height: Int, radius: Int, edit outp
 
 spec fn is_accepted(pixels: [u8], width: Int, height: Int, radius: Int) -> Bool {
   0 <= radius <= 32_767 and width >= 0 and height >= 0 and width * height == pixels.size
+}
+
+// What a call is told. If it's wrong in several ways, that's the first of them here.
+spec fn problem_with(
+  pixels: [u8],
+  width: Int,
+  height: Int,
+  radius: Int,
+  output_size: Size,
+) -> Problem? {
+  if not (0 <= radius <= 32_767) { return :bad_radius(radius) }
+  if not (width >= 0 and height >= 0 and width * height == pixels.size) {
+    return :bad_dimensions(width, height, pixels.size)
+  }
+
+  if output_size != pixels.size { :bad_output_size(output_size, pixels.size) } else { none }
 }

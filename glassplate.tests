@@ -9,6 +9,21 @@ test "dimensions that don't fit the pixels are refused" {
   expect median([1, 2, 3, 4, 5, 6], width, height, 1) fails :bad_dimensions(_, _, 6)
 }
 
+test "the radius is reported first, then the dimensions, and then the output's size" {
+  var output = [u8(7); 3]
+  expect median_into([1, 2], 5, 1, -1, edit output) fails :bad_radius(-1)
+  expect median_into([1, 2], 2, 1, -1, edit output) fails :bad_radius(-1)
+  expect median_into([1, 2], 5, 1, 1, edit output) fails :bad_dimensions(5, 1, 2)
+  expect median([1, 2], 5, 1, -1) fails :bad_radius(-1)
+}
+
+test "a scan with no pixels is still checked" {
+  var output = [u8(7)]
+  expect median([], 0, 0, -1) fails :bad_radius(-1)
+  expect median([], 0, -1, 1) fails :bad_dimensions(0, -1, 0)
+  expect median_into([], 0, 0, 1, edit output) fails :bad_output_size(1, 0)
+}
+
 test "a refused call writes nothing" {
   var output = [u8(7); 3]
   expect median_into([1, 2], 2, 1, 1, edit output) fails :bad_output_size(3, 2)
