@@ -5,7 +5,10 @@ import sim
 
 // This adds up all of the bands, though only those that are running hold memory at one time.
 fn bytes_used(width: Int, height: Int, radius: Int) -> Int {
-  pixels = List.filled_by(width * height, i => u8(i * 37 % 256))
+  bytes_used_on(List.filled_by(width * height, i => u8(i * 37 % 256)), width, height, radius)
+}
+
+fn bytes_used_on(pixels: [u8], width: Int, height: Int, radius: Int) -> Int {
   var output = List.filled(pixels.size, u8(0))
   sim.bytes_allocated(() => median_into(pixels, width, height, radius, edit output))
 }
@@ -24,6 +27,18 @@ test "a wider window takes memory only for the levels that it needs" {
 test "a taller scan takes no more memory, once it has all thirty-two bands" {
   expect bytes_used(8, 20_000, 3) == bytes_used(8, 2048, 3)
   expect bytes_used(8, 20_000, 200) <= 32 * 544 * 64 + 1024
+}
+
+// The scans are flat, so every band needs the same levels, and the totals have to be equal. Both
+// heights have as many bands as the radius allows.
+test "a taller scan takes exactly as much memory, with each kind of wide window" {
+  radius = each(11, 200, 244, max_radius)
+  _ = bytes_used(1, 100, radius)  // The test runner allocates when it first chooses a processor.
+  used = [8192, 12_288].map(height => {
+    bytes_used_on(List.filled(8 * height, u8(100)), 8, height, radius)
+  })
+
+  expect used[0] > 0 and used[1] == used[0]
 }
 
 // The greys rise and fall through their whole range every 128 columns, and so do most medians.
