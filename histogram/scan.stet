@@ -1,5 +1,6 @@
 // The picture that's filtered, and the sizes of the window that moves over it.
 
+import ./model
 import ./tile { Position, Row, lanes }
 
 // A window of this radius has 65,535 * 65,535 pixels, and a larger one's wouldn't fit in a u32.
@@ -24,27 +25,48 @@ pub fn Scan.new(pixels: [u8], width: Size, height: Size) -> Scan {
 // Returns the columns in `from..to`, as a scan of their own.
 pub fn Scan.crop(self, from: Size, to: Size) -> Scan {
   require from < to <= @width
+  claim result.width == to - from and result.height == @height and result.stride == @stride
+  claim result.pixels == @pixels[from..@pixels.size - (@width - to)]
 
   Scan { ..self, pixels: @pixels[from..@pixels.size - (@width - to)], width: to - from }
 }
 
 // Returns row y. Above the top and below the bottom, the nearest row is repeated.
 pub inline fn Scan.row(self, y: Int) -> [u8] {
+  claim result.size == @width
+  claim every x in 0..@width { result[x] == model.pixel(self, x, y) }
+
   start = y.clamp(0, @height - 1) * @stride
   @pixels[start..start + @width]
 }
 
 // Copies the pixels from (x, y) rightward and downward. Past any border, the nearest is repeated.
 pub inline fn Scan.copy_block(self, x: Position, y: Position, edit block: [Row]) {
+  claim every i in 0..block.size { @holds_row(block[i], x, y + i) }
+
   if 0 <= x <= @width - lanes {
     for i, edit into in block {
+      invariant every j in 0..i { @holds_row(block[j], x, y + j) }
+
       row = @row(y + i)
       for k in 0..lanes { into[k] = row[x + k] }
       row.prefetch(x + tile.lookahead)
     }
   } else {
-    for i, edit into in block { tile.copy_past_ends(@row(y + i), x, edit into) }
+    for i, edit into in block {
+      invariant every j in 0..i { @holds_row(block[j], x, y + j) }
+
+      tile.copy_past_ends(@row(y + i), x, edit into)
+      prove every k in 0..lanes { into[k] == model.pixel(self, x + k, y + i) } by {
+        model.border_repeats(self, x + k, y + i)
+      }
+    }
   }
+}
+
+// The row holds the pixels from (x, y) rightward.
+pub spec fn Scan.holds_row(self, row: Row, x: Int, y: Int) -> Bool {
+  every k in 0..lanes { row[k] == model.pixel(self, x + k, y) }
 }
 
 // The number of pixels along one side of a window. It's always odd.

@@ -1,6 +1,10 @@
 // Medians are found for a tile of pixels at a time. Each of a tile's rows is one vector, with a
 // pixel in each lane.
 
+part proofs/tile
+
+import ./model { nearest }
+
 pub const lanes = 64
 
 // A taller tile has a wider spread of medians, and so needs more levels of the histograms. A
@@ -22,6 +26,7 @@ pub inline fn blank() -> Tile { [[u8(0); lanes]; height] }
 // Returns the items from `start` onward. Past either end, the nearest one is repeated.
 pub inline fn lanes_from<T: Plain>(items: [T], start: Position) -> [T; lanes] {
   require items.size > 0
+  claim is_copy(result, items, start)
 
   if start < 0 or start > items.size - lanes { return lanes_past_ends(items, start) }
   var found = [items[0]; lanes]
@@ -31,6 +36,7 @@ pub inline fn lanes_from<T: Plain>(items: [T], start: Position) -> [T; lanes] {
 
 fn lanes_past_ends<T: Plain>(items: [T], start: Position) -> [T; lanes] {
   require items.size > 0
+  claim is_copy(result, items, start)
 
   var found = [items[0]; lanes]
   copy_past_ends(items, start, edit found)
@@ -39,6 +45,7 @@ fn lanes_past_ends<T: Plain>(items: [T], start: Position) -> [T; lanes] {
 
 pub simd fn copy_past_ends<T: Plain>(items: [T], start: Position, edit into: [T; lanes]) {
   require items.size > 0
+  claim is_copy(into, items, start)
 
   (from, to) = ((-start).clamp(0, lanes), (items.size - start).clamp(0, lanes))
   (first, last) = (items[0], items[items.size - 1])
@@ -49,18 +56,57 @@ pub simd fn copy_past_ends<T: Plain>(items: [T], start: Position, edit into: [T;
   if from < to { into[from..to].copy_from(items[start + from..start + to]) }
 }
 
+inline spec fn is_copy<T: Exact>(found: [T], items: [T], start: Int) -> Bool {
+  every k in 0..found.size { identical(found[k], items[nearest(start + k, items.size)]) }
+}
+
 // Writes a tile to a band whose rows are `width` long, with its top left corner at (x, y). What
 // falls outside the band is left out.
 pub inline fn write(medians: Tile, edit band: [u8], width: Size, x: Size, y: Size) {
   require x < width
+  claim is_written(band, old band, medians, width, x, y, height)
 
   for row in 0..min(height, band.size / width - y) {
+    invariant is_written(band, old band, medians, width, x, y, row)
+
+    spec before = band
     edit rest = band.chunk(y + row, width)[x..]
     if rest.size >= lanes {
       for k in 0..lanes { rest[k] = medians[row][k] }
       rest.prefetch(lookahead)
     } else {
       rest.copy_from(medians[row][..rest.size])
+    }
+
+    proof one_more_row(band, before, old band, medians, width, x, y, row)
+  }
+}
+
+// The pixel at (x, y) of a band.
+pub spec fn at(band: [u8], width: Int, x: Int, y: Int) -> u8? {
+  opaque
+
+  band.get(y * width + x)
+}
+
+// The first `rows` rows of a tile are in the band, and its other pixels are as they were.
+pub spec fn is_written(
+  band: [u8],
+  before: [u8],
+  medians: Tile,
+  width: Int,
+  x: Int,
+  y: Int,
+  rows: Int,
+) -> Bool {
+  width > 0 and rows <= height and every v in 0..band.size / width {
+    every u in 0..width {
+      at(band, width, u, v)
+        == if x <= u < x + lanes and y <= v < y + rows {
+          some(medians[v - y][u - x])
+        } else {
+          at(before, width, u, v)
+        }
     }
   }
 }
@@ -81,17 +127,28 @@ pub inline fn count_out(edit counts: Row, values: Row, least: u8) {
 
 // Adds up the first `width` lanes.
 pub inline fn sum(counts: Row, width: Size) -> Int {
+  claim if width <= lanes { result == counts[..width].sum() }
+
   var kept = [u8(0); lanes], total = 0
   for k in 0..lanes {
     kept[k] = if k < width { counts[k] } else { 0 }
   }
 
-  for k in 0..lanes { total += kept[k] }
+  for k in 0..lanes {
+    invariant total == counts[..min(k, width)].sum()
+
+    total += kept[k]
+  }
+
   total
 }
 
 // Moves each item along by a distance, and fills the lanes that it leaves.
 pub inline fn moved_right<T: Plain, n>(items: [T; n], distance: Size, fill: T) -> [T; n] {
+  claim every k in 0..n {
+    identical(result[k], if k >= distance { items[k - distance] } else { fill })
+  }
+
   var moved = [fill; n]
   for k in 0..n {
     moved[k] = if k >= distance { items[k - distance] } else { fill }
@@ -102,10 +159,31 @@ pub inline fn moved_right<T: Plain, n>(items: [T; n], distance: Size, fill: T) -
 
 // Adds up each row. Sixteen lanes are added in a byte, so each has to be less than 16.
 pub inline fn row_sums(take rows: Tile) -> [i32; height] {
-  for i in 0..8 { rows[i] = halved(rows[2 * i], rows[2 * i + 1]) }
-  for i in 0..4 { rows[i] = halved(rows[2 * i], rows[2 * i + 1]) }
-  for i in 0..2 { rows[i] = halved(rows[2 * i], rows[2 * i + 1]) }
-  all = halved(rows[0], rows[1])
+  proved require every i in 0..height {
+    every k in 0..lanes { rows[i][k] < 16 }
+  }
+
+  claim every i in 0..height { result[i] == rows[i].sum() }
+
+  spec whole = rows
+  proof starts_unfolded(whole)
+  halve<8>(edit rows)
+  spec eighths = rows
+  proof folds(whole, whole, eighths, 8, 1)
+  halve<4>(edit rows)
+  spec quarters = rows
+  proof folds(whole, eighths, quarters, 4, 2)
+  halve<2>(edit rows)
+  spec halves = rows
+  proof folds(whole, quarters, halves, 2, 4)
+  halve<1>(edit rows)
+  proof folds(whole, halves, rows, 1, 8)
+  all = rows[0]
+  prove every i in 0..height {
+    all[4 * i] + all[4 * i + 1] + all[4 * i + 2] + all[4 * i + 3] == whole[i].sum()
+  } by {
+    ends_as_sums(whole, rows, i)
+  }
 
   var sums = [i32(0); height]
   for i in 0..height {
@@ -115,8 +193,22 @@ pub inline fn row_sums(take rows: Tile) -> [i32; height] {
   sums
 }
 
+// Fits the first 2 * n rows into n.
+inline fn halve<n>(edit rows: Tile) {
+  claim every i in 0..n { is_halved(rows[i], (old rows)[2 * i], (old rows)[2 * i + 1]) }
+
+  for i in 0..n {
+    invariant every j in 0..i { is_halved(rows[j], (old rows)[2 * j], (old rows)[2 * j + 1]) }
+    invariant every j in i..height { rows[j] == (old rows)[j] }
+
+    rows[i] = halved(rows[2 * i], rows[2 * i + 1])
+  }
+}
+
 // Fits two vectors into one, by adding each four lanes to the next four.
 inline fn halved(first: Row, second: Row) -> Row {
+  claim is_halved(result, first, second)
+
   var both = [u8(0); 2 * lanes], even = [u8(0); lanes], odd = [u8(0); lanes]
   for k in 0..lanes { both[k] = first[k] }
   for k in 0..lanes { both[lanes + k] = second[k] }

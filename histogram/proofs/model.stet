@@ -1,0 +1,140 @@
+// Facts about the running totals, and what they say of a window's median.
+
+part of model
+
+pub proof fn border_repeats(scan: Scan, x: Int, y: Int) {
+  claim pixel(scan, x, y) == pixel(scan, nearest(x, scan.width), y)
+  claim pixel(scan, x, y) == pixel(scan, x, nearest(y, scan.height))
+
+  unfold pixel(scan, x, y)
+  unfold pixel(scan, nearest(x, scan.width), y)
+  unfold pixel(scan, x, nearest(y, scan.height))
+}
+
+pub proof fn down_steps(scan: Scan, grey: Int, x: Int, y: Int) {
+  claim down(scan, grey, x, y + 1) == down(scan, grey, x, y) + hit(scan, grey, x, y)
+
+  unfold down(scan, grey, x, y + 1)
+  unfold down(scan, grey, x, y)
+}
+
+pub proof fn along_steps(scan: Scan, radius: Int, grey: Int, x: Int, y: Int) {
+  claim span(scan, radius, grey, x, x + 1, y) == column(scan, radius, grey, x, y)
+
+  unfold along(scan, radius, grey, x + 1, y)
+  unfold along(scan, radius, grey, x, y)
+}
+
+pub proof fn down_is_bounded(scan: Scan, grey: Int, x: Int, from: Int, to: Int) {
+  require from <= to
+  decreases to - from
+  claim 0 <= down(scan, grey, x, to) - down(scan, grey, x, from) <= to - from
+
+  if from < to {
+    down_is_bounded(scan, grey, x, from, to - 1)
+    down_steps(scan, grey, x, to - 1)
+  }
+}
+
+pub proof fn span_is_bounded(scan: Scan, radius: Int, grey: Int, from: Int, to: Int, y: Int) {
+  require radius >= 0, from <= to
+  decreases to - from
+  claim 0 <= span(scan, radius, grey, from, to, y) <= (to - from) * (2 * radius + 1)
+
+  if from < to {
+    span_is_bounded(scan, radius, grey, from, to - 1, y)
+    along_steps(scan, radius, grey, to - 1, y)
+    down_is_bounded(scan, grey, to - 1, y - radius, y + radius + 1)
+  }
+}
+
+proof fn down_counts(scan: Scan, grey: Int, x: Int, from: Int, to: Int) {
+  require from <= to
+  decreases to - from
+  claim column_of(scan, x, from, to).size == to - from
+  claim column_of(scan, x, from, to).count(value => value >= grey)
+    == down(scan, grey, x, to) - down(scan, grey, x, from)
+
+  unfold column_of(scan, x, from, to)
+  if from < to {
+    down_counts(scan, grey, x, from, to - 1)
+    down_steps(scan, grey, x, to - 1)
+    unfold column_of(scan, x, from, to - 1)
+    prove column_of(scan, x, from, to)
+      == column_of(scan, x, from, to - 1) + [pixel(scan, x, to - 1)]
+  }
+}
+
+pub proof fn one_more_column(scan: Scan, radius: Int, from: Int, to: Int, y: Int) {
+  require from < to
+  claim pixels_of(scan, radius, from, to, y)
+    == pixels_of(scan, radius, from, to - 1, y)
+      + column_of(scan, to - 1, y - radius, y + radius + 1)
+
+  unfold pixels_of(scan, radius, from, to, y)
+  unfold pixels_of(scan, radius, from, to - 1, y)
+  prove range_list(from, to) == range_list(from, to - 1) + [to - 1]
+}
+
+proof fn span_counts(scan: Scan, radius: Int, grey: Int, from: Int, to: Int, y: Int) {
+  require radius >= 0, from <= to
+  decreases to - from
+  claim pixels_of(scan, radius, from, to, y).size == (to - from) * (2 * radius + 1)
+  claim pixels_of(scan, radius, from, to, y).count(value => value >= grey)
+    == span(scan, radius, grey, from, to, y)
+
+  if from < to {
+    span_counts(scan, radius, grey, from, to - 1, y)
+    one_more_column(scan, radius, from, to, y)
+    along_steps(scan, radius, grey, to - 1, y)
+    down_counts(scan, grey, to - 1, y - radius, y + radius + 1)
+  } else {
+    unfold pixels_of(scan, radius, from, to, y)
+  }
+}
+
+// In a sorted list, the values that reach a level are the last ones.
+proof fn sorted_reaches(values: [u8], at: Int, grey: Int) {
+  require 0 <= at < values.size
+  require every j in 0..values.size {
+    every i in 0..j { values[i] <= values[j] }
+  }
+
+  claim (values[at] >= grey) == (values.count(value => value >= grey) >= values.size - at)
+
+  cut = if values[at] >= grey { at } else { at + 1 }
+  prove values == values[..cut] + values[cut..]
+  count_join(values[..cut], values[cut..], value => value >= grey)
+  if values[at] >= grey {
+    prove values[cut..].count(value => value >= grey) == values.size - at
+  } else {
+    prove values[..cut].count(value => value >= grey) == 0
+  }
+}
+
+proof fn middle_reaches(values: [u8], grey: Int) {
+  require values.size % 2 == 1, values.size <= 1 << 32
+  claim (middle(values) >= grey) == (values.count(value => value >= grey) > values.size / 2)
+
+  sorted_reaches(values.sorted(), values.size / 2, grey)
+  prove values.sorted().count(value => value >= grey) == values.count(value => value >= grey)
+}
+
+pub proof fn half_fits(radius: Int) {
+  require 0 <= radius <= 32_767
+  claim 0 <= half(radius) <= 2_147_418_112
+  claim (2 * radius + 1) * (2 * radius + 1) == 2 * half(radius) + 1
+
+  prove (2 * radius + 1) * (2 * radius + 1) == 4 * (radius * radius + radius) + 1
+}
+
+// The fact that the filter rests on: a median reaches a level if more than half of its window does.
+pub proof fn median_reaches(scan: Scan, radius: Int, grey: Int, x: Int, y: Int) {
+  require 0 <= radius <= 32_767
+  claim (median(scan, radius, x, y) >= grey) == (count(scan, radius, grey, x, y) > half(radius))
+
+  half_fits(radius)
+  span_counts(scan, radius, grey, x - radius, x + radius + 1, y)
+  middle_reaches(pixels_of(scan, radius, x - radius, x + radius + 1, y), grey)
+  unfold median(scan, radius, x, y)
+}
