@@ -4,12 +4,36 @@
 // added up as a circuit would do it: a count is a vector for each of its binary digits, and in each
 // lane of those, bit j belongs to level j. So one operation works on 512 counts.
 
+part proofs/marks
+
 import ./tile { Row, lanes }
 
 pub const level_count = 8
 
 // The binary digits of some counts, from the ones upward.
 pub type Digits<n> = [Row; n]
+
+pub spec fn bit(byte: u8, j: Int) -> Int {
+  opaque
+
+  claim 0 <= result <= 1
+
+  if 0 <= j < 8 { (byte >> j) & 1 } else { 0 }
+}
+
+// Level j's count in lane k, from its first `n` digits.
+pub spec fn count_of(counts: Digits<8>, k: Int, j: Int) -> Int {
+  require 0 <= k < lanes
+
+  bit(counts[0][k], j)
+    + 2 * bit(counts[1][k], j)
+    + 4 * bit(counts[2][k], j)
+    + 8 * bit(counts[3][k], j)
+    + 16 * bit(counts[4][k], j)
+    + 32 * bit(counts[5][k], j)
+    + 64 * bit(counts[6][k], j)
+    + 128 * bit(counts[7][k], j)
+}
 
 // A pixel's marks, by how far it's above the base. AVX-512 is quickest with a table that fills a
 // vector, and narrower vectors with one of sixteen items.
@@ -25,6 +49,7 @@ fn marks_by_excess<n>() -> [u8; n] {
 // Sets bit j for each pixel that reaches level `base + 1 + j`.
 pub inline fn of(pixels: Row, base: u8) -> Row {
   claim same as from_long_table
+  claim every k in 0..lanes { is_marked(result[k], pixels[k], base) }
 
   if has_avx512() or not has_vectors() { return from_long_table(pixels, base) }
   var marks = [u8(0); lanes]
@@ -35,7 +60,17 @@ pub inline fn of(pixels: Row, base: u8) -> Row {
   marks
 }
 
+pub spec fn is_marked(marks: u8, pixel: u8, base: u8) -> Bool {
+  every j in 0..level_count {
+    bit(marks, j) == if pixel >= base + 1 + j { 1 } else { 0 }
+  }
+}
+
 inline fn from_long_table(pixels: Row, base: u8) -> Row {
+  claim every k in 0..lanes { is_marked(result[k], pixels[k], base) } by {
+    table_marks(pixels[k], base)
+  }
+
   var marks = [u8(0); lanes]
   for k in 0..lanes {
     marks[k] = long_table[min(pixels[k].saturating_sub(base), level_count)]
@@ -46,6 +81,10 @@ inline fn from_long_table(pixels: Row, base: u8) -> Row {
 
 // Adds two digits to a third, and returns the carry.
 inline fn add_digits(edit sum: Row, a: Row, b: Row = [u8(0); lanes]) -> Row {
+  claim every k in 0..lanes { adds_up((old sum)[k], a[k], b[k], sum[k], result[k]) } by {
+    full_adder((old sum)[k], a[k], b[k])
+  }
+
   var carry = [u8(0); lanes]
   for k in 0..lanes { carry[k] = (a[k] & b[k]) | (sum[k] & (a[k] ^ b[k])) }
   for k in 0..lanes { sum[k] ^= a[k] ^ b[k] }
@@ -54,38 +93,163 @@ inline fn add_digits(edit sum: Row, a: Row, b: Row = [u8(0); lanes]) -> Row {
 
 // Adds one row of marks to counts that go up to 255.
 pub inline fn add_one(edit counts: Digits<8>, take marks: Row) {
-  for digit in 0..8 { marks = add_digits(edit counts[digit], marks) }
+  claim every k in 0..lanes {
+    every j in 0..level_count {
+      count_of(counts, k, j) == (count_of(old counts, k, j) + bit(marks[k], j)) % 256
+    }
+  }
+
+  carry_from<0>(edit counts, marks)
 }
 
 // Adds eight rows, which is quicker since their carries are paired off on the way.
 pub inline fn add_eight(edit counts: Digits<8>, take rows: [Row; 8]) {
-  for i in 0..4 {
-    rows[i] = add_digits(edit counts[0], rows[2 * i], rows[2 * i + 1])
+  claim every k in 0..lanes {
+    every j in 0..level_count {
+      count_of(counts, k, j) == (count_of(old counts, k, j) + marked(rows, 8, k, j)) % 256
+    }
   }
 
-  for i in 0..2 {
-    rows[i] = add_digits(edit counts[1], rows[2 * i], rows[2 * i + 1])
+  add_pairs<4>(edit counts[0], edit rows)
+  add_pairs<2>(edit counts[1], edit rows)
+  add_pairs<1>(edit counts[2], edit rows)
+  carry_from<3>(edit counts, rows[0])
+}
+
+// The number of the first n rows that have bit j set in lane k.
+pub spec fn marked(rows: [Row; 8], n: Int, k: Int, j: Int) -> Int {
+  require 0 <= k < lanes, n <= 8
+  claim 0 <= result <= max(n, 0)
+
+  if n <= 0 { 0 } else { marked(rows, n - 1, k, j) + bit(rows[n - 1][k], j) }
+}
+
+// Adds the first n pairs of rows to a digit, and leaves their carries in the first n rows.
+inline fn add_pairs<n>(edit sum: Row, edit rows: [Row; 8]) {
+  claim every k in 0..lanes {
+    every j in 0..level_count {
+      bit(sum[k], j) + 2 * marked(rows, n, k, j)
+        == bit((old sum)[k], j) + marked(old rows, 2 * n, k, j)
+    }
   }
 
-  var carry = add_digits(edit counts[2], rows[0], rows[1])
-  for digit in 3..8 { carry = add_digits(edit counts[digit], carry) }
+  for i in 0..n {
+    invariant every later in i..8 { rows[later] == (old rows)[later] }
+    invariant every k in 0..lanes {
+      every j in 0..level_count {
+        bit(sum[k], j) + 2 * marked(rows, i, k, j)
+          == bit((old sum)[k], j) + marked(old rows, 2 * i, k, j)
+      }
+    }
+
+    spec (before, sum_before) = (rows, sum)
+    rows[i] = add_digits(edit sum, rows[2 * i], rows[2 * i + 1])
+    prove every k in 0..lanes {
+      every j in 0..level_count {
+        bit(sum[k], j) + 2 * marked(rows, i + 1, k, j)
+          == bit((old sum)[k], j) + marked(old rows, 2 * i + 2, k, j)
+      }
+    } by {
+      same_marks(rows, before, i, k, j)
+      unfold marked(old rows, 2 * i + 2, k, j) 2
+      prove adds_up(sum_before[k], before[2 * i][k], before[2 * i + 1][k], sum[k], rows[i][k])
+    }
+  }
+}
+
+// Adds a row of carries to one digit, and on through those above it.
+inline fn carry_from<first>(edit counts: Digits<8>, take carry: Row) {
+  claim every k in 0..lanes {
+    every j in 0..level_count {
+      count_of(counts, k, j) == (count_of(old counts, k, j) + (bit(carry[k], j) << first)) % 256
+    }
+  }
+
+  spec added = carry
+  for digit in first..8 {
+    invariant every k in 0..lanes {
+      every j in 0..level_count {
+        count_of(counts, k, j) + (bit(carry[k], j) << digit)
+          == count_of(old counts, k, j) + (bit(added[k], j) << first)
+      }
+    }
+
+    spec (before, carried) = (counts, carry)
+    carry = add_digits(edit counts[digit], carry)
+    prove every k in 0..lanes {
+      every j in 0..level_count {
+        count_of(counts, k, j) + (bit(carry[k], j) << (digit + 1))
+          == count_of(before, k, j) + (bit(carried[k], j) << digit)
+      }
+    } by {
+      carry_moves_up(before, counts, carried, carry, digit, k, j)
+    }
+  }
 }
 
 // Returns each level's counts as ordinary bytes. In each lane, that transposes a square of bits.
 pub inline fn by_level(take counts: Digits<8>) -> [Row; level_count] {
+  claim every k in 0..lanes {
+    every j in 0..level_count { result[j][k] == count_of(counts, k, j) }
+  }
+
+  spec digits = counts
   swap_corners<4>(edit counts, 0x0f)
+  spec first = counts
   swap_corners<2>(edit counts, 0x33)
+  spec second = counts
   swap_corners<1>(edit counts, 0x55)
+  prove every k in 0..lanes {
+    every j in 0..level_count { counts[j][k] == count_of(digits, k, j) }
+  } by {
+    transposes(digits, first, second, counts, k, j)
+  }
+
   counts
 }
 
 // In each square of 2 * side bits a side, swaps the two quarters that are off the diagonal.
 inline fn swap_corners<side>(edit rows: [Row; 8], low: u8) {
+  claim every i in 0..8 {
+    every k in 0..lanes {
+      rows[i][k] == swapped((old rows)[i][k], (old rows)[i ^ side][k], i, side, low)
+    }
+  }
+
   for i in 0..8 {
+    invariant every row in 0..8 {
+      every k in 0..lanes {
+        rows[row][k]
+          == if row & ~side < i {
+            swapped((old rows)[row][k], (old rows)[row ^ side][k], row, side, low)
+          } else {
+            (old rows)[row][k]
+          }
+      }
+    }
+
     if i & side == 0 {
+      spec before = rows
       (a, b) = (rows[i], rows[i | side])
+      prove i | side == i + side
+          and i ^ side == i + side
+          and (i + side) ^ side == i
+          and (i + side) & side != 0 by {
+        cases i
+      }
+
+      prove every row in 0..8 { (row & ~side == i) == (row == i or row == i + side) } by {
+        cases i, row
+      }
+
+      prove a == (old rows)[i] and b == (old rows)[i + side]
       for k in 0..lanes { rows[i][k] = (a[k] & low) | ((b[k] <<% side) & ~low) }
       for k in 0..lanes { rows[i | side][k] = ((a[k] >> side) & low) | (b[k] & ~low) }
+      prove every row in 0..8 { row == i or row == i + side or rows[row] == before[row] }
+      prove every k in 0..lanes { rows[i][k] == swapped(a[k], b[k], i, side, low) }
+      prove every k in 0..lanes {
+        rows[i + side][k] == swapped(b[k], a[k], i + side, side, low)
+      }
     }
   }
 }
