@@ -91,3 +91,9 @@ pub inline spec fn count(scan: Scan, radius: Int, grey: Int, x: Int, y: Int) -> 
 
 // The number of a window's pixels that sort after its median.
 pub spec fn half(radius: Int) -> Int { (2 * radius + 1) * (2 * radius + 1) / 2 }
+
+// Two numbers have the same low 32 bits.
+pub inline spec fn is_congruent(a: Int, b: Int) -> Bool { (a - b).floor_mod(1 << 32) == 0 }
+
+// `wrapped` is what 32-bit arithmetic makes of a number, so they're equal if that fits.
+pub inline spec fn wraps_to(exact: Int, wrapped: i32) -> Bool { is_congruent(exact, wrapped) }

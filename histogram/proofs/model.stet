@@ -25,6 +25,92 @@ pub proof fn along_steps(scan: Scan, radius: Int, grey: Int, x: Int, y: Int) {
   unfold along(scan, radius, grey, x, y)
 }
 
+// From one row to the next, a column gains a pixel and loses one.
+pub proof fn step_down(scan: Scan, radius: Int, grey: Int, x: Int, y: Int) {
+  claim span(scan, radius, grey, x, x + 1, y) - span(scan, radius, grey, x, x + 1, y - 1)
+    == hit(scan, grey, x, y + radius) - hit(scan, grey, x, y - radius - 1)
+
+  along_steps(scan, radius, grey, x, y)
+  along_steps(scan, radius, grey, x, y - 1)
+  down_steps(scan, grey, x, y + radius)
+  down_steps(scan, grey, x, y - radius - 1)
+}
+
+// Rows that all repeat row y count as that many copies of it.
+pub proof fn down_repeats(scan: Scan, grey: Int, x: Int, y: Int, from: Int, to: Int) {
+  require from <= to
+  require from == to or (nearest(from, scan.height) == y and nearest(to - 1, scan.height) == y)
+  decreases to - from
+  claim down(scan, grey, x, to) - down(scan, grey, x, from)
+    == if pixel(scan, x, y) >= grey { to - from } else { 0 }
+
+  if from < to {
+    down_repeats(scan, grey, x, y, from, to - 1)
+    down_steps(scan, grey, x, to - 1)
+    border_repeats(scan, x, to - 1)
+  }
+}
+
+proof fn down_past_side(scan: Scan, grey: Int, x: Int, from: Int, to: Int) {
+  spec near = nearest(x, scan.width)
+
+  require from <= to
+  decreases to - from
+
+  claim down(scan, grey, x, to) - down(scan, grey, x, from)
+    == down(scan, grey, near, to) - down(scan, grey, near, from)
+
+  if from < to {
+    down_past_side(scan, grey, x, from, to - 1)
+    down_steps(scan, grey, x, to - 1)
+    down_steps(scan, grey, near, to - 1)
+    border_repeats(scan, x, to - 1)
+  }
+}
+
+pub proof fn column_repeats(scan: Scan, radius: Int, grey: Int, x: Int, y: Int) {
+  require radius >= 0
+  claim column(scan, radius, grey, x, y) == column(scan, radius, grey, nearest(x, scan.width), y)
+
+  down_past_side(scan, grey, x, y - radius, y + radius + 1)
+}
+
+proof fn span_repeats(scan: Scan, radius: Int, grey: Int, x: Int, from: Int, to: Int, y: Int) {
+  require radius >= 0, from <= to
+  require from == to or (nearest(from, scan.width) == x and nearest(to - 1, scan.width) == x)
+  decreases to - from
+  claim span(scan, radius, grey, from, to, y) == (to - from) * span(scan, radius, grey, x, x + 1, y)
+
+  if from < to {
+    span_repeats(scan, radius, grey, x, from, to - 1, y)
+    along_steps(scan, radius, grey, to - 1, y)
+    along_steps(scan, radius, grey, x, y)
+    column_repeats(scan, radius, grey, to - 1, y)
+  }
+}
+
+// The part of a range that's past a side counts as copies of the nearest column.
+pub proof fn edges_repeat(scan: Scan, radius: Int, grey: Int, from: Int, to: Int, y: Int) {
+  spec width = scan.width
+
+  require radius >= 0, from <= to
+
+  claim if from < 0 {
+    span(scan, radius, grey, from, min(to, 0), y)
+      == (min(to, 0) - from) * span(scan, radius, grey, 0, 1, y)
+  }
+
+  claim if to > width {
+    span(scan, radius, grey, max(from, width), to, y)
+      == (to - max(from, width)) * span(scan, radius, grey, width - 1, width, y)
+  }
+
+  if from < 0 { span_repeats(scan, radius, grey, 0, from, min(to, 0), y) }
+  if to > width {
+    span_repeats(scan, radius, grey, width - 1, max(from, width), to, y)
+  }
+}
+
 pub proof fn down_is_bounded(scan: Scan, grey: Int, x: Int, from: Int, to: Int) {
   require from <= to
   decreases to - from
