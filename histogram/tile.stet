@@ -114,12 +114,20 @@ pub spec fn is_written(
 // Adds 1 to each lane whose value is at least `least`. Counts wrap, so that a count of what entered
 // less what left may be negative, and read as an i8.
 pub inline fn count_in(edit counts: Row, values: Row, least: u8) {
+  claim every k in 0..lanes {
+    counts[k] == ((old counts)[k] + Int(values[k] >= least)).floor_mod(256)
+  }
+
   for k in 0..lanes {
     counts[k] = if values[k] >= least { counts[k] +% 1 } else { counts[k] }
   }
 }
 
 pub inline fn count_out(edit counts: Row, values: Row, least: u8) {
+  claim every k in 0..lanes {
+    counts[k] == ((old counts)[k] - Int(values[k] >= least)).floor_mod(256)
+  }
+
   for k in 0..lanes {
     counts[k] = if values[k] >= least { counts[k] -% 1 } else { counts[k] }
   }
