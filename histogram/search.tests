@@ -2,6 +2,14 @@
 type Known { medians: List<u8>, pixels: List<u8>, tried: List<u8> = [] }
 
 Known is Windows {
+  spec fn wanted(self) -> List<u8> { @medians }
+  spec fn found(self) -> List<u8> { @pixels }
+  spec fn is_valid(self) -> Bool { @pixels.size == @medians.size }
+
+  spec fn can_try(self, grey: Int) -> Bool {
+    every tried in @tried { tried != grey }
+  }
+
   fn size(self) -> Int { @medians.size }
 
   fn raise_to(edit self, grey: Level) -> Int {

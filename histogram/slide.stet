@@ -46,7 +46,8 @@ pub trait Gain: Plain + Equal {
     claim result.value() == max(min(n, Self.limit), -Self.limit - 1)
 
   value(self) -> i32
-    claim fits(result, Self.limit) and Self.limit >= i16.max_value()
+    claim fits(result, Self.limit)
+    claim Self.limit == i16.max_value() or Self.limit == i32.max_value()
 
   plus(self, other: Self) -> Self
     claim if fits(@value() + other.value(), Self.limit) {

@@ -82,6 +82,17 @@ pub inline fn write(medians: Tile, edit band: [u8], width: Size, x: Size, y: Siz
   }
 }
 
+// The first `width` lanes of a tile as one list, a lane at a time.
+pub spec fn listed(tile: Tile, width: Int) -> List<u8> {
+  opaque
+
+  require 0 <= width <= lanes
+  claim result.size == height * width
+  claim every i in 0..result.size { result[i] == tile[i % height][i / height] }
+
+  range_list(0, height * width).map(i => tile[i % height][i / height])
+}
+
 // The pixel at (x, y) of a band.
 pub spec fn at(band: [u8], width: Int, x: Int, y: Int) -> u8? {
   opaque

@@ -8,7 +8,10 @@
 // Sliding across a tile also moves the window's steps down to the tile's last row. They're kept as
 // a lid for the tile below, which then needn't bring its columns up to date.
 
+part proofs/wide
+
 import ./columns { Columns }
+import ./model
 import ./scan { Level, Radius, Scan, window_area, window_side }
 import ./search { Windows }
 import ./slide { Corners, Gain, Gains, Shortfalls }
@@ -40,10 +43,16 @@ type Slider<G: Gain> {
   x: Size = 0,
   top: Size = 0,
   first_lid: Size = 0,
+  first_x: ProofOnly<Int> = proof_only(0),  // Where the strip's first tile starts.
 } where first_lid + lid_count <= lids.size
 
 inline fn Slider.new(scan: Scan, radius: Radius, tiles_across: Size) -> Slider<G> {
   require tiles_across > 0
+  claim identical(result.columns.scan, scan)
+    and result.columns.radius == radius
+    and result.columns.top == 0
+  claim result.radius == radius and result.lids.size == tiles_across * lid_count
+  claim every lid in result.lids { lid.grey == 0 }
 
   no_lid = Lid<G> { gains: [G.wrap(0); tile.lanes], corner: 0, grey: 0, top: 0 }
   Slider {
@@ -61,9 +70,12 @@ inline fn Slider.new(scan: Scan, radius: Radius, tiles_across: Size) -> Slider<G
 pub fn filter_band<G: Gain>(scan: Scan, radius: Radius, top: Size, edit band: [u8]) {
   require top + band.size / scan.width <= scan.height
   proved require slide.largest_gain(radius) < G.limit
+  claim scan.has_medians(band, radius, top, 0, scan.width, 0, band.size / scan.width)
 
   width = strip_width(scan.width, radius)
   for left in 0..scan.width by width {
+    invariant scan.has_medians(band, radius, top, 0, left, 0, band.size / scan.width)
+
     filter_strip<G>(scan, radius, top, left, min(left + width, scan.width), edit band)
   }
 }
@@ -89,22 +101,80 @@ simd fn filter_strip<G: Gain>(
 ) {
   require left < right <= scan.width, top + band.size / scan.width <= scan.height
   proved require slide.largest_gain(radius) < G.limit
+  proved require scan.has_medians(band, radius, top, 0, left, 0, band.size / scan.width)
+  claim scan.has_medians(band, radius, top, 0, right, 0, band.size / scan.width)
 
+  spec rows = band.size / scan.width
   origin = max(left - radius - 1, 0)
   strip = scan.crop(origin, min(right + radius, scan.width))
   tiles_across = (right - left).ceil_div(slide.width)
   var slider = Slider<G>(strip, radius, tiles_across), first_guess = scan.row(top)[left]
+  slider.first_x = proof_only(left - origin)
+  proof no_lids_are_wrong<G>(slider.lids, strip, radius, left - origin)
   for y in 0..band.size / scan.width by tile.height {
+    invariant slider.is_for(strip, radius, left - origin, tiles_across)
+      and slider.columns.top <= top + y
+    invariant scan.has_medians(band, radius, top, 0, left, 0, rows)
+    invariant scan.has_medians(band, radius, top, left, right, 0, y)
+
     slider.start_row(top + y)
     var guess = first_guess
     for number in 0..tiles_across {
+      invariant slider.is_for(strip, radius, left - origin, tiles_across)
+        and slider.is_in_row(top + y)
+      invariant are_sides(
+        slider.sides,
+        strip,
+        radius,
+        top + y,
+        left - origin + number * slide.width,
+      )
+      invariant scan.has_medians(band, radius, top, 0, left, 0, rows)
+      invariant scan.has_medians(band, radius, top, left, right, 0, y)
+      invariant scan.has_medians(
+        band,
+        radius,
+        top,
+        left,
+        min(left + number * slide.width, right),
+        y,
+        y + tile.height,
+      )
+
       x = left + number * slide.width
       (slider.x, slider.first_lid) = (x - origin, number * lid_count)
       slider.corners.load(strip, radius, x - origin, top + y)
       slider.medians = tile.blank()
+      proof sides_move_on(slider.sides, strip, radius, top + y, x - origin)
       search.settle(edit slider, guess)
+      spec (woven, before) = (slider.medians, band)
       slide.unweave(edit slider.medians)
+      proof settled_tile(slider.medians, woven, strip, radius, x - origin, top + y)
+      proof strip_has_the_same_medians(
+        slider.medians,
+        scan,
+        strip,
+        radius,
+        origin,
+        left,
+        right,
+        x,
+        top + y,
+      )
       tile.write(slider.medians, edit band, scan.width, x, y)
+      proof scan.one_more_tile(
+        band,
+        before,
+        slider.medians,
+        radius,
+        top,
+        left,
+        right,
+        x,
+        y,
+        min(slide.width, right - x),
+      )
+      proof left_is_untouched(scan, band, before, slider.medians, radius, top, left, x, y)
 
       guess = slider.medians[tile.height / 2][slide.width - 1]
       if number == 0 { first_guess = slider.medians[tile.height - 1][0] }
@@ -113,17 +183,51 @@ simd fn filter_strip<G: Gain>(
 }
 
 inline fn Slider.start_row(edit self, top: Size) {
+  proved require top >= @columns.top
+  claim @is_in_row(top)
+    and identical(@columns.scan, old @columns.scan)
+    and @columns.radius == old @columns.radius
+  claim every x in 0..(1 << 56) + 1 { are_sides(@sides, @columns.scan, @radius, top, x) } by {
+    unfold are_sides(@sides, @columns.scan, @radius, top, x)
+  }
+
   @top = top
   @columns.move_to(top)
   for edit side in @sides { side.x = -@radius - 1 }  // That's too far back to be reused.
 }
 
 Slider<G: Gain> is Windows {
+  spec fn wanted(self) -> List<u8> { true_medians(@columns.scan, @radius, @x, @top) }
+  spec fn found(self) -> List<u8> { tile.listed(@medians, slide.width) }
+  spec fn is_valid(self) -> Bool { @is_at_tile() }
+
+  // A level's side moves past the tile when it's tried, and can't be brought back.
+  spec fn can_try(self, grey: Int) -> Bool { 0 <= grey < 256 and @sides[grey].x <= @x }
+
   inline fn size(self) -> Int { tile.height * slide.width }
   inline fn raise_to(edit self, grey: Level) -> Int { @slide_level(grey) }
 }
 
 simd fn Slider.slide_level(edit self, grey: Level) -> Int {
+  proved require @is_at_tile(), @sides[grey].x <= @x
+  claim @is_at_tile() and identical(@columns.scan, old @columns.scan)
+  claim every other in 0..256 { other == grey or @sides[other].x == (old @sides)[other].x }
+  claim result == search.reaching(
+    true_medians(@columns.scan, @radius, @x, @top),
+    grey,
+    tile.height * slide.width,
+  )
+  claim search.is_raised(
+    tile.listed(@medians, slide.width),
+    tile.listed(old @medians, slide.width),
+    true_medians(@columns.scan, @radius, @x, @top),
+    grey,
+  )
+
+  spec (scan, at) = (@columns.scan, @first_lid + grey % lid_count)
+  proof side_and_lid_are_right<G>(
+    @sides, @lids, scan, @radius, grey, @top, @first_x, @first_lid, @x,
+  )
   edit side = @sides[grey]
   edit lid = @lids[@first_lid + grey % lid_count]
   has_lid = lid.grey == grey and lid.top == @top
@@ -136,10 +240,22 @@ simd fn Slider.slide_level(edit self, grey: Level) -> Int {
     read_gains<G>(edit @columns, @radius, grey, @x, edit lid.gains)
   }
 
+  prove side.x == @x and side.is_right(scan, @radius, grey, @top)
+  prove are_gains<G>(lid.gains, scan, @radius, grey, @x, @top - 1)
+  spec (left, above) = (side, lid.gains)
+  spec start = slide.Start.of<G>(@corners, grey, lid.gains, side.shortfalls, @medians)
+  proof slide_has_room<G>(start, left, above, scan, @radius, @x, @top)
+
   // The slide leaves what the tiles to the right and below will start from.
   (side.x, side.corner) = (@x + slide.width, side.corner -% slide.last_gain(lid.gains).value())
   (lid.grey, lid.top, lid.corner) = (grey, @top + tile.height, side.shortfalls[tile.height - 1])
-  slide.across<G>(@corners, grey, edit lid.gains, edit side.shortfalls, edit @medians)
+  reached = slide.across<G>(@corners, grey, edit lid.gains, edit side.shortfalls, edit @medians)
+  proof side_moves_right<G>(start, side, left, above, scan, @radius, @x, @top)
+  proof lid_moves_down<G>(start, lid, left, scan, @radius, @x, @top)
+  proof medians_are_raised(start, @medians, left, scan, @radius, @x, @top)
+  proof one_side_changes(@sides, old @sides, scan, @radius, grey, @top, @x + slide.width)
+  proof one_lid_changes<G>(@lids, old @lids, scan, @radius, @first_x, at)
+  reached
 }
 
 simd fn read_gains<G: Gain>(
@@ -149,13 +265,27 @@ simd fn read_gains<G: Gain>(
   x: Size,
   edit gains: Gains<G>,
 ) {
+  proved require columns.radius == radius, slide.largest_gain(radius) < G.limit
+  claim is_unmoved(columns, old columns)
+  claim are_gains<G>(gains, columns.scan, radius, grey, x, columns.top - 1)
+
   entering = columns.counts_from(grey, x + radius)
   leaving = columns.counts_from(grey, x - radius - 1)
+  proof columns_fit(entering, columns.scan, radius, grey, x + radius, columns.top - 1)
+  proof columns_fit(leaving, columns.scan, radius, grey, x - radius - 1, columns.top - 1)
+  prove tile.lanes * window_side(radius) <= G.limit by { prove gains[0].value() <= G.limit }
   gains = slide.gains_from<G>(entering, leaving)
+  proof nets_are_gains<G>(gains, entering, leaving, columns.scan, radius, grey, x, columns.top - 1)
 }
 
 // Returns the shortfall of the window that's just above and left of the tile at x.
 fn corner_at(edit columns: Columns, side: Side, radius: Radius, grey: Level, x: Size) -> i32 {
+  proved require columns.radius == radius,
+    side.can_reach(columns.scan, radius, grey, columns.top, x)
+  claim is_unmoved(columns, old columns)
+  claim result == shortfall(columns.scan, radius, grey, x - 1, columns.top - 1)
+
+  proof shortfall_fits(columns.scan, radius, grey, x - 1, columns.top - 1)
   (left, right) = (x - radius - 1, x + radius)
   missed = x - side.x
   if missed > radius {
@@ -176,6 +306,11 @@ simd fn Side.move_to(
   x: Size,
   corner: i32,
 ) {
+  proved require columns.radius == radius, columns.is_loaded()
+  proved require @can_reach(columns.scan, radius, grey, columns.top, x)
+  proved require corner == shortfall(columns.scan, radius, grey, x - 1, columns.top - 1)
+  claim @x == x and @is_right(columns.scan, radius, grey, columns.top)
+
   (left, right) = (x - radius - 1, x + radius)
   missed = x - @x
   if missed > radius {
@@ -187,6 +322,16 @@ simd fn Side.move_to(
     for i in 0..tile.height {
       @shortfalls[i] +%= corner -% @corner -% entered[i] +% gone[i]
     }
+  }
+
+  prove every i in 0..tile.height {
+    @shortfalls[i] == shortfall(columns.scan, radius, grey, x - 1, columns.top + i)
+  } by {
+    shortfall_fits(columns.scan, radius, grey, x - 1, columns.top + i)
+    prove model.wraps_to(
+      shortfall(columns.scan, radius, grey, x - 1, columns.top + i),
+      @shortfalls[i],
+    )
   }
 
   (@corner, @x) = (corner, x)

@@ -224,3 +224,67 @@ pub proof fn median_reaches(scan: Scan, radius: Int, grey: Int, x: Int, y: Int) 
   middle_reaches(pixels_of(scan, radius, x - radius, x + radius + 1, y), grey)
   unfold median(scan, radius, x, y)
 }
+
+proof fn crop_keeps_pixel(scan: Scan, crop: Scan, from: Int, to: Int, x: Int, y: Int) {
+  require crop.is_crop_of(scan, from, to), from <= nearest(x, scan.width) < to
+  claim pixel(crop, x - from, y) == pixel(scan, x, y)
+
+  prove nearest(x - from, crop.width) + from == nearest(x, scan.width)
+
+  unfold pixel(crop, x - from, y)
+  unfold pixel(scan, x, y)
+}
+
+proof fn crop_keeps_pixels(
+  scan: Scan,
+  crop: Scan,
+  radius: Int,
+  from: Int,
+  to: Int,
+  left: Int,
+  right: Int,
+  y: Int,
+) {
+  require crop.is_crop_of(scan, from, to), left <= right
+  require every x in left..right { from <= nearest(x, scan.width) < to }
+  decreases right - left
+  claim pixels_of(crop, radius, left - from, right - from, y)
+    == pixels_of(scan, radius, left, right, y)
+
+  if left < right {
+    (x, top, bottom) = (right - 1, y - radius, y + radius + 1)
+    crop_keeps_pixels(scan, crop, radius, from, to, left, x, y)
+    one_more_column(scan, radius, left, right, y)
+    one_more_column(crop, radius, left - from, right - from, y)
+    prove every row in top..bottom { pixel(crop, x - from, row) == pixel(scan, x, row) } by {
+      crop_keeps_pixel(scan, crop, from, to, x, row)
+    }
+
+    prove column_of(crop, x - from, top, bottom) == column_of(scan, x, top, bottom) by {
+      unfold column_of(crop, x - from, top, bottom)
+      unfold column_of(scan, x, top, bottom)
+    }
+  } else {
+    unfold pixels_of(crop, radius, left - from, right - from, y)
+    unfold pixels_of(scan, radius, left, right, y)
+  }
+}
+
+// A window that stays inside a crop, or leaves it only at the scan's own border, is unchanged.
+pub proof fn crop_keeps_median(
+  scan: Scan,
+  crop: Scan,
+  radius: Int,
+  from: Int,
+  to: Int,
+  x: Int,
+  y: Int,
+) {
+  require crop.is_crop_of(scan, from, to), radius >= 0
+  require from <= nearest(x - radius, scan.width), nearest(x + radius, scan.width) < to
+  claim median(crop, radius, x - from, y) == median(scan, radius, x, y)
+
+  crop_keeps_pixels(scan, crop, radius, from, to, x - radius, x + radius + 1, y)
+  unfold median(crop, radius, x - from, y)
+  unfold median(scan, radius, x, y)
+}
