@@ -12,7 +12,10 @@ pub module
 
 must not panic
 
+part proofs/glassplate
+
 import ./histogram/bands
+import ./histogram/model
 import ./histogram/scan { Scan }
 
 // The largest radius that's accepted. A radius may be larger than the scan.
@@ -42,6 +45,7 @@ pub fn median(pixels: [u8], width: Int, height: Int, radius: Int) -> List<u8> fa
   }
 
   claim if succeeds { result.size == pixels.size }
+  claim if succeeds { is_filtered(result, pixels, width, height, radius) }
 
   var output = List.filled(pixels.size, u8(0))
   median_into(pixels, width, height, radius, edit output)
@@ -57,6 +61,7 @@ pub fn median_into(pixels: [u8], width: Int, height: Int, radius: Int, edit outp
   }
 
   claim if fails { output == old output }
+  claim if succeeds { is_filtered(output, pixels, width, height, radius) }
   claim terminates
 
   if radius < 0 or radius > max_radius { fail :bad_radius(radius) }
@@ -68,6 +73,26 @@ pub fn median_into(pixels: [u8], width: Int, height: Int, radius: Int, edit outp
   if pixels.is_empty() { return }
 
   bands.filter(Scan(pixels, width, height), radius, edit output)
+  proof medians_are_sorted_windows(output, Scan(pixels, width, height), radius)
+}
+
+// Each pixel of the output is the middle value of its window, once that's sorted.
+spec fn is_filtered(output: [u8], pixels: [u8], width: Int, height: Int, radius: Int) -> Bool {
+  every y in 0..height {
+    every x in 0..width {
+      values = window(pixels, width, height, radius, x, y)
+      0 < values.size < 1 << 32 and output.get(y * width + x) == values.sorted()[values.size / 2]
+    }
+  }
+}
+
+// The pixels in the square around (x, y). Past a border, the nearest one is repeated.
+spec fn window(pixels: [u8], width: Int, height: Int, radius: Int, x: Int, y: Int) -> List<u8> {
+  range_list(x - radius, x + radius + 1).flat_map(column => {
+    range_list(y - radius, y + radius + 1).map(row => {
+      pixels.get(max(min(row, height - 1), 0) * width + max(min(column, width - 1), 0)) else 0
+    })
+  })
 }
 
 spec fn is_accepted(pixels: [u8], width: Int, height: Int, radius: Int) -> Bool {

@@ -2,6 +2,9 @@
 // own column histograms, and reads past its own rows as far as its windows reach, so there are no
 // seams.
 
+part proofs/bands
+
+import ./model
 import ./narrow
 import ./scan { Radius, Scan, window_side }
 import ./slide
@@ -13,6 +16,13 @@ const min_band_height = 64
 
 pub fn filter(scan: Scan, radius: Radius, edit output: [u8]) {
   require output.size == scan.width * scan.height
+  claim every y in 0..scan.height {
+    every x in 0..scan.width {
+      output.get(y * scan.width + x) == model.median(scan, radius, x, y)
+    }
+  } by {
+    position_splits(scan, radius, x, y)
+  }
 
   filter_in_bands(scan, radius, band_height(scan.height, radius), edit output)
 }
@@ -31,18 +41,44 @@ fn band_height(height: Size, radius: Radius) -> Size {
 
 fn filter_in_bands(scan: Scan, radius: Radius, rows_per_band: Size, edit output: [u8]) {
   require output.size == scan.width * scan.height, rows_per_band > 0
+  claim every i in 0..output.size { output[i] == median_at(scan, radius, i) }
 
   band_size = min(rows_per_band, scan.height) * scan.width
   output.parallel_chunks(band_size, (start, edit band) => {
-    top = start / scan.width
-    if radius == 0 {
-      for y in 0..band.size / scan.width { band.chunk(y, scan.width).copy_from(scan.row(top + y)) }
-    } else if radius <= narrow.max_radius {
-      narrow.filter_band(scan, radius, top, edit band)
-    } else if slide.largest_gain(radius) < i16.max_value() {
-      wide.filter_band<i16>(scan, radius, top, edit band)
-    } else {
-      wide.filter_band<i32>(scan, radius, top, edit band)
+    invariant every i in 0..min(start, output.size) { output[i] == median_at(scan, radius, i) }
+
+    proof bands_are_whole_rows(
+      scan.width,
+      scan.height,
+      min(rows_per_band, scan.height),
+      start,
+      band.size,
+    )
+    filter_band(scan, radius, start / scan.width, edit band)
+    prove every i in 0..band.size { band[i] == median_at(scan, radius, start + i) } by {
+      band_is_in_place(scan, band, radius, start, i)
     }
   })
+}
+
+// Fills a band whose first row is `top`.
+inline fn filter_band(scan: Scan, radius: Radius, top: Size, edit band: [u8]) {
+  require top + band.size / scan.width <= scan.height
+  claim scan.has_medians(band, radius, top, 0, scan.width, 0, band.size / scan.width)
+
+  if radius == 0 {
+    for y in 0..band.size / scan.width {
+      invariant scan.has_medians(band, 0, top, 0, scan.width, 0, y)
+
+      spec before = band
+      band.chunk(y, scan.width).copy_from(scan.row(top + y))
+      proof copied_row_is_filtered(scan, band, before, top, y)
+    }
+  } else if radius <= narrow.max_radius {
+    narrow.filter_band(scan, radius, top, edit band)
+  } else if slide.largest_gain(radius) < i16.max_value() {
+    wide.filter_band<i16>(scan, radius, top, edit band)
+  } else {
+    wide.filter_band<i32>(scan, radius, top, edit band)
+  }
 }

@@ -162,7 +162,7 @@ pub proof fn one_more_column(scan: Scan, radius: Int, from: Int, to: Int, y: Int
   prove range_list(from, to) == range_list(from, to - 1) + [to - 1]
 }
 
-proof fn span_counts(scan: Scan, radius: Int, grey: Int, from: Int, to: Int, y: Int) {
+pub proof fn span_counts(scan: Scan, radius: Int, grey: Int, from: Int, to: Int, y: Int) {
   require radius >= 0, from <= to
   decreases to - from
   claim pixels_of(scan, radius, from, to, y).size == (to - from) * (2 * radius + 1)
@@ -287,4 +287,17 @@ pub proof fn crop_keeps_median(
   crop_keeps_pixels(scan, crop, radius, from, to, x - radius, x + radius + 1, y)
   unfold median(crop, radius, x - from, y)
   unfold median(scan, radius, x, y)
+}
+
+pub proof fn one_pixel_is_its_median(scan: Scan, x: Int, y: Int) {
+  claim median(scan, 0, x, y) == pixel(scan, x, y)
+
+  grey = pixel(scan, x, y)
+  prove every level in grey..grey + 2 { (median(scan, 0, x, y) >= level) == (grey >= level) } by {
+    median_reaches(scan, 0, level, x, y)
+    along_steps(scan, 0, level, x, y)
+    down_steps(scan, level, x, y)
+  }
+
+  prove median(scan, 0, x, y) >= grey
 }

@@ -1,0 +1,52 @@
+// Why the windows in the package's claims are the ones that the filter is proved against.
+
+part of glassplate
+
+proof fn windows_agree(scan: Scan, radius: Int, x: Int, y: Int) {
+  require scan.stride == scan.width
+  claim window(scan.pixels, scan.width, scan.height, radius, x, y)
+    == model.pixels_of(scan, radius, x - radius, x + radius + 1, y)
+
+  (pixels, width, height) = (scan.pixels, scan.width, scan.height)
+  prove every column in x - radius..x + radius + 1 {
+    model.column_of(scan, column, y - radius, y + radius + 1)
+      == range_list(y - radius, y + radius + 1).map(row => {
+        pixels.get(max(min(row, height - 1), 0) * width + max(min(column, width - 1), 0)) else 0
+      })
+  } by {
+    prove every row in y - radius..y + radius + 1 {
+      pixels.get(max(min(row, height - 1), 0) * width + max(min(column, width - 1), 0))
+        == model.pixel(scan, column, row)
+    } by {
+      unfold model.pixel(scan, column, row)
+    }
+
+    unfold model.column_of(scan, column, y - radius, y + radius + 1)
+  }
+
+  unfold model.pixels_of(scan, radius, x - radius, x + radius + 1, y)
+}
+
+proof fn medians_are_sorted_windows(output: [u8], scan: Scan, radius: Int) {
+  require scan.stride == scan.width, 0 <= radius <= max_radius
+  require every y in 0..scan.height {
+    every x in 0..scan.width {
+      output.get(y * scan.width + x) == model.median(scan, radius, x, y)
+    }
+  }
+
+  claim is_filtered(output, scan.pixels, scan.width, scan.height, radius)
+
+  prove every y in 0..scan.height {
+    every x in 0..scan.width {
+      values = window(scan.pixels, scan.width, scan.height, radius, x, y)
+      0 < values.size < 1 << 32
+        and model.median(scan, radius, x, y) == values.sorted()[values.size / 2]
+    }
+  } by {
+    windows_agree(scan, radius, x, y)
+    model.half_fits(radius)
+    model.span_counts(scan, radius, 0, x - radius, x + radius + 1, y)
+    unfold model.median(scan, radius, x, y)
+  }
+}
