@@ -19,7 +19,8 @@ fn main() {
   for radius in [10, 127, 128, 243, max_radius] { check_flat(radius) }
   check_busy_scans()
   check_generated_scans()
-  check_speed(plate)
+  check_speed(plate, width, runs: 30, limits: [(127, 6), (1024, 13), (max_radius, 24)])
+  check_speed(sample.plate(12_000, 9600, seed: 7), 12_000, runs: 4, limits: [(5000, 32)])
 }
 
 // Compares every pixel of scans that have several strips, and several bands.
@@ -86,22 +87,24 @@ fn check_flat(radius: Int) {
   }
 }
 
-// The margin is for a busy machine. If the cost followed the radius, the ratios would be 16
-// and 128. The radii take turns, so that a busy spell doesn't fall on just one of them.
-fn check_speed(plate: [u8]) {
-  radii = [8, 127, 1024]
-  var output = List.filled(plate.size, u8(0)), best = [24h; 3]
-  for _ in 0..30 {
+// tests/work.sh holds the work to a close limit. This catches what that can't see, which is waiting
+// for memory or for one busy core. Each limit is a multiple of radius 8's time, and is at least
+// twice what's been measured, since it varies with the machine. The radii take turns, so that a
+// busy spell doesn't fall on just one of them.
+fn check_speed(plate: [u8], across: Int, runs: Int, limits: [(Int, Int)]) {
+  radii = [8] + limits.map(((radius, _)) => radius)
+  var output = List.filled(plate.size, u8(0)), best = List.filled(radii.size, 24h)
+  for _ in 0..runs {
     for i, radius in radii {
       start = Clock.monotonic()
-      glassplate.median_into(plate, width, height, radius, edit output)
+      glassplate.median_into(plate, across, plate.size / across, radius, edit output)
       best[i] = min(best[i], Clock.monotonic() - start)
     }
   }
 
-  for i in 1..radii.size {
-    if best[i] > 10s or best[i] > best[0] * 6 {
-      fail error.other("radius {radii[i]} took {best[i]}, and radius 8 took {best[0]}")
+  for i, (radius, multiple) in limits {
+    if best[i + 1] > 10s or best[i + 1] > best[0] * multiple {
+      fail error.other("radius {radius} took {best[i + 1]}, and radius 8 took {best[0]}")
     }
   }
 }
