@@ -1,4 +1,5 @@
 // Runs the optimized filter, with its vector code and threads, on scans of twenty million pixels.
+// Given the argument `largest`, it also times one of 115 million.
 
 import error
 import glassplate { max_radius, median }
@@ -20,7 +21,9 @@ fn main() {
   check_busy_scans()
   check_generated_scans()
   check_speed(plate, width, runs: 30, limits: [(127, 6), (1024, 13), (max_radius, 24)])
-  check_speed(sample.plate(12_000, 9600, seed: 7), 12_000, runs: 4, limits: [(5000, 32)])
+  if Env.args() is ["largest"] {
+    check_speed(sample.plate(12_000, 9600, seed: 7), 12_000, runs: 4, limits: [(5000, 32)])
+  }
 }
 
 // Compares every pixel of scans that have several strips, and several bands.

@@ -1,0 +1,8 @@
+#!/bin/sh
+# Times a wide window on a scan of 12,000 by 9,600, on all cores and on one. With this,
+# test/full_size.sh would take over a minute.
+set -e
+
+stet build tests/full_size.stet -o tmp/full_size
+tmp/full_size largest
+STET_CORES=1 tmp/full_size largest
