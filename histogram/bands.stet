@@ -20,8 +20,6 @@ pub fn filter(scan: Scan, radius: Radius, edit output: [u8]) {
     every x in 0..scan.width {
       output.get(y * scan.width + x) == model.median(scan, radius, x, y)
     }
-  } by {
-    position_splits(scan, radius, x, y)
   }
 
   filter_in_bands(scan, radius, band_height(scan.height, radius), edit output)
@@ -47,13 +45,6 @@ fn filter_in_bands(scan: Scan, radius: Radius, rows_per_band: Size, edit output:
   output.parallel_chunks(band_size, (start, edit band) => {
     invariant every i in 0..min(start, output.size) { output[i] == median_at(scan, radius, i) }
 
-    proof bands_are_whole_rows(
-      scan.width,
-      scan.height,
-      min(rows_per_band, scan.height),
-      start,
-      band.size,
-    )
     filter_band(scan, radius, start / scan.width, edit band)
     prove every i in 0..band.size { band[i] == median_at(scan, radius, start + i) } by {
       band_is_in_place(scan, band, radius, start, i)
@@ -68,8 +59,6 @@ inline fn filter_band(scan: Scan, radius: Radius, top: Size, edit band: [u8]) {
 
   if radius == 0 {
     for y in 0..band.size / scan.width {
-      invariant scan.has_medians(band, 0, top, 0, scan.width, 0, y)
-
       spec before = band
       band.chunk(y, scan.width).copy_from(scan.row(top + y))
       proof copied_row_is_filtered(scan, band, before, top, y)

@@ -79,7 +79,6 @@ pub fn Columns.new(scan: Scan, radius: Radius) -> Columns {
     groups: [Group { levels: [], top: 0 }; group_count],
   })
 
-  proof unfold are_right(blocks, scan, radius, 0)
   Columns { scan, radius, top: 0, blocks }
 }
 
@@ -88,22 +87,10 @@ pub simd fn Columns.move_to(edit self, top: Size) {
   proved require top >= @top
   claim @top == top and @is_loaded()
 
-  spec before = @blocks
-  spec was = @top
   @top = top
   for number, edit block in @blocks {
-    invariant @blocks.size == before.size
-      and every n in 0..before.size { identical(@blocks[n].groups, before[n].groups) }
-    invariant every n in 0..number { @blocks[n].is_loaded(@scan, @radius, top, n) }
-
     @scan.copy_block(number * lanes, top + @radius, edit block.entering)
     @scan.copy_block(number * lanes, top - @radius - 1, edit block.leaving)
-  }
-
-  proof {
-    unfold are_right(before, @scan, @radius, was)
-    unfold are_right(@blocks, @scan, @radius, top)
-    unfold are_loaded(@blocks, @scan, @radius, top)
   }
 }
 
@@ -120,13 +107,6 @@ pub inline fn Columns.counts_from(edit self, grey: Level, x: Position) -> Counts
   for k in 0..lanes { both[k] = left[k] }
   right = @level(grey, (x + lanes - 1).clamp(0, last) / lanes)
   for k in 0..lanes { both[lanes + k] = right[k] }
-  prove every k in 0..lanes {
-    at = model.nearest(x + k, @scan.width)
-    0 <= at - number * lanes < 2 * lanes and both[at - number * lanes] == @count(grey, at)
-  } by {
-    cases model.nearest(x + k, @scan.width) - number * lanes < lanes
-  }
-
   tile.lanes_from(both.first_items(@scan.width - number * lanes), x - number * lanes)
 }
 
@@ -138,15 +118,9 @@ pub inline fn Columns.total(edit self, grey: Level, from: Position, to: Position
 
   width = @scan.width
   proof model.edges_repeat(@scan, @radius, grey, from, to, @top - 1)
-  proof model.along_steps(@scan, @radius, grey, 0, @top - 1)
-  proof model.along_steps(@scan, @radius, grey, width - 1, @top - 1)
-  proof model.down_is_bounded(@scan, grey, 0, @top - 1 - @radius, @top + @radius)
-  proof model.down_is_bounded(@scan, grey, width - 1, @top - 1 - @radius, @top + @radius)
-  spec inside = within(0, from, to)
   spec outside = within(width, from, to)
   var total = i32(0)
   if max(from, 0) < min(to, width) { total = @total_inside(grey, max(from, 0), min(to, width)) }
-  prove model.wraps_to(@span(grey, inside, outside, @top - 1), total)
   if from < 0 {
     total +%= @total_inside(grey, 0, 1) *% i32.wrap(min(to, 0) - from)
   }
@@ -166,10 +140,6 @@ simd fn Columns.total_inside(edit self, grey: Level, from: Size, to: Size) -> i3
 
   var sums = [i32(0); lanes / 2], total = i32(0)
   for number in from / lanes..to.ceil_div(lanes) {
-    invariant identical(@scan, old @scan)
-      and @radius == old @radius
-      and @top == old @top
-      and @is_loaded() == (old self).is_loaded()
     invariant model.is_congruent(
       sums.sum(),
       @span(grey, from, within(number * lanes, from, to), @top - 1),
@@ -180,10 +150,6 @@ simd fn Columns.total_inside(edit self, grey: Level, from: Size, to: Size) -> i3
     var kept = [u16(0); lanes]
     for k in 0..lanes {
       kept[k] = if (inside >> k) & 1 == 1 { counts[k] } else { 0 }
-    }
-
-    prove every k in 0..lanes {
-      kept[k] == if from <= number * lanes + k < to { @count(grey, number * lanes + k) } else { 0 }
     }
 
     spec before = sums
@@ -223,9 +189,6 @@ pub inline fn Columns.growth(self, grey: Level, from: Position, to: Position) ->
 
   prove every i in 0..tile.height { model.wraps_to(@grown(grey, inside, outside, i), growth[i]) }
   if from < 0 { @add_growth(grey, 0, 1, min(to, 0) - from, edit growth) }
-  prove every i in 0..tile.height { model.wraps_to(@grown(grey, from, outside, i), growth[i]) } by {
-    edges_grow(self, grey, from, to, i)
-  }
 
   if to > width {
     @add_growth(grey, width - 1, width, to - max(from, width), edit growth)
@@ -276,13 +239,6 @@ simd fn Columns.add_growth(
     block = @blocks[number]
     spec before = changes
     block.count_changes(least, edit changes)
-    prove block.is_loaded(@scan, @radius, @top, number) by {
-      unfold are_loaded(@blocks, @scan, @radius, @top)
-    }
-
-    prove every k in 0..lanes {
-      least[k] == if from <= number * lanes + k < to { grey } else { 0 }
-    }
 
     prove every i in 0..tile.height {
       changes[i].sum()
@@ -312,13 +268,11 @@ simd fn Columns.add_growth(
 
   var sums = tile.row_sums(changes)
   for i in 0..tile.height { sums[i] -= max_blocks * lanes }
-  prove every i in 0..tile.height { sums[i] == @change(grey, from, to, i) }
   for power in 0..4 {
     invariant every i in 0..tile.height {
       sums[i] == @grown(grey, from, to, i) - @grown(grey, from, to, max(i - (1 << power), -1))
     }
 
-    spec before = sums
     earlier = tile.moved_right(sums, 1 << power, 0)
     for i in 0..tile.height { sums[i] +%= earlier[i] }
     prove every i in 0..tile.height {
@@ -327,12 +281,8 @@ simd fn Columns.add_growth(
       model.span_is_bounded(@scan, @radius, grey, from, to, @top + i)
       model.span_is_bounded(@scan, @radius, grey, from, to, @top + max(i - (2 << power), -1))
       prove (to - from) * (2 * @radius + 1) <= max_blocks * lanes * max_side
-      prove sums[i] == before[i] +% if i >= 1 << power { before[i - (1 << power)] } else { 0 }
-      cases power
     }
   }
-
-  prove every i in 0..tile.height { sums[i] == @grown(grey, from, to, i) }
 
   for i in 0..tile.height { growth[i] +%= sums[i] *% i32.wrap(copies) }
 }
@@ -348,16 +298,6 @@ inline fn Block.count_changes(self, least: Row, edit changes: Tile) {
   }
 
   for i in 0..tile.height {
-    invariant every row in i..tile.height { changes[row] == (old changes)[row] }
-    invariant every row in 0..i {
-      every k in 0..lanes {
-        changes[row][k]
-          == (old changes)[row][k]
-            + Int(@entering[row][k] >= least[k])
-            - Int(@leaving[row][k] >= least[k])
-      }
-    }
-
     count_change(edit changes[i], @entering[i], @leaving[i], least)
   }
 }
@@ -387,37 +327,10 @@ inline fn Columns.level(edit self, grey: Level, number: Size) -> Counts {
     result[k] == @count(grey, number * lanes + k)
   }
 
-  spec before = @blocks
-  prove before[number].groups[group_of(grey)].is_right(
-    @scan,
-    @radius,
-    @top,
-    number,
-    group_of(grey),
-  ) by {
-    unfold are_right(before, @scan, @radius, @top)
-  }
-
   edit group = @blocks[number].groups[group_of(grey)]
   if group.levels.is_empty() or group.top != @top {
     rows = Rows { scan: @scan, x: number * lanes, base: u8(group_of(grey) * group_size) }
     group.move_to(@top, @radius, rows)
-  }
-
-  prove group.holds(@scan, @radius, number * lanes, group_of(grey) * group_size)
-    and group.top == @top
-  proof one_group_moves(@blocks, before, @scan, @radius, @top, number, group_of(grey))
-  prove every k in 0..min(lanes, @scan.width - number * lanes) {
-    group.levels[place_of(grey)][k] == @count(grey, number * lanes + k)
-  } by {
-    unfold are_counts(
-      group.levels,
-      @scan,
-      @radius,
-      number * lanes,
-      group_of(grey) * group_size,
-      @top,
-    )
   }
 
   group.levels[place_of(grey)]
@@ -461,7 +374,6 @@ inline fn Rows.add(self, from: Int, to: Int, sign: Int, edit levels: [Counts]) {
   end = min(to, padded_from)
   spec (first, padded, last) =
     (within(0, from, to), within(padded_from, from, to), within(height, from, to))
-  proof adds_nothing(self, levels, first, sign)
   for start in max(from, 0)..end by max_run {
     invariant @has_added(levels, old levels, first, within(start, first, padded), sign)
 
@@ -479,13 +391,11 @@ inline fn Rows.add(self, from: Int, to: Int, sign: Int, edit levels: [Counts]) {
     )
   }
 
-  prove @has_added(levels, old levels, first, padded, sign)
   for y in max(from, padded_from)..min(to, height) {
     invariant @has_added(levels, old levels, first, within(y, padded, last), sign)
 
     spec before = levels
     @add_copies(y, sign, edit levels)
-    proof copies_are_rows(self, levels, before, y, y, y + 1, sign)
     proof additions_join(self, levels, before, old levels, first, y, y + 1, sign)
   }
 
@@ -502,7 +412,6 @@ inline fn Rows.add(self, from: Int, to: Int, sign: Int, edit levels: [Counts]) {
     spec before = levels
     @add_copies(height - 1, sign * (to - max(from, height)), edit levels)
     proof copies_are_rows(self, levels, before, height - 1, last, to, sign)
-    proof additions_join(self, levels, before, old levels, from, last, to, sign)
   }
 }
 
@@ -525,17 +434,12 @@ simd fn Rows.add_run(self, from: Size, to: Size, sign: Int, edit levels: [Counts
   claim @has_added(levels, old levels, from, to, sign)
 
   var digits = [[u8(0); lanes]; 8]
-  proof counts_nothing(self, digits, from)
   rest = to - (to - from) % 8
   for y in from..rest by 8 {
     invariant @has_counted(digits, from, y)
 
     var rows = [[u8(0); lanes]; 8]
-    for i in 0..8 {
-      invariant every row in 0..i { @are_marks(rows[row], y + row) }
-
-      rows[i] = @marks_in(y + i)
-    }
+    for i in 0..8 { rows[i] = @marks_in(y + i) }
 
     spec before = digits
     marks.add_eight(edit digits, rows)
@@ -552,21 +456,12 @@ simd fn Rows.add_run(self, from: Size, to: Size, sign: Int, edit levels: [Counts
   }
 
   counts = marks.by_level(digits)
-  for j in 0..group_size {
-    invariant every level in j..group_size { levels[level] == (old levels)[level] }
-    invariant every level in 0..j {
-      is_sum(levels[level], (old levels)[level], counts[level], sign)
-    }
-
-    add_signed(edit levels[j], counts[j], sign)
-  }
-
-  proof counts_are_added(self, levels, old levels, digits, counts, from, to, sign)
+  for j in 0..group_size { add_signed(edit levels[j], counts[j], sign) }
 }
 
 inline fn add_signed(edit level: Counts, counts: Row, sign: Int) {
   proved require sign == 1 or sign == -1
-  claim is_sum(level, old level, counts, sign) by { cases sign == 1 }
+  claim is_sum(level, old level, counts, sign)
 
   for k in 0..lanes { level[k] +%= u16(counts[k]) *% u16.wrap(sign) }
 }
@@ -580,12 +475,6 @@ inline fn Rows.marks_in(self, y: Size) -> Row {
   for k in 0..lanes { pixels[k] = @scan.pixels[at + k] }
 
   @scan.pixels.prefetch(at + lanes - 1 + rows_ahead * @scan.stride)
-  prove every k in 0..min(lanes, @scan.width - @x) {
-    pixels[k] == model.pixel(@scan, @x + k, y)
-  } by {
-    unfold model.pixel(@scan, @x + k, y)
-  }
-
   marks.of(pixels, @base)
 }
 
@@ -595,11 +484,7 @@ simd fn Rows.add_copies(self, y: Size, copies: Int, edit levels: [Counts]) {
   claim @has_copied(levels, old levels, y, copies, group_size)
 
   row = tile.lanes_from(@scan.row(y), @x)
-  prove every k in 0..min(lanes, @scan.width - @x) { row[k] == model.pixel(@scan, @x + k, y) }
   for j in 0..group_size {
-    invariant every level in j..group_size { levels[level] == (old levels)[level] }
-    invariant @has_copied(levels, old levels, y, copies, j)
-
     prove @base | u8(j) == @base + j
     for k in 0..lanes {
       levels[j][k] +%= if row[k] > @base | u8(j) { u16.wrap(copies) } else { 0 }

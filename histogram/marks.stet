@@ -21,7 +21,7 @@ pub spec fn bit(byte: u8, j: Int) -> Int {
   if 0 <= j < 8 { (byte >> j) & 1 } else { 0 }
 }
 
-// Level j's count in lane k, from its first `n` digits.
+// Level j's count in lane k.
 pub spec fn count_of(counts: Digits<8>, k: Int, j: Int) -> Int {
   require 0 <= k < lanes
 
@@ -67,9 +67,7 @@ pub spec fn is_marked(marks: u8, pixel: u8, base: u8) -> Bool {
 }
 
 inline fn from_long_table(pixels: Row, base: u8) -> Row {
-  claim every k in 0..lanes { is_marked(result[k], pixels[k], base) } by {
-    table_marks(pixels[k], base)
-  }
+  claim every k in 0..lanes { is_marked(result[k], pixels[k], base) }
 
   var marks = [u8(0); lanes]
   for k in 0..lanes {
@@ -134,7 +132,6 @@ inline fn add_pairs<n>(edit sum: Row, edit rows: [Row; 8]) {
   }
 
   for i in 0..n {
-    invariant every later in i..8 { rows[later] == (old rows)[later] }
     invariant every k in 0..lanes {
       every j in 0..level_count {
         bit(sum[k], j) + 2 * marked(rows, i, k, j)
@@ -142,18 +139,7 @@ inline fn add_pairs<n>(edit sum: Row, edit rows: [Row; 8]) {
       }
     }
 
-    spec (before, sum_before) = (rows, sum)
     rows[i] = add_digits(edit sum, rows[2 * i], rows[2 * i + 1])
-    prove every k in 0..lanes {
-      every j in 0..level_count {
-        bit(sum[k], j) + 2 * marked(rows, i + 1, k, j)
-          == bit((old sum)[k], j) + marked(old rows, 2 * i + 2, k, j)
-      }
-    } by {
-      same_marks(rows, before, i, k, j)
-      unfold marked(old rows, 2 * i + 2, k, j) 2
-      prove adds_up(sum_before[k], before[2 * i][k], before[2 * i + 1][k], sum[k], rows[i][k])
-    }
   }
 }
 
@@ -167,6 +153,7 @@ inline fn carry_from<first>(edit counts: Digits<8>, take carry: Row) {
 
   spec added = carry
   for digit in first..8 {
+    // Nothing is lost: what isn't in the count yet is in the carry.
     invariant every k in 0..lanes {
       every j in 0..level_count {
         count_of(counts, k, j) + (bit(carry[k], j) << digit)
@@ -232,15 +219,11 @@ inline fn swap_corners<side>(edit rows: [Row; 8], low: u8) {
       spec before = rows
       (a, b) = (rows[i], rows[i | side])
       prove i | side == i + side
-          and i ^ side == i + side
-          and (i + side) ^ side == i
-          and (i + side) & side != 0 by {
-        cases i
-      }
+        and i ^ side == i + side
+        and (i + side) ^ side == i
+        and (i + side) & side != 0
 
-      prove every row in 0..8 { (row & ~side == i) == (row == i or row == i + side) } by {
-        cases i, row
-      }
+      prove every row in 0..8 { (row & ~side == i) == (row == i or row == i + side) }
 
       prove a == (old rows)[i] and b == (old rows)[i + side]
       for k in 0..lanes { rows[i][k] = (a[k] & low) | ((b[k] <<% side) & ~low) }

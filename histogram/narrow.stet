@@ -46,10 +46,6 @@ pub simd fn filter_band(scan: Scan, radius: Radius, top: Size, edit band: [u8]) 
 
     // A tile's spare lanes are written too, and then the next tile covers them.
     for x in 0..scan.width by tile_width(radius) {
-      invariant patch.radius == radius
-      invariant scan.has_medians(band, radius, top, 0, scan.width, 0, y)
-      invariant scan.has_medians(band, radius, top, 0, x, y, y + tile.height)
-
       patch.place = proof_only(Place { scan, x, y: top + y })
       scan.copy_block(x - radius, top + y - radius, edit patch.pixels[..tile.height + 2 * radius])
       patch.medians = tile.blank()
@@ -138,7 +134,6 @@ simd fn raise<radius>(
     }
 
     for k in 0..lanes {
-      invariant every row in 0..tile.height { row == y or medians[row] == lower[row] }
       invariant every lane in 0..lanes {
         medians[y][lane]
           == if lane < k and windows[lane] > half {
@@ -152,14 +147,12 @@ simd fn raise<radius>(
     }
 
     tile.count_in(edit reached, windows, half + 1)
-    proof one_more_row(place, reached, fewer, radius, grey, y)
     spec full = columns
     tile.count_out(edit columns, pixels[y], grey)
     proof row_leaves(place, pixels, columns, full, radius, grey, y, y + 2 * radius + 1)
   }
 
   proof lanes_add_up(place, reached, radius, grey, width)
-  proof all_are_raised(place, medians, old medians, radius, grey)
   tile.sum(reached, tile_width(radius))
 }
 
@@ -189,6 +182,5 @@ inline fn join(first: Row, first_length: Size, second: Row) -> Row {
   var next = [u8(0); lanes], sum = [u8(0); lanes]
   for k in 0..lanes { next[k] = second[(k + first_length) % lanes] }
   for k in 0..lanes { sum[k] = first[k].saturating_add(next[k]) }
-  proof unfold is_joined(sum, first, first_length, second)
   sum
 }

@@ -54,21 +54,12 @@ pub inline fn Scan.copy_block(self, x: Position, y: Position, edit block: [Row])
 
   if 0 <= x <= @width - lanes {
     for i, edit into in block {
-      invariant every j in 0..i { @holds_row(block[j], x, y + j) }
-
       row = @row(y + i)
       for k in 0..lanes { into[k] = row[x + k] }
       row.prefetch(x + tile.lookahead)
     }
   } else {
-    for i, edit into in block {
-      invariant every j in 0..i { @holds_row(block[j], x, y + j) }
-
-      tile.copy_past_ends(@row(y + i), x, edit into)
-      prove every k in 0..lanes { into[k] == model.pixel(self, x + k, y + i) } by {
-        model.border_repeats(self, x + k, y + i)
-      }
-    }
+    for i, edit into in block { tile.copy_past_ends(@row(y + i), x, edit into) }
   }
 }
 

@@ -107,7 +107,6 @@ fn settle_above<W: Windows>(edit windows: W, start: Trial) {
     settle_between(edit windows, below, level)
   }
 
-  proof ends(windows.wanted(), windows.wanted().size)
   proof none_between(windows.wanted(), level.grey, 256, windows.wanted().size)
 }
 
@@ -139,7 +138,6 @@ fn settle_below<W: Windows>(edit windows: W, start: Trial) {
     settle_between(edit windows, level, above)
   }
 
-  proof ends(windows.wanted(), windows.wanted().size)
   proof none_between(windows.wanted(), 0, level.grey, windows.wanted().size)
 }
 

@@ -114,7 +114,6 @@ pub inline fn Corners.load(edit self, scan: Scan, radius: Radius, x: Size, y: Si
   load_woven(scan, x + radius, y - radius - 1, edit @top_right)
   load_woven(scan, x - radius - 1, y + radius, edit @bottom_left)
   load_woven(scan, x + radius, y + radius, edit @bottom_right)
-  proof unfold @are_at(scan, radius, x, y)
 }
 
 // Each two rows become a vector of their even columns and one of their odd columns. In both, the
@@ -123,11 +122,7 @@ simd fn load_woven(scan: Scan, x: Position, y: Position, edit woven: Tile) {
   claim is_woven(woven, scan, x, y, tile.height)
 
   scan.copy_block(x, y, edit woven)
-  spec block = woven
   for i in 0..tile.height by 2 {
-    invariant every row in i..tile.height { woven[row] == block[row] }
-    invariant is_woven(woven, scan, x, y, i)
-
     spec before = woven
     var even = [u8(0); lanes], odd = [u8(0); lanes]
     for k in 0..lanes {
@@ -150,13 +145,6 @@ pub inline fn unweave(edit medians: Tile) {
   }
 
   for i in 0..tile.height {
-    invariant every later in i..tile.height { medians[later] == (old medians)[later] }
-    invariant every done in 0..i {
-      every k in 0..lanes {
-        medians[done][k] == (old medians)[done][k / 2 + k % 2 * half]
-      }
-    }
-
     var row = [u8(0); lanes]
     for k in 0..lanes { row[k] = medians[i][k / 2 + k % 2 * half] }
     medians[i] = row
@@ -190,15 +178,12 @@ pub inline fn across<G: Gain>(
   for i in 0..tile.height { shortfalls[i] +%= i32(bias * (i + 1)) }
   for i in 0..tile.height { limits[i] = G.nearest(shortfalls[i]) }
 
-  prove every i in 0..tile.height { shortfalls[i] == start.shortfalls[i] + bias * (i + 1) }
   prove every i in 0..tile.height {
     limits[i].value() == max(min(shortfalls[i], G.limit), -G.limit - 1)
   }
 
   proof slide_starts<G>(start, gains, last_gains, reached)
   for upper in 0..tile.height by 2 {
-    invariant start.has_slid<G>(upper, gains, last_gains, reached, medians)
-
     (even, odd) = corners.running_sums(upper, grey)
     for j in 0..2 {
       invariant start.has_slid<G>(upper + j, gains, last_gains, reached, medians)
@@ -211,25 +196,8 @@ pub inline fn across<G: Gain>(
       )
       raise<G>(edit medians[i], edit reached, gains, limits[i], grey)
       last_gains[i] = last_gain(gains)
-      proof one_more_row<G>(
-        start,
-        i,
-        limits[i],
-        gains,
-        last_gains,
-        reached,
-        medians,
-        before.0,
-        before.1,
-        before.2,
-        before.3,
-      )
     }
   }
-
-  prove start.has_slid<G>(tile.height, gains, last_gains, reached, medians)
-  proof unfold start.has_slid<G>(tile.height, gains, last_gains, reached, medians)
-  proof lanes_add_up(start, reached, width)
 
   for i in 0..tile.height { shortfalls[i] -%= last_gains[i].value() }
   for k in 0..lanes { edge_gains[k] = gains[k].minus(G.wrap(bias * tile.height)) }
@@ -277,8 +245,6 @@ pub inline fn gains_from<G: Gain>(entering: Counts, leaving: Counts) -> Gains<G>
   for k in 0..lanes { steps[k] = G.wrap(entering[k]).minus(G.wrap(leaving[k])) }
   prove every k in 0..lanes {
     steps[k].value() == net(entering, leaving, k + 1) - net(entering, leaving, k)
-  } by {
-    unfold net(entering, leaving, k + 1)
   }
 
   prove every from in 0..lanes + 1 {
@@ -297,18 +263,8 @@ pub inline fn gains_from<G: Gain>(entering: Counts, leaving: Counts) -> Gains<G>
           - net(entering, leaving, max(2 * k + 2 - (2 << power), 0))
     }
 
-    spec before = sums
     earlier = tile.moved_right(sums, 1 << power, G.wrap(0))
     for k in 0..half { sums[k] = sums[k].plus(earlier[k]) }
-    prove every k in 0..half {
-      sums[k].value()
-        == net(entering, leaving, 2 * k + 2)
-          - net(entering, leaving, max(2 * k + 2 - (4 << power), 0))
-    } by {
-      prove sums[k]
-        == before[k].plus(if k >= 1 << power { before[k - (1 << power)] } else { G.wrap(0) })
-      cases power
-    }
   }
 
   prove every k in 0..half { sums[k].value() == net(entering, leaving, 2 * k + 2) }
@@ -330,6 +286,7 @@ inline fn Corners.running_sums(self, upper: Size, grey: u8) -> (Row, Row) {
   @count(upper, grey, edit odd)
   proof steps_start(self, grey, upper, odd_steps, odd)
   for power in 0..5 {
+    // Each pass doubles the number of columns in a lane's sum.
     invariant @are_partial_sums(grey, upper, odd, 2 << power)
 
     spec before = odd
@@ -339,7 +296,6 @@ inline fn Corners.running_sums(self, upper: Size, grey: u8) -> (Row, Row) {
   }
 
   spec sums = odd
-
   for k in 0..lanes { odd[k] +%= bias }
   for k in 0..lanes { even[k] = odd[k] -% odd_steps[k] }
   proof bias_makes_room(self, grey, upper, sums, odd_steps, even, odd)

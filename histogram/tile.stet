@@ -67,8 +67,6 @@ pub inline fn write(medians: Tile, edit band: [u8], width: Size, x: Size, y: Siz
   claim is_written(band, old band, medians, width, x, y, height)
 
   for row in 0..min(height, band.size / width - y) {
-    invariant is_written(band, old band, medians, width, x, y, row)
-
     spec before = band
     edit rest = band.chunk(y + row, width)[x..]
     if rest.size >= lanes {
@@ -216,12 +214,7 @@ pub inline fn row_sums(take rows: Tile) -> [i32; height] {
 inline fn halve<n>(edit rows: Tile) {
   claim every i in 0..n { is_halved(rows[i], (old rows)[2 * i], (old rows)[2 * i + 1]) }
 
-  for i in 0..n {
-    invariant every j in 0..i { is_halved(rows[j], (old rows)[2 * j], (old rows)[2 * j + 1]) }
-    invariant every j in i..height { rows[j] == (old rows)[j] }
-
-    rows[i] = halved(rows[2 * i], rows[2 * i + 1])
-  }
+  for i in 0..n { rows[i] = halved(rows[2 * i], rows[2 * i + 1]) }
 }
 
 // Fits two vectors into one, by adding each four lanes to the next four.

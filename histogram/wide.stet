@@ -74,8 +74,6 @@ pub fn filter_band<G: Gain>(scan: Scan, radius: Radius, top: Size, edit band: [u
 
   width = strip_width(scan.width, radius)
   for left in 0..scan.width by width {
-    invariant scan.has_medians(band, radius, top, 0, left, 0, band.size / scan.width)
-
     filter_strip<G>(scan, radius, top, left, min(left + width, scan.width), edit band)
   }
 }
@@ -110,18 +108,18 @@ simd fn filter_strip<G: Gain>(
   tiles_across = (right - left).ceil_div(slide.width)
   var slider = Slider<G>(strip, radius, tiles_across), first_guess = scan.row(top)[left]
   slider.first_x = proof_only(left - origin)
-  proof no_lids_are_wrong<G>(slider.lids, strip, radius, left - origin)
   for y in 0..band.size / scan.width by tile.height {
     invariant slider.is_for(strip, radius, left - origin, tiles_across)
       and slider.columns.top <= top + y
     invariant scan.has_medians(band, radius, top, 0, left, 0, rows)
-    invariant scan.has_medians(band, radius, top, left, right, 0, y)
 
     slider.start_row(top + y)
     var guess = first_guess
     for number in 0..tiles_across {
       invariant slider.is_for(strip, radius, left - origin, tiles_across)
         and slider.is_in_row(top + y)
+
+      // No level's side has passed this tile, so each can be tried once.
       invariant are_sides(
         slider.sides,
         strip,
@@ -162,19 +160,6 @@ simd fn filter_strip<G: Gain>(
         top + y,
       )
       tile.write(slider.medians, edit band, scan.width, x, y)
-      proof scan.one_more_tile(
-        band,
-        before,
-        slider.medians,
-        radius,
-        top,
-        left,
-        right,
-        x,
-        y,
-        min(slide.width, right - x),
-      )
-      proof left_is_untouched(scan, band, before, slider.medians, radius, top, left, x, y)
 
       guess = slider.medians[tile.height / 2][slide.width - 1]
       if number == 0 { first_guess = slider.medians[tile.height - 1][0] }
@@ -187,9 +172,7 @@ inline fn Slider.start_row(edit self, top: Size) {
   claim @is_in_row(top)
     and identical(@columns.scan, old @columns.scan)
     and @columns.radius == old @columns.radius
-  claim every x in 0..(1 << 56) + 1 { are_sides(@sides, @columns.scan, @radius, top, x) } by {
-    unfold are_sides(@sides, @columns.scan, @radius, top, x)
-  }
+  claim every x in 0..(1 << 56) + 1 { are_sides(@sides, @columns.scan, @radius, top, x) }
 
   @top = top
   @columns.move_to(top)
@@ -241,7 +224,6 @@ simd fn Slider.slide_level(edit self, grey: Level) -> Int {
   }
 
   prove side.x == @x and side.is_right(scan, @radius, grey, @top)
-  prove are_gains<G>(lid.gains, scan, @radius, grey, @x, @top - 1)
   spec (left, above) = (side, lid.gains)
   spec start = slide.Start.of<G>(@corners, grey, lid.gains, side.shortfalls, @medians)
   proof slide_has_room<G>(start, left, above, scan, @radius, @x, @top)

@@ -45,8 +45,6 @@ proof fn medians_are_sorted_windows(output: [u8], scan: Scan, radius: Int) {
     }
   } by {
     windows_agree(scan, radius, x, y)
-    model.half_fits(radius)
     model.span_counts(scan, radius, 0, x - radius, x + radius + 1, y)
-    unfold model.median(scan, radius, x, y)
   }
 }

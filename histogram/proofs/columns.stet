@@ -27,18 +27,6 @@ spec fn Rows.has_counted(self, digits: marks.Digits<8>, from: Int, to: Int) -> B
   }
 }
 
-proof fn counts_nothing(rows: Rows, digits: marks.Digits<8>, y: Int) {
-  require every digit in 0..8 {
-    every k in 0..lanes { digits[digit][k] == 0 }
-  }
-
-  claim rows.has_counted(digits, y, y)
-
-  prove every j in 0..group_size { marks.bit(0, j) == 0 } by { marks.zero_has_no_bits(j) }
-
-  unfold rows.has_counted(digits, y, y)
-}
-
 proof fn counts_one(
   rows: Rows,
   digits: marks.Digits<8>,
@@ -56,12 +44,9 @@ proof fn counts_one(
 
   claim rows.has_counted(digits, from, y + 1)
 
-  unfold rows.has_counted(before, from, y)
-  unfold rows.has_counted(digits, from, y + 1)
   prove every k in 0..rows.used_lanes() {
     every j in 0..group_size { marks.count_of(digits, k, j) == rows.hits(j, k, from, y + 1) }
   } by {
-    model.down_steps(rows.scan, rows.base + 1 + j, rows.x + k, y)
     model.down_is_bounded(rows.scan, rows.base + 1 + j, rows.x + k, from, y)
   }
 }
@@ -72,11 +57,7 @@ proof fn marked_rows_are_hits(rows: Rows, eight: [Row; 8], y: Int, n: Int, k: In
   decreases n
   claim marks.marked(eight, n, k, j) == rows.hits(j, k, y, y + n)
 
-  if n > 0 {
-    marked_rows_are_hits(rows, eight, y, n - 1, k, j)
-    model.down_steps(rows.scan, rows.base + 1 + j, rows.x + k, y + n - 1)
-    prove rows.are_marks(eight[n - 1], y + n - 1)
-  }
+  if n > 0 { marked_rows_are_hits(rows, eight, y, n - 1, k, j) }
 }
 
 proof fn counts_eight(
@@ -98,8 +79,6 @@ proof fn counts_eight(
 
   claim rows.has_counted(digits, from, y + 8)
 
-  unfold rows.has_counted(before, from, y)
-  unfold rows.has_counted(digits, from, y + 8)
   prove every k in 0..rows.used_lanes() {
     every j in 0..group_size { marks.count_of(digits, k, j) == rows.hits(j, k, from, y + 8) }
   } by {
@@ -155,44 +134,6 @@ spec fn is_sum(level: Counts, before: Counts, counts: Row, sign: Int) -> Bool {
   every k in 0..lanes { is_wrapped(level[k], before[k] + signed(sign, counts[k])) }
 }
 
-proof fn counts_are_added(
-  rows: Rows,
-  levels: [Counts],
-  before: [Counts],
-  digits: marks.Digits<8>,
-  counts: [Row; 8],
-  from: Int,
-  to: Int,
-  sign: Int,
-) {
-  require levels.size == group_size, before.size == group_size, sign == 1 or sign == -1
-  require rows.has_counted(digits, from, to)
-  require every k in 0..lanes {
-    every j in 0..group_size { counts[j][k] == marks.count_of(digits, k, j) }
-  }
-
-  require every j in 0..group_size { is_sum(levels[j], before[j], counts[j], sign) }
-  claim rows.has_added(levels, before, from, to, sign)
-
-  unfold rows.has_counted(digits, from, to)
-  unfold rows.has_added(levels, before, from, to, sign)
-  prove every j in 0..group_size {
-    every k in 0..rows.used_lanes() {
-      is_wrapped(levels[j][k], before[j][k] + signed(sign, rows.hits(j, k, from, to)))
-    }
-  } by {
-    prove counts[j][k] == rows.hits(j, k, from, to)
-    cases sign == 1
-  }
-}
-
-proof fn adds_nothing(rows: Rows, levels: [Counts], y: Int, sign: Int) {
-  require levels.size == group_size
-  claim rows.has_added(levels, levels, y, y, sign)
-
-  unfold rows.has_added(levels, levels, y, y, sign)
-}
-
 // Two neighboring ranges can be added in either order.
 proof fn additions_join(
   rows: Rows,
@@ -209,19 +150,6 @@ proof fn additions_join(
     or (rows.has_added(between, before, middle, to, sign)
       and rows.has_added(levels, between, from, middle, sign))
   claim rows.has_added(levels, before, from, to, sign)
-
-  if rows.has_added(between, before, from, middle, sign)
-      and rows.has_added(levels, between, middle, to, sign) {
-    unfold rows.has_added(between, before, from, middle, sign)
-    unfold rows.has_added(levels, between, middle, to, sign)
-    unfold rows.has_added(levels, before, from, to, sign)
-    prove rows.has_added(levels, before, from, to, sign)
-  } else {
-    unfold rows.has_added(between, before, middle, to, sign)
-    unfold rows.has_added(levels, between, from, middle, sign)
-    unfold rows.has_added(levels, before, from, to, sign)
-    prove rows.has_added(levels, before, from, to, sign)
-  }
 }
 
 proof fn copies_are_rows(
@@ -238,7 +166,6 @@ proof fn copies_are_rows(
   require rows.has_copied(levels, before, y, signed(sign, to - from), group_size)
   claim rows.has_added(levels, before, from, to, sign)
 
-  unfold rows.has_added(levels, before, from, to, sign)
   prove every j in 0..group_size {
     every k in 0..rows.used_lanes() {
       is_wrapped(levels[j][k], before[j][k] + signed(sign, rows.hits(j, k, from, to)))
@@ -271,8 +198,6 @@ proof fn counted_afresh(rows: Rows, radius: Radius, top: Int, levels: [Counts], 
   require rows.has_added(levels, zeros, top - radius - 1, top + radius, 1)
   claim are_counts(levels, rows.scan, radius, rows.x, rows.base, top)
 
-  unfold rows.has_added(levels, zeros, top - radius - 1, top + radius, 1)
-  unfold are_counts(levels, rows.scan, radius, rows.x, rows.base, top)
   prove every j in 0..group_size {
     every k in 0..rows.used_lanes() {
       levels[j][k] == model.column(rows.scan, radius, rows.base + 1 + j, rows.x + k, top - 1)
@@ -295,10 +220,6 @@ proof fn caught_up(
   require rows.has_added(levels, entered, was.top - radius - 1, top - radius - 1, -1)
   claim are_counts(levels, rows.scan, radius, rows.x, rows.base, top)
 
-  unfold are_counts(was.levels, rows.scan, radius, rows.x, rows.base, was.top)
-  unfold rows.has_added(entered, was.levels, was.top + radius, top + radius, 1)
-  unfold rows.has_added(levels, entered, was.top - radius - 1, top - radius - 1, -1)
-  unfold are_counts(levels, rows.scan, radius, rows.x, rows.base, top)
   prove every j in 0..group_size {
     every k in 0..rows.used_lanes() {
       levels[j][k] == model.column(rows.scan, radius, rows.base + 1 + j, rows.x + k, top - 1)
@@ -335,41 +256,6 @@ spec fn are_loaded(blocks: [Block], scan: Scan, radius: Int, top: Int) -> Bool {
   every number in 0..blocks.size { blocks[number].is_loaded(scan, radius, top, number) }
 }
 
-proof fn one_group_moves(
-  blocks: [Block],
-  before: [Block],
-  scan: Scan,
-  radius: Int,
-  top: Int,
-  number: Int,
-  index: Int,
-) {
-  require blocks.size == before.size, 0 <= number < blocks.size, 0 <= index < group_count
-  require every other in 0..blocks.size {
-    other == number or identical(blocks[other], before[other])
-  }
-
-  require every other in 0..group_count {
-    other == index or identical(blocks[number].groups[other], before[number].groups[other])
-  }
-
-  require blocks[number].entering == before[number].entering,
-    blocks[number].leaving == before[number].leaving
-  require are_right(before, scan, radius, top),
-    blocks[number].groups[index].is_right(scan, radius, top, number, index)
-  claim are_right(blocks, scan, radius, top)
-  claim are_loaded(blocks, scan, radius, top) == are_loaded(before, scan, radius, top)
-
-  unfold are_right(before, scan, radius, top)
-  unfold are_right(blocks, scan, radius, top)
-  prove every n in 0..blocks.size {
-    blocks[n].is_loaded(scan, radius, top, n) == before[n].is_loaded(scan, radius, top, n)
-  }
-
-  unfold are_loaded(before, scan, radius, top)
-  unfold are_loaded(blocks, scan, radius, top)
-}
-
 proof fn pairs_add_up(sums: [i32], before: [i32], kept: Counts, n: Int) {
   require sums.size == lanes / 2, before.size == lanes / 2, 0 <= n <= lanes / 2
   require every k in 0..lanes / 2 {
@@ -379,12 +265,7 @@ proof fn pairs_add_up(sums: [i32], before: [i32], kept: Counts, n: Int) {
   decreases n
   claim model.is_congruent(sums[..n].sum(), before[..n].sum() + kept[..2 * n].sum())
 
-  if n > 0 {
-    pairs_add_up(sums, before, kept, n - 1)
-    prove sums[..n].sum() == sums[..n - 1].sum() + sums[n - 1]
-    prove before[..n].sum() == before[..n - 1].sum() + before[n - 1]
-    prove kept[..2 * n].sum() == kept[..2 * n - 2].sum() + kept[2 * n - 2] + kept[2 * n - 1]
-  }
+  if n > 0 { pairs_add_up(sums, before, kept, n - 1) }
 }
 
 proof fn kept_add_up(
@@ -407,11 +288,7 @@ proof fn kept_add_up(
   claim kept[..n].sum()
     == model.span(scan, radius, grey, within(x, from, to), within(x + n, from, to), y)
 
-  if n > 0 {
-    kept_add_up(scan, radius, grey, y, kept, x, from, to, n - 1)
-    model.along_steps(scan, radius, grey, x + n - 1, y)
-    prove kept[..n].sum() == kept[..n - 1].sum() + kept[n - 1]
-  }
+  if n > 0 { kept_add_up(scan, radius, grey, y, kept, x, from, to, n - 1) }
 }
 
 // How much a level of the columns in `from..to` grows between the tiles' row i and the one above.
@@ -458,9 +335,6 @@ proof fn changes_add_up(
 
   if n > 0 {
     changes_add_up(scan, radius, grey, y, changes, before, x, from, to, n - 1)
-    model.step_down(scan, radius, grey, x + n - 1, y)
-    prove changes[..n].sum() == changes[..n - 1].sum() + changes[n - 1]
-    prove before[..n].sum() == before[..n - 1].sum() + before[n - 1]
   }
 }
 

@@ -2,18 +2,6 @@
 
 part of marks
 
-proof fn table_marks(pixel: u8, base: u8) {
-  claim is_marked(long_table[min(pixel.saturating_sub(base), level_count)], pixel, base)
-
-  excess = min(pixel.saturating_sub(base), level_count)
-  prove every j in 0..level_count {
-    bit(long_table[excess], j) == if excess > j { 1 } else { 0 }
-  } by {
-    unfold bit(long_table[excess], j)
-    cases excess, j
-  }
-}
-
 spec fn adds_up(a: u8, b: u8, c: u8, sum: u8, carry: u8) -> Bool {
   every j in 0..level_count {
     bit(sum, j) + 2 * bit(carry, j) == bit(a, j) + bit(b, j) + bit(c, j)
@@ -22,18 +10,6 @@ spec fn adds_up(a: u8, b: u8, c: u8, sum: u8, carry: u8) -> Bool {
 
 proof fn full_adder(sum: u8, a: u8, b: u8) {
   claim adds_up(sum, a, b, sum ^ (a ^ b), (a & b) | (sum & (a ^ b)))
-
-  prove every j in 0..8 {
-    bit(sum ^ (a ^ b), j) + 2 * bit((a & b) | (sum & (a ^ b)), j)
-      == bit(sum, j) + bit(a, j) + bit(b, j)
-  } by bits
-}
-
-pub proof fn zero_has_no_bits(j: Int) { claim bit(0, j) == 0 }
-
-proof fn same_marks(a: [Row; 8], b: [Row; 8], n: Int, k: Int, j: Int) {
-  require 0 <= k < lanes, n <= 8, every i in 0..n { a[i] == b[i] }
-  claim marked(a, n, k, j) == marked(b, n, k, j)
 }
 
 proof fn carry_moves_up(
@@ -49,10 +25,7 @@ proof fn carry_moves_up(
   require every other in 0..8 { other == digit or counts[other] == before[other] }
   require adds_up(before[digit][k], carried[k], 0, counts[digit][k], carry[k])
   claim count_of(counts, k, j) + (bit(carry[k], j) << (digit + 1))
-      == count_of(before, k, j) + (bit(carried[k], j) << digit) by {
-    zero_has_no_bits(j)
-    cases digit
-  }
+    == count_of(before, k, j) + (bit(carried[k], j) << digit)
 }
 
 // What `swap_corners` leaves in row i, from that row's byte and its partner's.
@@ -93,7 +66,7 @@ proof fn transposes(
     (j1, d1) = if (j ^ d) & 1 == 0 { (j, d) } else { (j ^ 1, d ^ 1) }
     (j2, d2) = if (j1 ^ d1) & 2 == 0 { (j1, d1) } else { (j1 ^ 2, d1 ^ 2) }
     (j3, d3) = if (j2 ^ d2) & 4 == 0 { (j2, d2) } else { (j2 ^ 4, d2 ^ 4) }
-    prove j3 == d and d3 == j by { cases j, d }
+    prove j3 == d and d3 == j
     bit_moves(second[j][k], second[j ^ 1][k], j, d, 1, 0x55)
     bit_moves(first[j1][k], first[j1 ^ 2][k], j1, d1, 2, 0x33)
     bit_moves(digits[j2][k], digits[j2 ^ 4][k], j2, d2, 4, 0x0f)

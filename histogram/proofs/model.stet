@@ -2,38 +2,10 @@
 
 part of model
 
-pub proof fn border_repeats(scan: Scan, x: Int, y: Int) {
-  claim pixel(scan, x, y) == pixel(scan, nearest(x, scan.width), y)
-  claim pixel(scan, x, y) == pixel(scan, x, nearest(y, scan.height))
-
-  unfold pixel(scan, x, y)
-  unfold pixel(scan, nearest(x, scan.width), y)
-  unfold pixel(scan, x, nearest(y, scan.height))
-}
-
-pub proof fn down_steps(scan: Scan, grey: Int, x: Int, y: Int) {
-  claim down(scan, grey, x, y + 1) == down(scan, grey, x, y) + hit(scan, grey, x, y)
-
-  unfold down(scan, grey, x, y + 1)
-  unfold down(scan, grey, x, y)
-}
-
-pub proof fn along_steps(scan: Scan, radius: Int, grey: Int, x: Int, y: Int) {
-  claim span(scan, radius, grey, x, x + 1, y) == column(scan, radius, grey, x, y)
-
-  unfold along(scan, radius, grey, x + 1, y)
-  unfold along(scan, radius, grey, x, y)
-}
-
 // From one row to the next, a column gains a pixel and loses one.
 pub proof fn step_down(scan: Scan, radius: Int, grey: Int, x: Int, y: Int) {
   claim span(scan, radius, grey, x, x + 1, y) - span(scan, radius, grey, x, x + 1, y - 1)
     == hit(scan, grey, x, y + radius) - hit(scan, grey, x, y - radius - 1)
-
-  along_steps(scan, radius, grey, x, y)
-  along_steps(scan, radius, grey, x, y - 1)
-  down_steps(scan, grey, x, y + radius)
-  down_steps(scan, grey, x, y - radius - 1)
 }
 
 // Rows that all repeat row y count as that many copies of it.
@@ -44,35 +16,12 @@ pub proof fn down_repeats(scan: Scan, grey: Int, x: Int, y: Int, from: Int, to: 
   claim down(scan, grey, x, to) - down(scan, grey, x, from)
     == if pixel(scan, x, y) >= grey { to - from } else { 0 }
 
-  if from < to {
-    down_repeats(scan, grey, x, y, from, to - 1)
-    down_steps(scan, grey, x, to - 1)
-    border_repeats(scan, x, to - 1)
-  }
-}
-
-proof fn down_past_side(scan: Scan, grey: Int, x: Int, from: Int, to: Int) {
-  spec near = nearest(x, scan.width)
-
-  require from <= to
-  decreases to - from
-
-  claim down(scan, grey, x, to) - down(scan, grey, x, from)
-    == down(scan, grey, near, to) - down(scan, grey, near, from)
-
-  if from < to {
-    down_past_side(scan, grey, x, from, to - 1)
-    down_steps(scan, grey, x, to - 1)
-    down_steps(scan, grey, near, to - 1)
-    border_repeats(scan, x, to - 1)
-  }
+  if from < to { down_repeats(scan, grey, x, y, from, to - 1) }
 }
 
 pub proof fn column_repeats(scan: Scan, radius: Int, grey: Int, x: Int, y: Int) {
   require radius >= 0
   claim column(scan, radius, grey, x, y) == column(scan, radius, grey, nearest(x, scan.width), y)
-
-  down_past_side(scan, grey, x, y - radius, y + radius + 1)
 }
 
 proof fn span_repeats(scan: Scan, radius: Int, grey: Int, x: Int, from: Int, to: Int, y: Int) {
@@ -83,8 +32,6 @@ proof fn span_repeats(scan: Scan, radius: Int, grey: Int, x: Int, from: Int, to:
 
   if from < to {
     span_repeats(scan, radius, grey, x, from, to - 1, y)
-    along_steps(scan, radius, grey, to - 1, y)
-    along_steps(scan, radius, grey, x, y)
     column_repeats(scan, radius, grey, to - 1, y)
   }
 }
@@ -116,10 +63,7 @@ pub proof fn down_is_bounded(scan: Scan, grey: Int, x: Int, from: Int, to: Int) 
   decreases to - from
   claim 0 <= down(scan, grey, x, to) - down(scan, grey, x, from) <= to - from
 
-  if from < to {
-    down_is_bounded(scan, grey, x, from, to - 1)
-    down_steps(scan, grey, x, to - 1)
-  }
+  if from < to { down_is_bounded(scan, grey, x, from, to - 1) }
 }
 
 pub proof fn span_is_bounded(scan: Scan, radius: Int, grey: Int, from: Int, to: Int, y: Int) {
@@ -129,7 +73,6 @@ pub proof fn span_is_bounded(scan: Scan, radius: Int, grey: Int, from: Int, to: 
 
   if from < to {
     span_is_bounded(scan, radius, grey, from, to - 1, y)
-    along_steps(scan, radius, grey, to - 1, y)
     down_is_bounded(scan, grey, to - 1, y - radius, y + radius + 1)
   }
 }
@@ -142,13 +85,7 @@ proof fn down_counts(scan: Scan, grey: Int, x: Int, from: Int, to: Int) {
     == down(scan, grey, x, to) - down(scan, grey, x, from)
 
   unfold column_of(scan, x, from, to)
-  if from < to {
-    down_counts(scan, grey, x, from, to - 1)
-    down_steps(scan, grey, x, to - 1)
-    unfold column_of(scan, x, from, to - 1)
-    prove column_of(scan, x, from, to)
-      == column_of(scan, x, from, to - 1) + [pixel(scan, x, to - 1)]
-  }
+  if from < to { down_counts(scan, grey, x, from, to - 1) }
 }
 
 pub proof fn one_more_column(scan: Scan, radius: Int, from: Int, to: Int, y: Int) {
@@ -156,10 +93,6 @@ pub proof fn one_more_column(scan: Scan, radius: Int, from: Int, to: Int, y: Int
   claim pixels_of(scan, radius, from, to, y)
     == pixels_of(scan, radius, from, to - 1, y)
       + column_of(scan, to - 1, y - radius, y + radius + 1)
-
-  unfold pixels_of(scan, radius, from, to, y)
-  unfold pixels_of(scan, radius, from, to - 1, y)
-  prove range_list(from, to) == range_list(from, to - 1) + [to - 1]
 }
 
 pub proof fn span_counts(scan: Scan, radius: Int, grey: Int, from: Int, to: Int, y: Int) {
@@ -172,10 +105,7 @@ pub proof fn span_counts(scan: Scan, radius: Int, grey: Int, from: Int, to: Int,
   if from < to {
     span_counts(scan, radius, grey, from, to - 1, y)
     one_more_column(scan, radius, from, to, y)
-    along_steps(scan, radius, grey, to - 1, y)
     down_counts(scan, grey, to - 1, y - radius, y + radius + 1)
-  } else {
-    unfold pixels_of(scan, radius, from, to, y)
   }
 }
 
@@ -190,11 +120,8 @@ proof fn sorted_reaches(values: [u8], at: Int, grey: Int) {
 
   cut = if values[at] >= grey { at } else { at + 1 }
   prove values == values[..cut] + values[cut..]
-  count_join(values[..cut], values[cut..], value => value >= grey)
   if values[at] >= grey {
     prove values[cut..].count(value => value >= grey) == values.size - at
-  } else {
-    prove values[..cut].count(value => value >= grey) == 0
   }
 }
 
@@ -203,15 +130,6 @@ proof fn middle_reaches(values: [u8], grey: Int) {
   claim (middle(values) >= grey) == (values.count(value => value >= grey) > values.size / 2)
 
   sorted_reaches(values.sorted(), values.size / 2, grey)
-  prove values.sorted().count(value => value >= grey) == values.count(value => value >= grey)
-}
-
-pub proof fn half_fits(radius: Int) {
-  require 0 <= radius <= 32_767
-  claim 0 <= half(radius) <= 2_147_418_112
-  claim (2 * radius + 1) * (2 * radius + 1) == 2 * half(radius) + 1
-
-  prove (2 * radius + 1) * (2 * radius + 1) == 4 * (radius * radius + radius) + 1
 }
 
 // The fact that the filter rests on: a median reaches a level if more than half of its window does.
@@ -219,20 +137,8 @@ pub proof fn median_reaches(scan: Scan, radius: Int, grey: Int, x: Int, y: Int) 
   require 0 <= radius <= 32_767
   claim (median(scan, radius, x, y) >= grey) == (count(scan, radius, grey, x, y) > half(radius))
 
-  half_fits(radius)
   span_counts(scan, radius, grey, x - radius, x + radius + 1, y)
   middle_reaches(pixels_of(scan, radius, x - radius, x + radius + 1, y), grey)
-  unfold median(scan, radius, x, y)
-}
-
-proof fn crop_keeps_pixel(scan: Scan, crop: Scan, from: Int, to: Int, x: Int, y: Int) {
-  require crop.is_crop_of(scan, from, to), from <= nearest(x, scan.width) < to
-  claim pixel(crop, x - from, y) == pixel(scan, x, y)
-
-  prove nearest(x - from, crop.width) + from == nearest(x, scan.width)
-
-  unfold pixel(crop, x - from, y)
-  unfold pixel(scan, x, y)
 }
 
 proof fn crop_keeps_pixels(
@@ -256,17 +162,7 @@ proof fn crop_keeps_pixels(
     crop_keeps_pixels(scan, crop, radius, from, to, left, x, y)
     one_more_column(scan, radius, left, right, y)
     one_more_column(crop, radius, left - from, right - from, y)
-    prove every row in top..bottom { pixel(crop, x - from, row) == pixel(scan, x, row) } by {
-      crop_keeps_pixel(scan, crop, from, to, x, row)
-    }
-
-    prove column_of(crop, x - from, top, bottom) == column_of(scan, x, top, bottom) by {
-      unfold column_of(crop, x - from, top, bottom)
-      unfold column_of(scan, x, top, bottom)
-    }
-  } else {
-    unfold pixels_of(crop, radius, left - from, right - from, y)
-    unfold pixels_of(scan, radius, left, right, y)
+    prove every row in top..bottom { pixel(crop, x - from, row) == pixel(scan, x, row) }
   }
 }
 
@@ -285,19 +181,4 @@ pub proof fn crop_keeps_median(
   claim median(crop, radius, x - from, y) == median(scan, radius, x, y)
 
   crop_keeps_pixels(scan, crop, radius, from, to, x - radius, x + radius + 1, y)
-  unfold median(crop, radius, x - from, y)
-  unfold median(scan, radius, x, y)
-}
-
-pub proof fn one_pixel_is_its_median(scan: Scan, x: Int, y: Int) {
-  claim median(scan, 0, x, y) == pixel(scan, x, y)
-
-  grey = pixel(scan, x, y)
-  prove every level in grey..grey + 2 { (median(scan, 0, x, y) >= level) == (grey >= level) } by {
-    median_reaches(scan, 0, level, x, y)
-    along_steps(scan, 0, level, x, y)
-    down_steps(scan, level, x, y)
-  }
-
-  prove median(scan, 0, x, y) >= grey
 }

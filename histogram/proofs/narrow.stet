@@ -53,13 +53,11 @@ proof fn row_enters(
   claim place.has_counted(columns, radius, grey, from, to + 1)
 
   (scan, left, top) = (place.scan, place.x - radius, place.y - radius)
-  prove scan.holds_row(pixels[to], left, top + to)
   prove every k in 0..lanes {
     columns[k]
       == model.down(scan, grey, left + k, top + to + 1)
         - model.down(scan, grey, left + k, top + from)
   } by {
-    model.down_steps(scan, grey, left + k, top + to)
     model.down_is_bounded(scan, grey, left + k, top + from, top + to)
   }
 }
@@ -83,13 +81,11 @@ proof fn row_leaves(
   claim place.has_counted(columns, radius, grey, from + 1, to)
 
   (scan, left, top) = (place.scan, place.x - radius, place.y - radius)
-  prove scan.holds_row(pixels[from], left, top + from)
   prove every k in 0..lanes {
     columns[k]
       == model.down(scan, grey, left + k, top + to)
         - model.down(scan, grey, left + k, top + from + 1)
   } by {
-    model.down_steps(scan, grey, left + k, top + from)
     model.down_is_bounded(scan, grey, left + k, top + from + 1, top + to)
   }
 }
@@ -102,18 +98,6 @@ spec fn run(columns: Row, from: Int, to: Int) -> Int {
   claim result >= 0
 
   if 0 <= from < to <= lanes { run(columns, from, to - 1) + columns[to - 1] } else { 0 }
-}
-
-proof fn run_splits(columns: Row, from: Int, middle: Int, to: Int) {
-  require 0 <= from <= middle <= to <= lanes
-  decreases to - middle
-  claim run(columns, from, to) == run(columns, from, middle) + run(columns, middle, to)
-
-  unfold run(columns, middle, to)
-  if middle < to {
-    run_splits(columns, from, middle, to - 1)
-    unfold run(columns, from, to)
-  }
 }
 
 // Each lane that has enough columns to its right holds their sum, or 255 if that's less.
@@ -130,15 +114,7 @@ spec fn is_joined(sum: Row, first: Row, first_length: Size, second: Row) -> Bool
   every k in 0..lanes - first_length { sum[k] == min(first[k] + second[k + first_length], 255) }
 }
 
-proof fn single_runs(columns: Row) {
-  claim are_runs(columns, columns, 1)
-
-  prove every k in 0..lanes { columns[k] == run(columns, k, k + 1) } by {
-    unfold run(columns, k, k + 1) 2
-  }
-
-  unfold are_runs(columns, columns, 1)
-}
+proof fn single_runs(columns: Row) { claim are_runs(columns, columns, 1) }
 
 proof fn runs_join(
   columns: Row,
@@ -154,15 +130,6 @@ proof fn runs_join(
   require are_runs(first, columns, first_length), are_runs(second, columns, second_length)
 
   claim are_runs(sum, columns, first_length + second_length)
-
-  length = first_length + second_length
-  unfold is_joined(sum, first, first_length, second)
-  unfold are_runs(first, columns, first_length)
-  unfold are_runs(second, columns, second_length)
-  unfold are_runs(sum, columns, length)
-  prove every k in 0..lanes + 1 - length { sum[k] == min(run(columns, k, k + length), 255) } by {
-    run_splits(columns, k, k + first_length, k + length)
-  }
 }
 
 proof fn run_is_span(
@@ -182,11 +149,7 @@ proof fn run_is_span(
   claim run(columns, from, to)
     == model.span(place.scan, radius, grey, left + from, left + to, place.y + i)
 
-  unfold run(columns, from, to)
-  if from < to {
-    run_is_span(place, columns, radius, grey, i, from, to - 1)
-    model.along_steps(place.scan, radius, grey, left + to - 1, place.y + i)
-  }
+  if from < to { run_is_span(place, columns, radius, grey, i, from, to - 1) }
 }
 
 proof fn window_decides(
@@ -203,8 +166,6 @@ proof fn window_decides(
   require are_runs(windows, columns, 2 * radius + 1)
   claim (windows[k] > model.half(radius)) == (place.median(radius, k, i) >= grey)
 
-  unfold are_runs(windows, columns, 2 * radius + 1)
-  prove model.half(radius) < 255
   run_is_span(place, columns, radius, grey, i, k, k + 2 * radius + 1)
   model.median_reaches(place.scan, radius, grey, place.x + k, place.y + i)
 }
@@ -239,48 +200,12 @@ spec fn Place.has_reached(self, reached: Row, radius: Radius, grey: u8, rows: In
   }
 }
 
-proof fn one_more_row(place: Place, reached: Row, fewer: Row, radius: Radius, grey: u8, i: Int) {
-  require 0 <= i < tile.height, place.has_reached(fewer, radius, grey, i)
-  require every k in 0..tile_width(radius) {
-    reached[k] == (fewer[k] + Int(place.median(radius, k, i) >= grey)).floor_mod(256)
-  }
-
-  claim place.has_reached(reached, radius, grey, i + 1)
-
-  wanted = place.medians(radius)
-  prove every k in 0..tile_width(radius) {
-    reached[k] <= i + 1
-      and reached[k]
-        == search.reaching(wanted, grey, tile.height * k + i + 1)
-          - search.reaching(wanted, grey, tile.height * k)
-  } by {
-    search.one_more_median(wanted, grey, tile.height * k + i)
-    prove wanted[tile.height * k + i] == place.median(radius, k, i)
-  }
-}
-
 proof fn lanes_add_up(place: Place, reached: Row, radius: Radius, grey: u8, n: Int) {
   require 0 <= n <= tile_width(radius), place.has_reached(reached, radius, grey, tile.height)
   decreases n
   claim reached[..n].sum() == search.reaching(place.medians(radius), grey, tile.height * n)
 
-  if n > 0 {
-    lanes_add_up(place, reached, radius, grey, n - 1)
-    prove reached[..n].sum() == reached[..n - 1].sum() + reached[n - 1]
-  }
-}
-
-proof fn all_are_raised(place: Place, medians: Tile, before: Tile, radius: Radius, grey: u8) {
-  spec width = tile_width(radius)
-
-  require place.has_raised(medians, before, radius, grey, tile.height)
-
-  claim search.is_raised(
-    tile.listed(medians, width),
-    tile.listed(before, width),
-    place.medians(radius),
-    grey,
-  )
+  if n > 0 { lanes_add_up(place, reached, radius, grey, n - 1) }
 }
 
 proof fn settled_patch(medians: Tile, place: Place, radius: Radius) {
@@ -294,6 +219,5 @@ proof fn settled_patch(medians: Tile, place: Place, radius: Radius) {
     every k in 0..width { medians[i][k] == place.median(radius, k, i) }
   } by {
     prove tile.listed(medians, width)[tile.height * k + i] == medians[i][k]
-    prove place.medians(radius)[tile.height * k + i] == place.median(radius, k, i)
   }
 }

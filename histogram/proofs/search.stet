@@ -47,11 +47,7 @@ proof fn ends(medians: [u8], n: Int) {
   decreases n
   claim reaching(medians, 0, n) == n and reaching(medians, 256, n) == 0
 
-  if n > 0 {
-    ends(medians, n - 1)
-    unfold reaching(medians, 0, n)
-    unfold reaching(medians, 256, n)
-  }
+  if n > 0 { ends(medians, n - 1) }
 }
 
 // If two levels are reached by as many medians, there are none between them.
@@ -63,16 +59,5 @@ proof fn none_between(medians: [u8], low: Int, high: Int, n: Int) {
     every i in 0..n { medians[i] < low or medians[i] >= high }
   }
 
-  if n > 0 {
-    none_between(medians, low, high, n - 1)
-    unfold reaching(medians, low, n)
-    unfold reaching(medians, high, n)
-  }
-}
-
-pub proof fn one_more_median(medians: [u8], grey: Int, n: Int) {
-  require 0 <= n < medians.size
-  claim reaching(medians, grey, n + 1) == reaching(medians, grey, n) + Int(medians[n] >= grey)
-
-  unfold reaching(medians, grey, n + 1)
+  if n > 0 { none_between(medians, low, high, n - 1) }
 }

@@ -24,14 +24,6 @@ proof fn weaves_two_rows(woven: Tile, before: Tile, scan: Scan, x: Int, y: Int, 
   }
 
   claim is_woven(woven, scan, x, y, i + 2)
-
-  prove every row in 0..i + 2 {
-    every k in 0..lanes {
-      woven[row][k] == model.pixel(scan, x + k / 2 * 2 + row % 2, y + row / 2 * 2 + k % 2)
-    }
-  } by {
-    cases row < i, row == i, k % 2 == 0
-  }
 }
 
 // These are the corners of the tile at (x, y).
@@ -87,22 +79,6 @@ spec fn Corners.are_sums(self, grey: u8, upper: Int, even: Row, odd: Row) -> Boo
     }
 }
 
-proof fn pair_steps(corners: Corners, grey: u8, upper: Int, k: Int) {
-  spec (row, start) = (upper + k % 2, k / 2 * 2)
-
-  require 0 <= upper < tile.height, upper % 2 == 0, 0 <= k < lanes
-
-  claim corners.run(grey, row, start + 1)
-    == corners.run(grey, row, start) + corners.change(grey, upper, k)
-  claim corners.run(grey, row, start + 2)
-    == corners.run(grey, row, start + 1) + corners.change(grey, upper + 1, k)
-
-  prove row / 2 * 2 == upper and row % 2 == k % 2 and start % 2 == 0 and (start + 1) % 2 == 1
-  prove start / 2 * 2 + row % 2 == k and (start + 1) / 2 * 2 + row % 2 == k
-  unfold corners.run(grey, row, start + 1)
-  unfold corners.run(grey, row, start + 2)
-}
-
 proof fn steps_start(corners: Corners, grey: u8, upper: Int, odd_steps: Row, pairs: Row) {
   require 0 <= upper < tile.height, upper % 2 == 0
   require every k in 0..lanes {
@@ -114,15 +90,6 @@ proof fn steps_start(corners: Corners, grey: u8, upper: Int, odd_steps: Row, pai
   }
 
   claim corners.are_partial_sums(grey, upper, pairs, 2)
-
-  unfold corners.are_partial_sums(grey, upper, pairs, 2)
-  prove every k in 0..lanes {
-    (row, end) = (upper + k % 2, k / 2 * 2 + 2)
-    pairs[k]
-      == (corners.run(grey, row, end) - corners.run(grey, row, max(end - 2, 0))).floor_mod(256)
-  } by {
-    pair_steps(corners, grey, upper, k)
-  }
 }
 
 proof fn sums_double(corners: Corners, grey: u8, upper: Int, sums: Row, before: Row, reach: Int) {
@@ -134,25 +101,6 @@ proof fn sums_double(corners: Corners, grey: u8, upper: Int, sums: Row, before: 
   claim corners.are_partial_sums(grey, upper, sums, 2 * reach)
 
   unfold corners.are_partial_sums(grey, upper, before, reach)
-  unfold corners.are_partial_sums(grey, upper, sums, 2 * reach)
-  prove every k in 0..lanes {
-    (row, end) = (upper + k % 2, k / 2 * 2 + 2)
-    sums[k]
-      == (corners.run(grey, row, end) - corners.run(grey, row, max(end - 2 * reach, 0))).floor_mod(
-        256
-      )
-  } by {
-    (row, end) = (upper + k % 2, k / 2 * 2 + 2)
-    prove before[k]
-      == (corners.run(grey, row, end) - corners.run(grey, row, max(end - reach, 0))).floor_mod(256)
-    if k >= reach {
-      prove (k - reach) % 2 == k % 2 and (k - reach) / 2 * 2 + 2 == end - reach
-      prove before[k - reach]
-        == (
-          corners.run(grey, row, end - reach) - corners.run(grey, row, max(end - 2 * reach, 0))
-        ).floor_mod(256)
-    }
-  }
 }
 
 proof fn bias_makes_room(
@@ -176,18 +124,6 @@ proof fn bias_makes_room(
   }
 
   claim corners.are_sums(grey, upper, even, odd)
-
-  unfold corners.are_partial_sums(grey, upper, sums, lanes)
-  unfold corners.are_sums(grey, upper, even, odd)
-  prove every k in 0..lanes {
-    sums[k] == corners.run(grey, upper + k % 2, k / 2 * 2 + 2).floor_mod(256)
-  }
-
-  prove every k in 0..lanes {
-    k / 2 * 2 + 1 > width or even[k] == bias + corners.run(grey, upper + k % 2, k / 2 * 2 + 1)
-  } by {
-    pair_steps(corners, grey, upper, k)
-  }
 }
 
 // What a slide starts from.
@@ -286,10 +222,6 @@ proof fn slide_starts<G: Gain>(
 ) {
   require every k in 0..lanes { start.gains.get(k) == gains[k].value() and reached[k] == 0 }
   claim start.has_slid<G>(0, gains, last_gains, reached, start.medians)
-
-  prove every k in 0..width { gains[k].value() == start.gain(0, k) } by { unfold start.gain(0, k) }
-
-  unfold start.has_slid<G>(0, gains, last_gains, reached, start.medians)
 }
 
 spec fn are_added<G: Gain>(gains: Gains<G>, before: Gains<G>, even: Row, odd: Row, j: Int) -> Bool {
@@ -316,18 +248,6 @@ proof fn gains_move_down<G: Gain>(
   require start.corners.are_sums(start.grey, upper, even, odd),
     are_added<G>(gains, before, even, odd, j)
   claim start.are_gains<G>(upper + j + 1, gains)
-
-  rows = upper + j + 1
-  unfold start.has_slid<G>(upper + j, before, last_gains, reached, medians)
-  unfold start.corners.are_sums(start.grey, upper, even, odd)
-  prove every k in 0..width { gains[k].value() == start.gain(rows, k) + bias * rows } by {
-    lane = 2 * (if k < half { k } else { k - half }) + j
-    prove lane % 2 == j and lane / 2 * 2 == lane - j
-    prove (if k < half { even[lane] } else { odd[lane] })
-      == bias + start.corners.run(start.grey, upper + j, column_in(k) + 1)
-    unfold start.gain(rows, k)
-    prove -G.limit <= start.gain(rows, k) <= G.limit - bias * tile.height
-  }
 }
 
 spec fn are_raised<G: Gain>(
@@ -346,46 +266,6 @@ spec fn are_raised<G: Gain>(
       medians[k] == lower[k] and reached[k] == fewer[k]
     }
   }
-}
-
-proof fn one_more_row<G: Gain>(
-  start: Start,
-  i: Int,
-  limit: G,
-  gains: Gains<G>,
-  last_gains: [G; tile.height],
-  reached: Row,
-  medians: Tile,
-  old_gains: Gains<G>,
-  old_last_gains: [G; tile.height],
-  old_reached: Row,
-  old_medians: Tile,
-) {
-  require 0 <= i < tile.height, start.has_room(G.limit)
-  require start.has_slid<G>(i, old_gains, old_last_gains, old_reached, old_medians),
-    start.are_gains<G>(i + 1, gains)
-  require limit.value() == max(min(start.shortfalls[i] + bias * (i + 1), G.limit), -G.limit - 1)
-  require are_raised<G>(medians[i], old_medians[i], reached, old_reached, gains, limit, start.grey)
-  require every row in 0..tile.height {
-    row == i or (medians[row] == old_medians[row] and last_gains[row] == old_last_gains[row])
-  }
-
-  require last_gains[i] == gains[half - 1]
-  claim start.has_slid<G>(i + 1, gains, last_gains, reached, medians)
-
-  unfold start.has_slid<G>(i, old_gains, old_last_gains, old_reached, old_medians)
-  prove every k in 0..width { (gains[k].value() > limit.value()) == start.is_reached(i, k) }
-  prove every k in 0..width { reached[k] == start.reached(i + 1, k) } by {
-    unfold start.reached(i + 1, k)
-  }
-
-  prove start.has_raised(medians, i + 1)
-  unfold start.has_slid<G>(i + 1, gains, last_gains, reached, medians)
-}
-
-proof fn lanes_add_up(start: Start, reached: Row, n: Int) {
-  require 0 <= n <= width, every k in 0..width { reached[k] == start.reached(tile.height, k) }
-  claim reached[..n].sum() == range_list(0, n).sum(k => start.reached(tile.height, k))
 }
 
 // What the first n columns that enter add, less what the first n that leave take away.
@@ -408,10 +288,7 @@ proof fn net_is_bounded(entering: Counts, leaving: Counts, most: Int, from: Int,
     <= net(entering, leaving, to) - net(entering, leaving, from)
     <= most * (to - from)
 
-  if from < to {
-    net_is_bounded(entering, leaving, most, from, to - 1)
-    unfold net(entering, leaving, to)
-  }
+  if from < to { net_is_bounded(entering, leaving, most, from, to - 1) }
 }
 
 // The rest ties a slide's sums to the windows' true counts.
@@ -445,9 +322,6 @@ pub proof fn net_is_true(
 
   if n > 0 {
     net_is_true(entering, leaving, scan, radius, grey, x, n - 1, y)
-    unfold net(entering, leaving, n)
-    model.along_steps(scan, radius, grey, x + radius + n - 1, y)
-    model.along_steps(scan, radius, grey, x - radius - 2 + n, y)
   }
 }
 
@@ -469,20 +343,12 @@ proof fn run_is_true(
 
   if n > 0 {
     run_is_true(corners, scan, radius, grey, x, y, row, n - 1)
-    unfold corners.run(grey, row, n)
     (i, k) = (row / 2 * 2 + (n - 1) % 2, (n - 1) / 2 * 2 + row % 2)
     (left, right, top, bottom) =
       (x - radius - 2 + n, x + radius + n - 1, y + row - radius - 1, y + row + radius)
     prove k / 2 * 2 + i % 2 == n - 1 and i / 2 * 2 + k % 2 == row
-    prove corners.top_left[i][k] == model.pixel(scan, left, top)
-        and corners.top_right[i][k] == model.pixel(scan, right, top)
-        and corners.bottom_left[i][k] == model.pixel(scan, left, bottom)
-        and corners.bottom_right[i][k] == model.pixel(scan, right, bottom) by {
-      unfold corners.are_at(scan, radius, x, y)
-    }
 
     model.step_down(scan, radius, grey, left, y + row)
-    model.step_down(scan, radius, grey, right, y + row)
   }
 }
 
@@ -501,7 +367,6 @@ pub proof fn gain_is_true(
   claim start.gain(rows, k)
     == true_gain(scan, radius, start.grey, x, column_in(k) + 1, y + rows - 1)
 
-  unfold start.gain(rows, k)
   if rows > 0 {
     gain_is_true(start, scan, radius, x, y, rows - 1, k)
     run_is_true(start.corners, scan, radius, start.grey, x, y, rows - 1, column_in(k) + 1)
@@ -518,5 +383,4 @@ pub proof fn gain_is_bounded(scan: Scan, radius: Radius, grey: Int, x: Int, n: I
 
   model.span_is_bounded(scan, radius, grey, x + radius, x + radius + n, y)
   model.span_is_bounded(scan, radius, grey, x - radius - 1, x - radius - 1 + n, y)
-  prove n * (2 * radius + 1) <= width * (2 * radius + 1)
 }

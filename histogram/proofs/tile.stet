@@ -2,12 +2,6 @@
 
 part of tile
 
-proof fn rows_are_apart(width: Int, v: Int, w: Int) {
-  require width > 0
-  claim if v < w { v * width + width <= w * width }
-  claim if v > w { w * width + width <= v * width }
-}
-
 proof fn one_more_row(
   band: [u8],
   before: [u8],
@@ -32,22 +26,6 @@ proof fn one_more_row(
   }
 
   claim is_written(band, first, medians, width, x, y, row + 1)
-
-  prove every v in 0..band.size / width {
-    every u in 0..width {
-      at(band, width, u, v)
-        == if x <= u < x + lanes and v == y + row {
-          some(medians[row][u - x])
-        } else {
-          at(before, width, u, v)
-        }
-    }
-  } by {
-    rows_are_apart(width, v, y + row)
-    rows_are_apart(width, v, band.size / width)
-    unfold at(band, width, u, v)
-    unfold at(before, width, u, v)
-  }
 }
 
 // Read as one long row, a tile is 256 fours. This adds up one lane of the first `fours` of them.
@@ -71,10 +49,7 @@ proof fn lane_total_is_bounded(rows: Tile, lane: Int, from: Int, to: Int) {
   decreases to - from
   claim 0 <= lane_total(rows, lane, to) - lane_total(rows, lane, from) <= 15 * (to - from)
 
-  if from < to {
-    lane_total_is_bounded(rows, lane, from, to - 1)
-    unfold lane_total(rows, lane, to)
-  }
+  if from < to { lane_total_is_bounded(rows, lane, from, to - 1) }
 }
 
 // What lane k of row i holds, once each four is the sum of `span` of the original ones.
@@ -99,16 +74,7 @@ spec fn is_halved(both: Row, first: Row, second: Row) -> Bool {
   }
 }
 
-proof fn starts_unfolded(whole: Tile) {
-  claim is_folded(whole, whole, 16, 1)
-
-  prove every i in 0..height {
-    every k in 0..lanes { whole[i][k] == folded(whole, 1, i, k) }
-  } by {
-    unfold folded(whole, 1, i, k)
-    unfold lane_total(whole, k % 4, 16 * i + k / 4 + 1)
-  }
-}
+proof fn starts_unfolded(whole: Tile) { claim is_folded(whole, whole, 16, 1) }
 
 proof fn lanes_fold(whole: Tile, count: Int, span: Int, i: Int, k: Int) {
   spec from = k % 32 / 4 * 8 + k % 4
@@ -124,12 +90,7 @@ proof fn lanes_fold(whole: Tile, count: Int, span: Int, i: Int, k: Int) {
   claim folded(whole, 2 * span, i, k) < 256
 
   four = 16 * i + k / 4
-  prove from % 4 == k % 4 and (from + 4) % 4 == k % 4
-  prove 16 * (2 * i + k / 32) + from / 4 == 2 * four and (from + 4) / 4 == from / 4 + 1
   lane_total_is_bounded(whole, k % 4, four * (2 * span), (four + 1) * (2 * span))
-  unfold folded(whole, 2 * span, i, k)
-  unfold folded(whole, span, 2 * i + k / 32, from)
-  unfold folded(whole, span, 2 * i + k / 32, from + 4)
 }
 
 proof fn folds(whole: Tile, before: Tile, rows: Tile, count: Int, span: Int) {
@@ -145,10 +106,6 @@ proof fn folds(whole: Tile, before: Tile, rows: Tile, count: Int, span: Int) {
     every k in 0..lanes { rows[i][k] == folded(whole, 2 * span, i, k) }
   } by {
     lanes_fold(whole, count, span, i, k)
-    from = k % 32 / 4 * 8 + k % 4
-    prove before[2 * i + k / 32][from] == folded(whole, span, 2 * i + k / 32, from)
-    prove before[2 * i + k / 32][from + 4] == folded(whole, span, 2 * i + k / 32, from + 4)
-    cases k < 32
   }
 }
 
@@ -167,12 +124,6 @@ proof fn fours_add_up(whole: Tile, i: Int, fours: Int) {
   if fours > 0 {
     fours_add_up(whole, i, fours - 1)
     (row, k) = (whole[i], 4 * (fours - 1))
-    prove every lane in 0..4 {
-      lane_total(whole, lane, 16 * i + fours)
-        == lane_total(whole, lane, 16 * i + fours - 1) + row[k + lane]
-    } by {
-      unfold lane_total(whole, lane, 16 * i + fours)
-    }
 
     prove row[..k + 4] == row[..k] + [row[k], row[k + 1], row[k + 2], row[k + 3]]
   }
@@ -184,9 +135,4 @@ proof fn ends_as_sums(whole: Tile, rows: Tile, i: Int) {
     == whole[i].sum()
 
   fours_add_up(whole, i, 16)
-  prove every lane in 0..4 {
-    rows[0][4 * i + lane] == lane_total(whole, lane, 16 * i + 16) - lane_total(whole, lane, 16 * i)
-  } by {
-    unfold folded(whole, 16, 0, 4 * i + lane)
-  }
 }

@@ -11,7 +11,6 @@ proof fn shortfall_fits(scan: Scan, radius: Radius, grey: Int, x: Int, y: Int) {
   claim -2_147_418_113 <= shortfall(scan, radius, grey, x, y) <= 2_147_418_112
   claim model.half(radius) == window_area(radius) / 2
 
-  model.half_fits(radius)
   model.span_is_bounded(scan, radius, grey, x - radius, x + radius + 1, y)
 }
 
@@ -43,9 +42,6 @@ proof fn sides_move_on(sides: [Side; 256], scan: Scan, radius: Int, top: Int, x:
   require are_sides(sides, scan, radius, top, x)
   claim are_sides(sides, scan, radius, top, x + slide.width)
   claim every grey in 0..256 { sides[grey].x <= x }
-
-  unfold are_sides(sides, scan, radius, top, x)
-  unfold are_sides(sides, scan, radius, top, x + slide.width)
 }
 
 proof fn one_side_changes(
@@ -60,9 +56,6 @@ proof fn one_side_changes(
   require are_sides(before, scan, radius, top, x), sides[grey].can_reach(scan, radius, grey, top, x)
   require every other in 0..256 { other == grey or identical(sides[other], before[other]) }
   claim are_sides(sides, scan, radius, top, x)
-
-  unfold are_sides(before, scan, radius, top, x)
-  unfold are_sides(sides, scan, radius, top, x)
 }
 
 // These are the true gains in row y, across the tile at x.
@@ -95,13 +88,6 @@ spec fn are_lids<G: Gain>(lids: [Lid<G>], scan: Scan, radius: Int, first_x: Int)
   }
 }
 
-proof fn no_lids_are_wrong<G: Gain>(lids: [Lid<G>], scan: Scan, radius: Int, first_x: Int) {
-  require every lid in lids { lid.grey == 0 }
-  claim are_lids<G>(lids, scan, radius, first_x)
-
-  unfold are_lids<G>(lids, scan, radius, first_x)
-}
-
 proof fn one_lid_changes<G: Gain>(
   lids: [Lid<G>],
   before: [Lid<G>],
@@ -114,9 +100,6 @@ proof fn one_lid_changes<G: Gain>(
   require is_lid<G>(lids[at], scan, radius, first_x + at / lid_count * slide.width)
   require every other in 0..lids.size { other == at or identical(lids[other], before[other]) }
   claim are_lids<G>(lids, scan, radius, first_x)
-
-  unfold are_lids<G>(before, scan, radius, first_x)
-  unfold are_lids<G>(lids, scan, radius, first_x)
 }
 
 proof fn side_and_lid_are_right<G: Gain>(
@@ -139,10 +122,6 @@ proof fn side_and_lid_are_right<G: Gain>(
 
   claim sides[grey].can_reach(scan, radius, grey, top, x)
   claim at / lid_count == first_lid / lid_count and is_lid<G>(lids[at], scan, radius, x)
-
-  prove at / lid_count == first_lid / lid_count
-  unfold are_sides(sides, scan, radius, top, x + slide.width)
-  unfold are_lids<G>(lids, scan, radius, first_x)
 }
 
 spec fn Slider.is_for(self, strip: Scan, radius: Radius, first_x: Int, tiles_across: Int) -> Bool {
@@ -209,7 +188,6 @@ proof fn nets_are_gains<G: Gain>(
 
   claim are_gains<G>(gains, scan, radius, grey, x, y)
 
-  unfold are_gains<G>(gains, scan, radius, grey, x, y)
   prove every k in 0..slide.width {
     gains[k].value() == slide.true_gain(scan, radius, grey, x, slide.column_in(k) + 1, y)
   } by {
@@ -251,8 +229,6 @@ proof fn slide_has_room<G: Gain>(
   claim is_true(start, left, scan, radius, x, top)
   claim start.has_room(G.limit)
 
-  unfold are_gains<G>(above, scan, radius, start.grey, x, top - 1)
-  unfold is_true(start, left, scan, radius, x, top)
   prove every rows in 0..tile.height + 1 {
     every k in 0..slide.width {
       start.gain(rows, k)
@@ -292,16 +268,11 @@ proof fn side_moves_right<G: Gain>(
 
   claim side.is_right(scan, radius, start.grey, top)
 
-  unfold is_true(start, left, scan, radius, x, top)
-  unfold are_gains<G>(above, scan, radius, start.grey, x, top - 1)
   shortfall_fits(scan, radius, start.grey, side.x - 1, top - 1)
-  prove above[31].value() == slide.true_gain(scan, radius, start.grey, x, slide.width, top - 1)
   prove every i in 0..tile.height {
     side.shortfalls[i] == shortfall(scan, radius, start.grey, side.x - 1, top + i)
   } by {
     shortfall_fits(scan, radius, start.grey, side.x - 1, top + i)
-    prove start.gain(i + 1, 31)
-      == slide.true_gain(scan, radius, start.grey, x, slide.width, top + i)
   }
 }
 
@@ -320,9 +291,6 @@ proof fn lid_moves_down<G: Gain>(
     lid.corner == left.shortfalls[tile.height - 1]
   require every k in 0..slide.width { lid.gains[k].value() == start.gain(tile.height, k) }
   claim is_lid<G>(lid, scan, radius, x)
-
-  unfold is_true(start, left, scan, radius, x, top)
-  unfold are_gains<G>(lid.gains, scan, radius, lid.grey, x, lid.top - 1)
 }
 
 // The true medians of the tile at (x, top), in the order that `tile.listed` gives while they're
@@ -355,10 +323,6 @@ proof fn slide_decides(
   claim start.is_reached(i, k)
     == (true_medians(scan, radius, x, top)[tile.height * k + i] >= start.grey)
 
-  unfold is_true(start, left, scan, radius, x, top)
-  prove (tile.height * k + i) / tile.height == k and (tile.height * k + i) % tile.height == i
-  prove start.gain(i + 1, k)
-    == slide.true_gain(scan, radius, start.grey, x, slide.column_in(k) + 1, top + i)
   model.median_reaches(scan, radius, start.grey, x + slide.column_in(k), top + i)
 }
 
@@ -384,8 +348,6 @@ proof fn lane_is_counted(
   if rows > 0 {
     lane_is_counted(start, left, scan, radius, x, top, rows - 1, k)
     slide_decides(start, left, scan, radius, x, top, rows - 1, k)
-    search.one_more_median(wanted, start.grey, tile.height * k + rows - 1)
-    unfold start.reached(rows, k)
   }
 }
 
@@ -456,8 +418,6 @@ proof fn settled_tile(medians: Tile, woven: Tile, scan: Scan, radius: Int, x: In
       and slide.column_in(lane) == k
       and at / tile.height == lane
       and at % tile.height == i
-    prove tile.listed(woven, slide.width)[at] == woven[i][lane]
-    prove true_medians(scan, radius, x, top)[at] == model.median(scan, radius, x + k, top + i)
   }
 }
 
@@ -493,22 +453,4 @@ proof fn strip_has_the_same_medians(
       top + i,
     )
   }
-}
-
-proof fn left_is_untouched(
-  scan: Scan,
-  band: [u8],
-  before: [u8],
-  medians: Tile,
-  radius: Int,
-  top: Int,
-  left: Int,
-  x: Int,
-  y: Int,
-) {
-  require band.size == before.size,
-    left <= x,
-    tile.is_written(band, before, medians, scan.width, x, y, tile.height)
-  require scan.has_medians(before, radius, top, 0, left, 0, band.size / scan.width)
-  claim scan.has_medians(band, radius, top, 0, left, 0, band.size / scan.width)
 }
