@@ -76,6 +76,24 @@ pub fn median_into(pixels: [u8], width: Int, height: Int, radius: Int, edit outp
   proof medians_are_sorted_windows(output, Scan(pixels, width, height), radius)
 }
 
+// No pixel comes out darker or lighter than the whole scan was. So a flat scan, whose counts are
+// the largest that there can be, stays flat.
+pub proof fn greys_stay_in_range(
+  pixels: [u8],
+  width: Int,
+  height: Int,
+  radius: Int,
+  low: u8,
+  high: u8,
+) {
+  require every pixel in pixels { low <= pixel <= high }
+  require is_accepted(pixels, width, height, radius)
+  claim every pixel in median(pixels, width, height, radius) { low <= pixel <= high }
+
+  output = median(pixels, width, height, radius)
+  medians_are_in_range(output, pixels, width, height, radius, low, high)
+}
+
 // Each pixel of the output is the middle value of its window, once that's sorted.
 spec fn is_filtered(output: [u8], pixels: [u8], width: Int, height: Int, radius: Int) -> Bool {
   every y in 0..height {

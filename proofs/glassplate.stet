@@ -48,3 +48,24 @@ proof fn medians_are_sorted_windows(output: [u8], scan: Scan, radius: Int) {
     model.span_counts(scan, radius, 0, x - radius, x + radius + 1, y)
   }
 }
+
+proof fn medians_are_in_range(
+  output: [u8],
+  pixels: [u8],
+  width: Int,
+  height: Int,
+  radius: Int,
+  low: u8,
+  high: u8,
+) {
+  require is_accepted(pixels, width, height, radius), output.size == pixels.size
+  require is_filtered(output, pixels, width, height, radius)
+  require every pixel in pixels { low <= pixel <= high }
+  claim every i in 0..output.size { low <= output[i] <= high } by {
+    (x, y) = (i % width, i / width)
+    prove 0 <= x < width and 0 <= y < height and y * width + x == i
+    values = window(pixels, width, height, radius, x, y)
+    prove every value in values { low <= value <= high }
+    prove output[i] == values.sorted()[values.size / 2]
+  }
+}
