@@ -2,7 +2,7 @@
 
 ## Open questions
 - SPEC.md leaves the accepted radii open. They are 0 to 32,767 here, which is as far as 32-bit counts go. That window is 65,535 pixels across. Is a wider one ever needed?
-- SPEC.md says that the cost for each pixel should stay "about the same" as the radius grows. How close is that? On busy scans it varies by about half from radius 2 to 200. On a smooth plate, a radius of thousands is about four times the work of radius 8, and up to eight times the wait on four cores. It has a ceiling, but it isn't flat.
+- SPEC.md says that the cost for each pixel should stay "about the same" as the radius grows. How close is that? On busy scans it varies by about half from radius 2 to 200. On a smooth plate of twenty million pixels, a radius of thousands takes up to 7 times as long as radius 8 on one core, and 11 times on four. At 12,000 by 9,600 that's 10 and 17 times. It has a ceiling, but it isn't flat, and rule 4 only holds if that's close enough.
 - SPEC.md describes a coarse level that locates the median, and a window that slides. Both are used where they save work. A tile first tries the fine levels around its neighbor's median, and up to radius 10 a window's columns are added up directly. Is that close enough to the method?
 
 ## Rules that must always hold

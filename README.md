@@ -52,6 +52,7 @@ A tile only pays for the levels that it needs. It starts with the fine levels ar
 | slide.stet | Slides one level of the window across a tile |
 | columns.stet, marks.stet | Keep the columns' histograms, and count eight levels of them at once |
 | scan.stet, tile.stet | Read and write blocks of pixels, and work on vectors |
+| model.stet, proofs/ | Say what each count stands for, and hold the lemmas. None of this runs |
 
 ## Speed and memory
 These times are from a four-core Intel Xeon with AVX-512, and vary by a third or more when it's busy. With only AVX2 they're about twice as long. To measure your own machine, run `stet build bench/batch.stet -o tmp/bench && tmp/bench`, or the same with bench/main.stet.
@@ -69,21 +70,28 @@ bench/batch.stet filters an archive's forty scans, of 1,180 million pixels in al
 | Pure noise, four cores | 56 | 25 | 9 | 6 | 10 | 19 | 20 |
 
 - **The picture sets the cost,** by how many different medians a tile has. The slowest one tried, a steep sawtooth at radius 10, took about 100 ms on four cores.
-- **The radius matters less, and only up to a point.** A smooth plate takes about four times as much work at a radius of thousands as at 8, because a level's first use counts a window's height of rows. It stops growing once the window is as tall as the scan.
+- **The radius matters less, and only up to a point.** A level's first use counts a window's height of rows, and much of that time goes to waiting for memory. So at a radius of thousands, a smooth plate of 5,000 by 4,000 takes 4 to 7 times as long as at radius 8 on one core. On four it takes up to 11 times as long, since there are as few as four bands to share. For 12,000 by 9,600, that's up to 10 and 17 times, or about 0.3 s on four cores. It stops growing once the window is as tall as the scan.
 - **A tile is the least that's done.** A call on a few pixels takes 2 to 8 microseconds, and a scan that's one pixel wide or tall takes 20 to 160 ns a pixel.
 - **`median_into` saves about a tenth,** if you reuse its buffer.
 
 Up to radius 10, the working memory is a few kilobytes of stack. Past that, each core works on a strip of about 1,536 columns, or four windows if that's more, along with the columns that its windows reach. It takes about 190 bytes for each column, and 16 more for each eight levels that are used there, up to 700. Past radius 243, add 130. For the batch, that's about 1 MB a core.
 
 ## What's proved
-- `median` and `median_into` never panic, short of running out of memory, and the filter always finishes.
-- They fail exactly when the radius is out of range, the dimensions don't fit the pixels, or the output is the wrong size. A call that fails writes nothing, and `median`'s result has as many pixels as the scan.
-- At every accepted radius, a column's counter can hold the window's height, and a window's can hold half of its pixels, which is all that's kept. The counter for a slide across a tile can hold the bound that `slide.largest_gain` gives. That the counts stay within those bounds is only tested.
-- The one step that has its own code for AVX-512, a table lookup in marks.stet, gives the same answer either way.
+These hold for every scan and radius, with or without AVX-512. The claims are in glassplate.stet.
+
+- **Every pixel is exactly the middle value of its sorted window,** at the edges and corners too. The proof covers all of the code that runs, from the call down to the vector lanes, so it includes which levels a tile tries and the seams between tiles, strips and bands.
+- **No count overflows.** The vector arithmetic wraps, with no run-time check, and some counts do wrap on their way. Each is proved to be the true one by the time that it decides a median. Up to radius 10 a window's count stops at 255 instead, which is proved to give the same answer.
+- No pixel comes out darker or lighter than the whole scan was, so a flat scan stays flat.
+- `median` and `median_into` fail exactly when the radius is out of range, the dimensions don't fit the pixels, or the output is the wrong size. The `Problem` is the first of those that applies, with the caller's own numbers. A call that fails writes nothing, and `median`'s result has as many pixels as the scan.
+- They never panic, short of running out of memory, and the filter always finishes.
 
 The original can't be changed, since it's only borrowed for reading. The compiler enforces that, and that the output isn't the same memory.
 
+The proofs stop at the source code. They trust the compiler, the standard library's claims, and that a parallel loop gives a plain loop's result. Generic code is proved on the assumption that its types' methods return, and the last point above shows that for the types in use. The proofs say nothing about time or memory.
+
 ## What's only tested
-- **That each pixel is its window's median.** The filter is compared with sorting each window, on generated scans and on every shape up to 5 by 5. Windows and scans that are too large to sort are compared with a plain count. The optimized builds, with and without AVX-512, are checked at every pixel of busy scans and of 400 generated ones, and at twenty million pixels along the edges and across the bands.
-- **That no count overflows.** The vector arithmetic wraps, with no run-time check. Flat scans of all 256 greys, and uneven ones, are tried on each side of the radii where a count outgrows its bits, and at the largest. So is the steepest slide that there can be.
-- **Speed and memory,** which `Problem` a bad call gets, and the sample plates.
+- **The machine code.** The optimized builds, with and without AVX-512, are compared with a plain median at every pixel of busy scans and of 400 generated ones, and at twenty million pixels along the edges and across the bands. The AVX-512 build is also run on one core.
+- **That a wider window isn't much more work.** tests/work.sh counts the work, which is the same on every run, at radii up to the largest. It may be at most 2.3 times radius 8's on sample plates of up to twenty million pixels, and 4 times on stripes.
+- **Time.** Twenty million pixels have to take under ten seconds. Radii 127, 1,024 and 32,767 may take 6, 13 and 24 times as long as radius 8, which leaves room for a busy machine. slow/largest.sh, which you have to run by hand, allows radius 5,000 32 times as long on 12,000 by 9,600 pixels.
+- **Memory.** A taller scan or band has to allocate exactly as much as a shorter one that needs the same levels, and there are limits on the bytes for each column.
+- The wording of each `Problem`, and the sample plates.

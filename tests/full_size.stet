@@ -91,7 +91,7 @@ fn check_flat(radius: Int) {
 }
 
 // tests/work.sh holds the work to a close limit. This catches what that can't see, which is waiting
-// for memory or for one busy core. Each limit is a multiple of radius 8's time, and is at least
+// for memory or for one busy core. Each limit is a multiple of radius 8's time, and is about
 // twice what's been measured, since it varies with the machine. The radii take turns, so that a
 // busy spell doesn't fall on just one of them.
 fn check_speed(plate: [u8], across: Int, runs: Int, limits: [(Int, Int)]) {
