@@ -47,8 +47,26 @@ pub fn median(pixels: [u8], width: Int, height: Int, radius: Int) -> List<u8> fa
   claim if succeeds { result.size == pixels.size }
   claim if succeeds { is_filtered(result, pixels, width, height, radius) }
 
+  // No pixel comes out darker or lighter than the whole scan was. So a flat scan, whose counts are
+  // the largest that there can be, stays flat.
+  claim if succeeds {
+    every low: u8 {
+      every high: u8 {
+        if is_within(pixels, low, high) { is_within(result, low, high) }
+      }
+    }
+  }
+
   var output = List.filled(pixels.size, u8(0))
   median_into(pixels, width, height, radius, edit output)
+  prove every low: u8 {
+    every high: u8 {
+      if is_within(pixels, low, high) { is_within(output, low, high) }
+    }
+  } by {
+    medians_are_in_range(output, pixels, width, height, radius, low, high)
+  }
+
   output
 }
 
@@ -76,22 +94,8 @@ pub fn median_into(pixels: [u8], width: Int, height: Int, radius: Int, edit outp
   proof medians_are_sorted_windows(output, Scan(pixels, width, height), radius)
 }
 
-// No pixel comes out darker or lighter than the whole scan was. So a flat scan, whose counts are
-// the largest that there can be, stays flat.
-pub proof fn greys_stay_in_range(
-  pixels: [u8],
-  width: Int,
-  height: Int,
-  radius: Int,
-  low: u8,
-  high: u8,
-) {
-  require every pixel in pixels { low <= pixel <= high }
-  require is_accepted(pixels, width, height, radius)
-  claim every pixel in median(pixels, width, height, radius) { low <= pixel <= high }
-
-  output = median(pixels, width, height, radius)
-  medians_are_in_range(output, pixels, width, height, radius, low, high)
+spec fn is_within(pixels: [u8], low: u8, high: u8) -> Bool {
+  every pixel in pixels { low <= pixel <= high }
 }
 
 // Each pixel of the output is the middle value of its window, once that's sorted.

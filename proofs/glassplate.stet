@@ -60,7 +60,7 @@ proof fn medians_are_in_range(
 ) {
   require is_accepted(pixels, width, height, radius), output.size == pixels.size
   require is_filtered(output, pixels, width, height, radius)
-  require every pixel in pixels { low <= pixel <= high }
+  require is_within(pixels, low, high)
   claim every i in 0..output.size { low <= output[i] <= high } by {
     (x, y) = (i % width, i / width)
     prove 0 <= x < width and 0 <= y < height and y * width + x == i
