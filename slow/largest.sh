@@ -1,8 +1,10 @@
 #!/bin/sh
-# Times a wide window on a scan of 12,000 by 9,600, on all cores and on one. With this,
-# test/full_size.sh would take over a minute.
+# Times a wide window on a scan of 12,000 by 9,600, on all cores and on one, and counts the work on
+# twenty million pixels. With these, test/full_size.sh would take over a minute.
 set -e
 
 stet build tests/full_size.stet -o tmp/full_size
 tmp/full_size largest
 STET_CORES=1 tmp/full_size largest
+
+sh tests/work.sh plate 5000 4000 230 1024 2048 32767

@@ -14,7 +14,6 @@ tmp/full_size_avx2
 # Each limit is about a tenth over the largest share that's counted today. On the long, thin
 # scans, a cost that followed the window's width or its height would stand out most.
 sh tests/work.sh plate 2000 1600 200 11 32 127 243 244 512 1024 2048 32767
-sh tests/work.sh plate 5000 4000 230 1024 2048 32767
 sh tests/work.sh plate 40000 32 115 11 127 1024 5000 32767
 sh tests/work.sh plate 64 20000 160 11 127 1024 5000 32767
 sh tests/work.sh stripes 40000 32 400 11 127 1024 5000 32767
