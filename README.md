@@ -92,7 +92,7 @@ The proofs stop at the source code. They trust the compiler, the standard librar
 ## What's only tested
 - **The machine code.** The optimized builds, with and without AVX-512, are compared with a plain median at every pixel of busy scans and of 400 generated ones, and at twenty million pixels along the edges and across the bands. The AVX-512 build is also run on one core.
 - **That a wider window isn't much more work.** tests/work.sh counts the work, which is the same on every run, at radii up to the largest. It may be at most twice radius 8's on sample plates of up to 2,000 by 1,600, and 4 times on stripes.
-- **Time.** Twenty million pixels have to take under ten seconds. Radii 127, 1,024 and 32,767 may take 6, 13 and 24 times as long as radius 8, which leaves room for a busy machine.
-- **The largest scans,** by slow/largest.sh, which you have to run by hand. It allows 2.3 times the work on twenty million pixels, and 32 times the time for radius 5,000 on 12,000 by 9,600.
+- **Time.** Twenty million pixels have to take under ten seconds. Radii 127 and 1,024 may take 6 and 13 times as long as radius 8, which leaves room for a busy machine.
+- **The largest scans and windows,** by slow/largest.sh, which you have to run by hand. On twenty million pixels it allows 2.3 times the work, and radius 32,767 may take 24 times as long as radius 8. On 12,000 by 9,600, radius 5,000 may take 32 times as long.
 - **Memory.** A taller scan or band has to allocate exactly as much as a shorter one that needs the same levels, and there are limits on the bytes for each column.
 - The wording of each `Problem`, and the sample plates.

@@ -1,6 +1,6 @@
 #!/bin/sh
-# Times a wide window on a scan of 12,000 by 9,600, on all cores and on one, and counts the work on
-# twenty million pixels. With these, test/full_size.sh would take over a minute.
+# Times the largest radius and a scan of 12,000 by 9,600, on all cores and on one, and counts the
+# work on twenty million pixels. With these, test/full_size.sh would take over a minute.
 set -e
 
 stet build tests/full_size.stet -o tmp/full_size

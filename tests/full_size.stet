@@ -1,5 +1,5 @@
 // Runs the optimized filter, with its vector code and threads, on scans of twenty million pixels.
-// Given the argument `largest`, it also times one of 115 million.
+// Given the argument `largest`, it also times the largest radius, and a scan of 115 million.
 
 import error
 import glassplate { max_radius, median }
@@ -20,8 +20,9 @@ fn main() {
   for radius in [10, 127, 128, 243, max_radius] { check_flat(radius) }
   check_busy_scans()
   check_generated_scans()
-  check_speed(plate, width, runs: 30, limits: [(127, 6), (1024, 13), (max_radius, 24)])
+  check_speed(plate, width, runs: 30, limits: [(127, 6), (1024, 13)])
   if Env.args() is ["largest"] {
+    check_speed(plate, width, runs: 30, limits: [(max_radius, 24)])
     check_speed(sample.plate(12_000, 9600, seed: 7), 12_000, runs: 4, limits: [(5000, 32)])
   }
 }
