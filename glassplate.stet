@@ -46,6 +46,7 @@ pub fn median(pixels: [u8], width: Int, height: Int, radius: Int) -> List<u8> fa
 
   claim if succeeds { result.size == pixels.size }
   claim if succeeds { is_filtered(result, pixels, width, height, radius) }
+  claim terminates
 
   // No pixel comes out darker or lighter than the whole scan was. So a flat scan, whose counts are
   // the largest that there can be, stays flat.
