@@ -17,3 +17,7 @@ sh tests/work.sh plate 2000 1600 200 11 32 127 243 244 512 1024 2048 32767
 sh tests/work.sh plate 40000 32 115 11 127 1024 5000 32767
 sh tests/work.sh plate 64 20000 160 11 127 1024 5000 32767
 sh tests/work.sh stripes 40000 32 400 11 127 1024 5000 32767
+
+# A ramp's work does grow with the radius, until the window covers the scan. See NOTES.md.
+sh tests/work.sh ramp 40000 32 270 11 127 1024
+sh tests/work.sh ramp 40000 32 2250 32767

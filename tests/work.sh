@@ -1,8 +1,8 @@
 #!/bin/sh
-# Checks that a wider window isn't much more work. `stet eval` counts the work, so the answer
+# Limits how much more work a wider window is. `stet eval` counts the work, so the answer
 # is the same on any machine, however busy. It doesn't count waiting for memory.
 #
-#     sh tests/work.sh plate|stripes WIDTH HEIGHT PERCENT RADIUS...
+#     sh tests/work.sh plate|stripes|ramp WIDTH HEIGHT PERCENT RADIUS...
 #
 # Each radius may take PERCENT of the work that radius 8 takes.
 set -e
@@ -11,9 +11,11 @@ picture=$1 width=$2 height=$3 percent=$4
 shift 4
 
 # On the stripes, the medians keep leaving a level and coming back, so it has to catch up.
+# On the ramp, a tile needs few levels, but a wide window counts all of them across the whole scan.
 case $picture in
   plate) pixels="sample.plate($width, $height, 7)" ;;
   stripes) pixels="List.filled_by($width * $height, i => u8(20 + i % $width / 200 % 2 * 200))" ;;
+  ramp) pixels="List.filled_by($width * $height, i => u8(i % $width * 256 / $width))" ;;
 esac
 
 lines() {
