@@ -1,5 +1,5 @@
 # glassplate
-An exact median filter for eight-bit greyscale scans. It clears dust and scratches from glass-plate negatives, at a cost for each pixel that has a fixed ceiling whatever the radius. Twenty million pixels take about a hundredth of a second on four cores.
+An exact median filter for eight-bit greyscale scans. It clears dust and scratches from glass-plate negatives, at a cost for each pixel that has a fixed ceiling whatever the radius. A negative of twenty million pixels takes about a hundredth of a second on four cores, and up to about a tenth at a radius of thousands.
 
 ## Using it
 Add this folder to your project with `stet add DIR local/glassplate`. It needs no grants.
@@ -29,8 +29,8 @@ fn main() {
 
 - **A scan** is its rows from top to bottom, with one byte for each pixel and no padding.
 - **The window** is a square of `2 * radius + 1` pixels a side. The radius is from 0 to 32,767, and may be larger than the scan. A blemish goes when it covers less than half of the window, so start with a radius about as large as the blemish is wide.
-- **At the border,** the nearest pixel is repeated. That gives the outermost pixels more weight, so a scratch that runs right along the edge can survive.
-- **A bad call** fails with a `Problem`, which is `bad_radius`, `bad_dimensions` or `bad_output_size`.
+- **At the border,** the nearest pixel is repeated. That gives the outermost pixels more weight, so a blemish that touches the edge can survive. A scratch along the whole of the outermost row or column survives at any radius.
+- **A bad call** of the filter fails with a `Problem`, which is `bad_radius`, `bad_dimensions` or `bad_output_size`. The `sample` functions panic instead, if their sizes are wrong.
 
 ## The demo
 This saves a marred plate as blemished.pgm, and the filtered one as cleaned.pgm:
@@ -57,7 +57,7 @@ A tile only pays for the levels that it needs. It starts with the fine levels ar
 ## Speed and memory
 These times are from a four-core Intel Xeon with AVX-512, and vary by a third or more when it's busy. With only AVX2 they're about twice as long. To measure your own machine, run `stet build bench/batch.stet -o tmp/bench && tmp/bench`, or the same with bench/main.stet.
 
-bench/batch.stet filters an archive's forty scans, of 1,180 million pixels in all, in about 0.7 s. Its negatives have a town and a wood, for edges and fine detail. bench/main.stet times the sample plate, which is mostly smooth, and noise. These are milliseconds for 5,000 by 4,000 pixels:
+bench/batch.stet filters an archive's forty scans, of 1,180 million pixels in all, in about 0.7 s. Its negatives have a town and a wood, for edges and fine detail. bench/main.stet times the sample plate, which is mostly smooth, and noise. The ramp goes from black at the left to white at the right. These are milliseconds for 5,000 by 4,000 pixels:
 
 | Radius | 2 | 4 | 8 | 16 | 40 | 100 | 200 |
 |-|-:|-:|-:|-:|-:|-:|-:|
@@ -68,10 +68,11 @@ bench/batch.stet filters an archive's forty scans, of 1,180 million pixels in al
 | A sample plate, one core | 25 | 14 | 25 | 31 | 53 | 58 | 52 |
 | A sample plate, four cores | 6 | 3 | 6 | 8 | 13 | 24 | 20 |
 | Pure noise, four cores | 56 | 25 | 9 | 6 | 10 | 19 | 20 |
+| A ramp, four cores | 2 | 4 | 8 | 9 | 19 | 57 | 86 |
 
-- **The picture sets the cost,** by how many different medians a tile has. The slowest one tried, a steep sawtooth at radius 10, took about 100 ms on four cores.
-- **The radius matters less, and only up to a point.** A level's first use counts a window's height of rows, and much of that time goes to waiting for memory. So at a radius of thousands, a smooth plate of 5,000 by 4,000 takes 4 to 7 times as long as at radius 8 on one core. On four it takes up to 11 times as long, since there are as few as four bands to share. For 12,000 by 9,600, that's up to 10 and 17 times, or about 0.3 s on four cores. It stops growing once the window is as tall as the scan.
-- **A tile is the least that's done.** A call on a few pixels takes 2 to 8 microseconds, and a scan that's one pixel wide or tall takes 20 to 160 ns a pixel.
+- **The picture sets the cost,** by how many different medians a tile has. The slowest ones tried, a steep sawtooth and a fine checkerboard at radius 11, took 125 to 180 ms on four cores.
+- **A wide window costs more, up to a ceiling.** Each level that's needed is counted over all that the window covers. So at a radius of thousands, the sample plate takes 4 to 11 times as long as at radius 8, or up to 17 times at 12,000 by 9,600. A ramp needs every level, and takes about 25 times as long, or 40 at that larger size. The cost stops growing once the window covers the whole scan, both across and down. No wide window took more than about 10 ns a pixel on four cores, on scans of at least 500 pixels each way.
+- **A tile is the least that's done.** A call on a few pixels takes 2 to 8 microseconds, and a scan that's one pixel wide or tall takes up to 500 ns a pixel. A scan of up to 64 rows uses only one core.
 - **`median_into` saves about a tenth,** if you reuse its buffer.
 
 Up to radius 10, the working memory is a few kilobytes of stack. Past that, each core works on a strip of about 1,536 columns, or four windows if that's more, along with the columns that its windows reach. It takes about 190 bytes for each column, and 16 more for each eight levels that are used there, up to 700. Past radius 243, add 130. For the batch, that's about 1 MB a core.
@@ -91,8 +92,8 @@ The proofs stop at the source code. They trust the compiler, the standard librar
 
 ## What's only tested
 - **The machine code.** The optimized builds, with and without AVX-512, are compared with a plain median at every pixel of busy scans and of 400 generated ones, and at twenty million pixels along the edges and across the bands. The AVX-512 build is also run on one core.
-- **That a wider window isn't much more work.** tests/work.sh counts the work, which is the same on every run, at radii up to the largest. It may be at most twice radius 8's on sample plates of up to 2,000 by 1,600, and 4 times on stripes.
-- **Time.** Twenty million pixels have to take under ten seconds. Radii 127 and 1,024 may take 6 and 13 times as long as radius 8, which leaves room for a busy machine.
-- **The largest scans and windows,** by slow/largest.sh, which you have to run by hand. On twenty million pixels it allows 2.3 times the work, and radius 32,767 may take 24 times as long as radius 8. On 12,000 by 9,600, radius 5,000 may take 32 times as long.
+- **How much more work a wider window is.** tests/work.sh counts the work, which is the same on every run, at radii up to the largest. It may be at most twice radius 8's on sample plates of up to 2,000 by 1,600, 4 times on stripes, and 22.5 times on a long, thin ramp.
+- **Time.** A sample plate of twenty million pixels has to take under ten seconds. Radii 127 and 1,024 may take 6 and 13 times as long as radius 8, which leaves room for a busy machine.
+- **The largest scans and windows,** by slow/largest.sh, which you have to run by hand. On a sample plate of twenty million pixels it allows 2.3 times the work, and radius 32,767 may take 24 times as long as radius 8. On 12,000 by 9,600, radius 5,000 may take 32 times as long. On a ramp of 2,000 by 1,600 it allows 11 times the work.
 - **Memory.** A taller scan or band has to allocate exactly as much as a shorter one that needs the same levels, and there are limits on the bytes for each column.
 - The wording of each `Problem`, and the sample plates.
