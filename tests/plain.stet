@@ -1,4 +1,4 @@
-// Slow and obvious medians to compare the filter with. They share no code with it.
+// Slow and obvious medians and retouching, to compare the package with. They share no code with it.
 
 // Lists the window around one pixel, sorts it, and returns the middle value.
 pub fn by_sorting(pixels: [u8], width: Int, height: Int, radius: Int, x: Int, y: Int) -> u8 {
@@ -87,4 +87,37 @@ pub fn slid_medians(pixels: [u8], width: Int, height: Int, radius: Int) -> List<
   }
 
   medians
+}
+
+// Retouches a scan, given its medians, by painting a square of them around each blemish.
+pub fn retouched(
+  pixels: [u8],
+  medians: [u8],
+  width: Int,
+  dark_threshold: Int,
+  light_threshold: Int,
+  margin: Int,
+  mask: [u8]?,
+) -> List<u8> {
+  var output = copy pixels
+  for i, pixel in pixels {
+    lighter_by = Int(pixel) - Int(medians[i])
+    if is_protected(mask, i) or -dark_threshold <= lighter_by <= light_threshold { continue }
+
+    (x, y) = (i % width, i / width)
+    for row in max(y - margin, 0)..min(y + margin + 1, pixels.size / width) {
+      for column in max(x - margin, 0)..min(x + margin + 1, width) {
+        at = row * width + column
+        if not is_protected(mask, at) { output[at] = medians[at] }
+      }
+    }
+  }
+
+  output
+}
+
+fn is_protected(mask: [u8]?, at: Int) -> Bool { mask is some(bytes) and bytes[at] != 0 }
+
+pub fn record(before: [u8], after: [u8]) -> List<u8> {
+  List.filled_by(before.size, i => if before[i] == after[i] { u8(0) } else { 255 })
 }
