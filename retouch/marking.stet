@@ -1,0 +1,113 @@
+// Marks the pixels that retouching changes, given a scan and its medians.
+//
+// A margin is a square, so it's found in two steps, neither of which costs more for a wider one.
+// Going down, each column keeps its *age*, which is how many rows ago it last had a blemish. Going
+// across, a row keeps the last column whose age was small enough.
+
+pub const max_margin = 100
+
+pub type Margin = Int where 0 <= it <= max_margin
+
+// An age stops here, which is further back than any margin looks.
+const long_ago: u8 = 255
+
+claim 2 * max_margin < long_ago
+
+// A band also reads a margin's rows above and below its own, so there are only a few of them.
+const band_count = 16
+const min_band_height = 64
+
+// All that decides whether a pixel changes.
+pub data Job {
+  pixels: [u8],
+  medians: [u8],
+  mask: [u8]?,
+  width: Size,
+  height: Size,
+  dark_threshold: u8,
+  light_threshold: u8,
+  margin: Margin,
+}
+  where width > 0,
+    height > 0,
+    pixels.size == width * height,
+    medians.size == pixels.size,
+    (mask?.size else pixels.size) == pixels.size
+
+// Sets the record to 255 for each pixel that's to change, and to 0 for the others.
+pub fn Job.mark(self, edit record: [u8]) {
+  require record.size == @pixels.size
+
+  @mark_in_bands(max(@height.ceil_div(band_count), min_band_height), edit record)
+}
+
+fn Job.mark_in_bands(self, rows_per_band: Size, edit record: [u8]) {
+  require record.size == @pixels.size, rows_per_band > 0
+
+  record.parallel_chunks(min(rows_per_band, @height) * @width, (start, edit band) => {
+    @mark_band(start / @width, edit band)
+  })
+}
+
+// Fills a band whose first row is `top`.
+fn Job.mark_band(self, top: Size, edit band: [u8]) {
+  require top + band.size / @width <= @height
+
+  no_mask = List.filled(@width, u8(0))
+  var ages = List.filled(@width, long_ago), next = max(top - @margin, 0)
+  for row in 0..band.size / @width {
+    y = top + row
+    while next < min(y + @margin + 1, @height) {
+      @add_row(next, @mask_row(next) else no_mask, edit ages)
+      next += 1
+    }
+
+    edit marks = band.chunk(row, @width)
+    spread(ages, u8(next - 1 - (y - @margin)), @margin, edit marks)
+    @keep_changes(y, @mask_row(y) else no_mask, edit marks)
+  }
+}
+
+fn Job.mask_row(self, y: Size) -> [u8]? {
+  require y < @height
+
+  (try @mask).chunk(y, @width)
+}
+
+// Moves the columns' ages down to row y.
+simd fn Job.add_row(self, y: Size, mask: [u8], edit ages: [u8]) {
+  require y < @height, mask.size == @width, ages.size == @width
+
+  (pixels, medians) = (@pixels.chunk(y, @width), @medians.chunk(y, @width))
+  for x in 0..ages.size {
+    is_dark = medians[x].saturating_sub(pixels[x]) > @dark_threshold
+    is_light = pixels[x].saturating_sub(medians[x]) > @light_threshold
+    ages[x] = if (mask[x] == 0) & (is_dark | is_light) { 0 } else { ages[x].saturating_add(1) }
+  }
+}
+
+// Marks each column that's within the margin of one whose age is at most `oldest`.
+fn spread(ages: [u8], oldest: u8, margin: Margin, edit marks: [u8]) {
+  require marks.size == ages.size
+
+  var last = -margin - 1
+  for x in 0..min(margin, ages.size) {
+    if ages[x] <= oldest { last = x }
+  }
+
+  for x in 0..marks.size {
+    ahead = min(x + margin, ages.size - 1)
+    last = if ages[ahead] <= oldest { ahead } else { last }
+    marks[x] = u8(Int(last >= x - margin))
+  }
+}
+
+// Keeps only the marks of row y's unprotected pixels that differ from their medians.
+simd fn Job.keep_changes(self, y: Size, mask: [u8], edit marks: [u8]) {
+  require y < @height, mask.size == @width, marks.size == @width
+
+  (pixels, medians) = (@pixels.chunk(y, @width), @medians.chunk(y, @width))
+  for x in 0..marks.size {
+    marks[x] = if (marks[x] != 0) & (mask[x] == 0) & (pixels[x] != medians[x]) { 255 } else { 0 }
+  }
+}

@@ -1,0 +1,56 @@
+import random
+import ../tests/plain
+
+type Side = Int where 1 <= it <= 16
+type SmallMargin = Int where 0 <= it <= 18
+
+// The medians are made up. Nearly every pixel differs from its own, so that a margin shows.
+test "bands of any height mark what the plain retouching changes" (
+  width: Side,
+  height: Side,
+  rows_per_band: Side,
+  margin: SmallMargin,
+  has_mask: Bool,
+  seed: u32,
+) {
+  var rng = random.new(seed)
+  pixels = List.filled_by(width * height, _ => u8(rng.between(100, 120)))
+  medians = List.filled_by(pixels.size, _ => u8(rng.between(100, 120)))
+  bytes = List.filled_by(pixels.size, _ => if rng.chance(0.3) { u8(rng.below(256)) } else { 0 })
+  mask: [u8]? = if has_mask { bytes[..] } else { none }
+
+  job = Job {
+    pixels,
+    medians,
+    mask,
+    width,
+    height,
+    dark_threshold: 16,
+    light_threshold: 18,
+    margin,
+  }
+
+  var record = List.filled(pixels.size, u8(77))
+  job.mark_in_bands(rows_per_band, edit record)
+  retouched = plain.retouched(pixels, medians, width, 16, 18, margin, mask)
+  expect record == plain.record(pixels, retouched)
+}
+
+// An age that wrapped would start a second margin, 256 rows below the blemish.
+test "the widest margin reaches exactly as far as it should, both across and down" {
+  (width, height) = each((700, 1), (1, 700))
+  job = Job {
+    pixels: List.filled_by(700, i => if i == 150 { u8(0) } else { 99 }),
+    medians: List.filled(700, u8(100)),
+    mask: none,
+    width,
+    height,
+    dark_threshold: 20,
+    light_threshold: 20,
+    margin: max_margin,
+  }
+
+  var record = List.filled(700, u8(77))
+  job.mark_in_bands(each(1, 50, 251, 700), edit record)
+  expect record == List.filled_by(700, i => if 50 <= i <= 250 { u8(255) } else { 0 })
+}
