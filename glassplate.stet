@@ -3,6 +3,8 @@
 //
 //     cleaned = glassplate.median(pixels, width, height, radius: 8)
 //
+// `retouch` uses the same medians, but only around blemishes, and records what it changed.
+//
 // A scan is its rows from top to bottom, with one byte for each pixel and no padding. A pixel's
 // window is the square of 2 * radius + 1 pixels a side that's centered on it. Where a window
 // reaches past the scan's border, the nearest pixel is repeated, so every window is full and has
@@ -17,14 +19,28 @@ part proofs/glassplate
 import ./histogram/bands
 import ./histogram/model
 import ./histogram/scan { Scan }
+import ./retouch/marking { Job }
+import ./retouch/restoring
 
 // The largest radius that's accepted. A radius may be larger than the scan.
 pub const max_radius = scan.max_radius
+
+// The widest margin that's accepted.
+pub const max_margin = marking.max_margin
+
+// The record has 255 for each pixel whose grey was changed, and 0 for the others. `count` is how
+// many were changed.
+pub data Retouched { pixels: List<u8>, record: List<u8>, count: Size }
 
 pub type Problem =
   | bad_radius(Int)
   | bad_dimensions(width: Int, height: Int, pixel_count: Size)
   | bad_output_size(found: Size, needed: Size)
+  | bad_dark_threshold(Int)
+  | bad_light_threshold(Int)
+  | bad_margin(Int)
+  | bad_mask_size(found: Size, needed: Size)
+  | bad_record_size(found: Size, needed: Size)
 
 Problem is Shown {
   fn text(self) -> Text {
@@ -33,6 +49,11 @@ Problem is Shown {
       :bad_dimensions(width, height, count) =>
         "{count} pixels don't make a scan of {width} by {height}"
       :bad_output_size(found, needed) => "the output has {found} pixels, but the scan has {needed}"
+      :bad_dark_threshold(found) => "the dark threshold is {found}, but must be from 0 to 255"
+      :bad_light_threshold(found) => "the light threshold is {found}, but must be from 0 to 255"
+      :bad_margin(margin) => "the margin is {margin}, but must be from 0 to {max_margin}"
+      :bad_mask_size(found, needed) => "the mask has {found} pixels, but the scan has {needed}"
+      :bad_record_size(found, needed) => "the record has {found} pixels, but the scan has {needed}"
     }
   }
 }
@@ -83,16 +104,92 @@ pub fn median_into(pixels: [u8], width: Int, height: Int, radius: Int, edit outp
   claim if succeeds { is_filtered(output, pixels, width, height, radius) }
   claim terminates
 
-  if radius < 0 or radius > max_radius { fail :bad_radius(radius) }
-  if width < 0 or height < 0 or width.checked_mul(height) != pixels.size {
-    fail :bad_dimensions(width, height, pixels.size)
-  }
-
+  check_scan(pixels, width, height, radius)
   if output.size != pixels.size { fail :bad_output_size(output.size, pixels.size) }
   if pixels.is_empty() { return }
 
   bands.filter(Scan(pixels, width, height), radius, edit output)
   proof medians_are_sorted_windows(output, Scan(pixels, width, height), radius)
+}
+
+// Returns a new scan in which only the blemishes and their margins are replaced by their medians.
+//
+// A blemish is an unprotected pixel that's darker than its median by more than `dark_threshold`, or
+// lighter by more than `light_threshold`. Its margin is the pixels that are at most `margin` away,
+// both across and down. Any byte but 0 in the mask protects its pixel, which then never changes.
+pub fn retouch(
+  pixels: [u8],
+  width: Int,
+  height: Int,
+  radius: Int,
+  dark_threshold: Int,
+  light_threshold: Int,
+  margin: Int,
+  mask: [u8]? = none,
+) -> Retouched fails Problem {
+  var output = List.filled(pixels.size, u8(0)), record = List.filled(pixels.size, u8(0))
+  count = retouch_into(
+    pixels,
+    width,
+    height,
+    radius,
+    dark_threshold,
+    light_threshold,
+    margin,
+    edit output,
+    edit record,
+    mask,
+  )
+  Retouched { pixels: output, record, count }
+}
+
+// Like `retouch`, but writes to two buffers of the scan's size, and returns the count.
+pub fn retouch_into(
+  pixels: [u8],
+  width: Int,
+  height: Int,
+  radius: Int,
+  dark_threshold: Int,
+  light_threshold: Int,
+  margin: Int,
+  edit output: [u8],
+  edit record: [u8],
+  mask: [u8]? = none,
+) -> Size fails Problem {
+  check_scan(pixels, width, height, radius)
+  dark = u8.of(dark_threshold) else fail :bad_dark_threshold(dark_threshold)
+  light = u8.of(light_threshold) else fail :bad_light_threshold(light_threshold)
+  if margin < 0 or margin > max_margin { fail :bad_margin(margin) }
+  if mask is some(bytes) and bytes.size != pixels.size {
+    fail :bad_mask_size(bytes.size, pixels.size)
+  }
+
+  if output.size != pixels.size { fail :bad_output_size(output.size, pixels.size) }
+  if record.size != pixels.size { fail :bad_record_size(record.size, pixels.size) }
+  if pixels.is_empty() { return 0 }
+
+  // The output holds every median until the whole record is made, so they take no other memory.
+  median_into(pixels, width, height, radius, edit output)
+  job = Job {
+    pixels,
+    medians: output,
+    mask,
+    width,
+    height,
+    dark_threshold: dark,
+    light_threshold: light,
+    margin,
+  }
+
+  job.mark(edit record)
+  restoring.restore(pixels, record, edit output)
+}
+
+fn check_scan(pixels: [u8], width: Int, height: Int, radius: Int) fails Problem {
+  if radius < 0 or radius > max_radius { fail :bad_radius(radius) }
+  if width < 0 or height < 0 or width.checked_mul(height) != pixels.size {
+    fail :bad_dimensions(width, height, pixels.size)
+  }
 }
 
 spec fn is_within(pixels: [u8], low: u8, high: u8) -> Bool {

@@ -36,6 +36,13 @@ test "each problem says what was wrong" {
   expect "{Problem.bad_radius(-1)}" == "the radius is -1, but must be from 0 to 32767"
   expect "{Problem.bad_dimensions(2, 2, 6)}" == "6 pixels don't make a scan of 2 by 2"
   expect "{Problem.bad_output_size(3, 2)}" == "the output has 3 pixels, but the scan has 2"
+  expect "{Problem.bad_dark_threshold(256)}"
+    == "the dark threshold is 256, but must be from 0 to 255"
+  expect "{Problem.bad_light_threshold(-1)}"
+    == "the light threshold is -1, but must be from 0 to 255"
+  expect "{Problem.bad_margin(101)}" == "the margin is 101, but must be from 0 to 100"
+  expect "{Problem.bad_mask_size(0, 6)}" == "the mask has 0 pixels, but the scan has 6"
+  expect "{Problem.bad_record_size(7, 6)}" == "the record has 7 pixels, but the scan has 6"
 }
 
 test "a scan with no pixels gives none" {
@@ -48,4 +55,65 @@ test "a reused buffer is overwritten, and the original is left as it was" {
   var output = [u8(99); 5]
   median_into(pixels, 5, 1, 1, edit output)
   expect output == [5, 5, 5, 5, 5] and pixels == [5, 5, 250, 5, 5]
+}
+
+test "a bad retouch is told the first thing that's wrong, and writes to neither buffer" {
+  six: List<u8> = [1, 2, 3, 4, 5, 6]
+  var short = [u8(77); 5], output = [u8(77); 6], long = [u8(77); 7]
+  expect retouch_into(six, 4, 2, -1, 256, -1, 101, edit short, edit long, []) fails :bad_radius(-1)
+  expect retouch_into(six, 4, 2, 1, 256, -1, 101, edit short, edit long, []) fails :bad_dimensions(
+    4,
+    2,
+    6,
+  )
+  expect retouch_into(
+    six,
+    3,
+    2,
+    1,
+    256,
+    -1,
+    101,
+    edit short,
+    edit long,
+    [],
+  ) fails :bad_dark_threshold(256)
+  expect retouch_into(
+    six,
+    3,
+    2,
+    1,
+    0,
+    -1,
+    101,
+    edit short,
+    edit long,
+    [],
+  ) fails :bad_light_threshold(-1)
+  expect retouch_into(six, 3, 2, 1, 0, 0, 101, edit short, edit long, []) fails :bad_margin(101)
+  expect retouch_into(six, 3, 2, 1, 0, 0, 100, edit short, edit long, []) fails :bad_mask_size(0, 6)
+  expect retouch_into(six, 3, 2, 1, 0, 0, 100, edit short, edit long, six) fails :bad_output_size(
+    5,
+    6,
+  )
+  expect retouch_into(six, 3, 2, 1, 0, 0, 100, edit output, edit long, six) fails :bad_record_size(
+    7,
+    6,
+  )
+  expect short == [77; 5] and output == [77; 6] and long == [77; 7]
+}
+
+test "a threshold, a margin or a mask's size is refused on either side of its range" {
+  expect retouch([1], 1, 1, 1, -1, 0, 0) fails :bad_dark_threshold(-1)
+  expect retouch([1], 1, 1, 1, 0, 256, 0) fails :bad_light_threshold(256)
+  expect retouch([1], 1, 1, 1, 0, 0, each(Int.min_value(), Int.max_value())) fails :bad_margin(_)
+  expect retouch([1], 1, 1, 1, 0, 0, 0, [0, 0]) fails :bad_mask_size(2, 1)
+}
+
+test "retouching no pixels gives none, and is still checked" {
+  nothing = Retouched { pixels: [], record: [], count: 0 }
+  expect retouch([], 0, 5, 8, 20, 20, 2) == nothing
+  expect retouch([], 0, 5, 8, 20, 20, 2, mask: []) == nothing
+  expect retouch([], 0, 5, 8, 20, 20, -1) fails :bad_margin(-1)
+  expect retouch([], 0, 5, 8, 20, 20, 2, mask: [0]) fails :bad_mask_size(1, 0)
 }
