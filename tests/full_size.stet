@@ -6,6 +6,7 @@ import glassplate { max_radius, median }
 import random
 import glassplate/sample
 import ../bench/negative
+import ./large_retouches
 import ./plain
 
 const width = 5000
@@ -20,6 +21,7 @@ fn main() {
   for radius in [10, 127, 128, 243, max_radius] { check_flat(radius) }
   check_busy_scans()
   check_generated_scans()
+  large_retouches.check(plate, width)
   check_speed(plate, width, runs: 30, limits: [(127, 6), (1024, 13)])
   if Env.args() is ["largest"] {
     check_speed(plate, width, runs: 30, limits: [(max_radius, 24)])

@@ -1,6 +1,6 @@
 // Working memory follows the scan's width, and nothing else can make it grow.
 
-import glassplate { max_radius, median_into }
+import glassplate { max_margin, max_radius, median_into, retouch, retouch_into }
 import sim
 
 // This adds up all of the bands, though only those that are running hold memory at one time.
@@ -47,4 +47,33 @@ test "a scan that needs almost every level takes at most 700 bytes a column" {
   var output = List.filled(pixels.size, u8(0))
   used = sim.bytes_allocated(() => median_into(pixels, 1512, 1, 11, edit output))
   expect 544 * 1512 <= used <= 700 * 1512
+}
+
+// What retouching a flat scan allocates, beyond what its medians take.
+fn bytes_to_retouch(width: Int, height: Int, margin: Int, has_mask: Bool) -> Int {
+  pixels = List.filled(width * height, u8(0))
+  mask: [u8]? = if has_mask { pixels[..] } else { none }
+  var output = List.filled(pixels.size, u8(0)), record = List.filled(pixels.size, u8(0))
+  used = sim.bytes_allocated(() => {
+    _ = retouch_into(pixels, width, height, 3, 20, 20, margin, edit output, edit record, mask)
+  })
+
+  used - bytes_used_on(pixels, width, height, 3)
+}
+
+test "retouching takes two bytes a column for each of sixteen bands, however tall the scan is" {
+  (margin, has_mask) = each((0, false), (max_margin, true))
+  _ = bytes_to_retouch(1, 100, margin, has_mask)  // The runner chooses a processor, as above.
+  used = [2048, 6000].map(height => bytes_to_retouch(32, height, margin, has_mask))
+  expect used[1] == used[0] and used[0] <= 16 * 2 * 32
+}
+
+test "retouching to new buffers allocates only one output and one record" {
+  _ = bytes_to_retouch(1, 100, 2, false)
+  used = [2048, 4096].map(height => {
+    pixels = List.filled(32 * height, u8(0))
+    sim.bytes_allocated(() => { _ = retouch(pixels, 32, height, 3, 20, 20, 2) })
+  })
+
+  expect used[1] - used[0] == 2 * 32 * 2048
 }

@@ -1,0 +1,35 @@
+// Times retouching on twenty million pixels, at each of several margins.
+
+import glassplate
+import random
+import glassplate/sample
+
+const width = 5000
+const height = 4000
+
+fn main() {
+  var plate = sample.plate(width, height, seed: 1)
+  sample.blemish(edit plate, width, height, seed: 1)
+
+  // In pure noise, most pixels are blemishes.
+  var rng = random.new(1)
+  noise = rng.bytes(width * height)
+
+  Console.print("Milliseconds for {width} by {height} pixels at radius 8, the best of five runs")
+  Console.print("margin   plate   noise")
+  for margin in [0, 2, 20, glassplate.max_margin] {
+    cells = [margin, best_time(plate, margin).ms(), best_time(noise, margin).ms()]
+    Console.print(cells.map(cell => "{cell}".pad_start(6)).join("  "))
+  }
+}
+
+fn best_time(pixels: [u8], margin: Int) -> Duration {
+  var output = List.filled(pixels.size, u8(0)), record = List.filled(pixels.size, u8(0)), best = 24h
+  for _ in 0..5 {
+    start = Clock.monotonic()
+    _ = glassplate.retouch_into(pixels, width, height, 8, 20, 20, margin, edit output, edit record)
+    best = min(best, Clock.monotonic() - start)
+  }
+
+  best
+}

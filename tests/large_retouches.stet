@@ -1,0 +1,86 @@
+// The part of tests/full_size.stet that runs the optimized retouching.
+
+import error
+import glassplate { max_margin, median, retouch_into }
+import random
+import ./plain
+
+pub fn check(plate: [u8], width: Int) {
+  var rng = random.new(2)
+  check_every_pixel(plate, width, radius: 8, dark: 25, light: 30, margin: 2, mask: none)
+
+  specks = specked(plate.size, 500, edit rng)
+  mask = made_up_mask(plate.size, edit rng)
+  check_every_pixel(specks, width, radius: 16, dark: 25, light: 30, margin: max_margin, mask: mask)
+
+  check_generated_scans(edit rng)
+  check_speed(rng.bytes(plate.size), width)
+}
+
+// Grain with a few specks. Most pixels differ from their medians, so a margin's edge shows.
+fn specked(size: Size, speck_count: Int, edit rng: random.Rng) -> List<u8> {
+  var pixels = rng.bytes(size).map(byte => 120 + byte % 16)
+  for _ in 0..speck_count { pixels[rng.below(size)] = u8(rng.below(256)) }
+  pixels
+}
+
+// Protects about a quarter of the pixels, with bytes of any size.
+fn made_up_mask(size: Size, edit rng: random.Rng) -> List<u8> {
+  rng.bytes(size).map(byte => if byte % 4 == 1 { byte } else { 0 })
+}
+
+fn check_generated_scans(edit rng: random.Rng) {
+  for _ in 0..400 {
+    (width, height) = (1 + rng.below(1 << rng.between(1, 9)), 1 + rng.below(1 << rng.between(1, 9)))
+    pixels = specked(width * height, rng.below(20), edit rng)
+    bytes = made_up_mask(pixels.size, edit rng)
+    mask: [u8]? = if rng.chance(0.5) { bytes[..] } else { none }
+    (dark, light) = (rng.between(15, 140), rng.between(15, 140))
+    margin = rng.between(0, max_margin) >> rng.below(5)
+    check_every_pixel(pixels, width, rng.below(20), dark, light, margin, mask)
+  }
+}
+
+// The medians are the filter's own, which tests/full_size.stet checks.
+fn check_every_pixel(
+  pixels: [u8],
+  width: Int,
+  radius: Int,
+  dark: Int,
+  light: Int,
+  margin: Int,
+  mask: [u8]?,
+) {
+  height = pixels.size / width
+  var output = List.filled(pixels.size, u8(77)), record = List.filled(pixels.size, u8(77))
+  count =
+    retouch_into(pixels, width, height, radius, dark, light, margin, edit output, edit record, mask)
+
+  medians = median(pixels, width, height, radius)
+  is_right = output == plain.retouched(pixels, medians, width, dark, light, margin, mask)
+    and record == plain.record(pixels, output)
+    and count == record.count(mark => mark == 255)
+
+  if not is_right {
+    fail error.other("a scan of {width} by {height} is retouched wrongly at margin {margin}")
+  }
+}
+
+// Nine in ten pixels of the noise are blemishes. The margins take turns, so that a busy spell
+// doesn't fall on just one of them.
+fn check_speed(noise: [u8], width: Int) {
+  height = noise.size / width
+  var output = List.filled(noise.size, u8(0)), record = List.filled(noise.size, u8(0))
+  var best = [24h; 2]
+  for _ in 0..8 {
+    for i, margin in [0, max_margin] {
+      start = Clock.monotonic()
+      _ = retouch_into(noise, width, height, 8, 10, 10, margin, edit output, edit record)
+      best[i] = min(best[i], Clock.monotonic() - start)
+    }
+  }
+
+  if best.any(time => time > 750ms) or best[1] > best[0] * 2 {
+    fail error.other("margin {max_margin} took {best[1]}, and margin 0 took {best[0]}")
+  }
+}
