@@ -1,4 +1,5 @@
-// Makes a blemished plate, filters it, and saves both as pictures in the working folder.
+// Makes a blemished plate, filters it and retouches it, and saves each as a picture in the working
+// folder, along with the record of the retouching.
 
 import glassplate
 import io
@@ -12,10 +13,22 @@ fn main() {
   sample.blemish(edit scan, width, height, seed: 1)
 
   cleaned = glassplate.median(scan, width, height, radius: sample.clearing_radius)
+  retouched = glassplate.retouch(
+    scan,
+    width,
+    height,
+    radius: sample.clearing_radius,
+    dark_threshold: 20,
+    light_threshold: 20,
+    margin: 1,
+  )
 
   io.save("blemished.pgm", as_pgm(scan))
   io.save("cleaned.pgm", as_pgm(cleaned))
-  Console.print("Saved blemished.pgm and cleaned.pgm, each {width} by {height}.")
+  io.save("retouched.pgm", as_pgm(retouched.pixels))
+  io.save("record.pgm", as_pgm(retouched.record))
+  Console.print("Saved blemished.pgm, cleaned.pgm, retouched.pgm and record.pgm.")
+  Console.print("Each is {width} by {height}. Retouching changed {retouched.count} pixels.")
 }
 
 // A PGM file is a short header and then the pixels. Most picture viewers open it.
