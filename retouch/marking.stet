@@ -4,6 +4,8 @@
 // Going down, each column keeps its *age*, which is how many rows ago it last had a blemish. Going
 // across, a row keeps the last column whose age was small enough.
 
+part proofs/marking
+
 pub const max_margin = 100
 
 pub type Margin = Int where 0 <= it <= max_margin
@@ -37,34 +39,54 @@ pub data Job {
 // Sets the record to 255 for each pixel that's to change, and to 0 for the others.
 pub fn Job.mark(self, edit record: [u8]) {
   require record.size == @pixels.size
+  claim every i in 0..record.size { record[i] == @mark_at(i % @width, i / @width) }
 
   @mark_in_bands(max(@height.ceil_div(band_count), min_band_height), edit record)
 }
 
 fn Job.mark_in_bands(self, rows_per_band: Size, edit record: [u8]) {
   require record.size == @pixels.size, rows_per_band > 0
+  claim every i in 0..record.size { record[i] == @mark_of(i) }
 
   record.parallel_chunks(min(rows_per_band, @height) * @width, (start, edit band) => {
+    invariant every i in 0..min(start, record.size) { record[i] == @mark_of(i) }
+
     @mark_band(start / @width, edit band)
+    prove every i in 0..band.size { band[i] == @mark_of(start + i) } by {
+      @band_is_in_place(band, start, i)
+    }
   })
 }
 
 // Fills a band whose first row is `top`.
 fn Job.mark_band(self, top: Size, edit band: [u8]) {
   require top + band.size / @width <= @height
+  claim @has_marks(band, top, band.size / @width)
 
   no_mask = List.filled(@width, u8(0))
   var ages = List.filled(@width, long_ago), next = max(top - @margin, 0)
   for row in 0..band.size / @width {
+    invariant ages.size == @width,
+      max(top - @margin, 0) <= next <= min(top + row + @margin, @height)
+    invariant @are_ages(ages, top - @margin, next), @has_marks(band, top, row)
+
     y = top + row
     while next < min(y + @margin + 1, @height) {
+      invariant ages.size == @width, max(top - @margin, 0) <= next <= min(y + @margin + 1, @height)
+      invariant @are_ages(ages, top - @margin, next)
+
+      spec younger = ages
       @add_row(next, @mask_row(next) else no_mask, edit ages)
+      proof @ages_move_down(ages, younger, top - @margin, next)
       next += 1
     }
 
+    spec before = band
     edit marks = band.chunk(row, @width)
     spread(ages, u8(next - 1 - (y - @margin)), @margin, edit marks)
+    proof @spread_is_square(marks, ages, top - @margin, next, y)
     @keep_changes(y, @mask_row(y) else no_mask, edit marks)
+    proof @one_more_row(band, before, top, row)
   }
 }
 
@@ -77,6 +99,10 @@ fn Job.mask_row(self, y: Size) -> [u8]? {
 // Moves the columns' ages down to row y.
 simd fn Job.add_row(self, y: Size, mask: [u8], edit ages: [u8]) {
   require y < @height, mask.size == @width, ages.size == @width
+  proved require @is_mask_row(mask, y)
+  claim every x in 0..@width {
+    ages[x] == if @is_blemish(x, y) { 0 } else { min((old ages)[x] + 1, long_ago) }
+  }
 
   (pixels, medians) = (@pixels.chunk(y, @width), @medians.chunk(y, @width))
   for x in 0..ages.size {
@@ -89,15 +115,22 @@ simd fn Job.add_row(self, y: Size, mask: [u8], edit ages: [u8]) {
 // Marks each column that's within the margin of one whose age is at most `oldest`.
 fn spread(ages: [u8], oldest: u8, margin: Margin, edit marks: [u8]) {
   require marks.size == ages.size
+  claim every x in 0..marks.size { (marks[x] != 0) == is_reached(ages, oldest, margin, x) }
 
   var last = -margin - 1
   for x in 0..min(margin, ages.size) {
+    invariant is_last(ages, oldest, margin, last, x)
+
     if ages[x] <= oldest { last = x }
   }
 
   for x in 0..marks.size {
+    invariant is_last(ages, oldest, margin, last, min(x + margin, ages.size))
+    invariant every u in 0..x { (marks[u] != 0) == is_reached(ages, oldest, margin, u) }
+
     ahead = min(x + margin, ages.size - 1)
     last = if ages[ahead] <= oldest { ahead } else { last }
+    proof last_decides(ages, oldest, margin, last, x)
     marks[x] = u8(Int(last >= x - margin))
   }
 }
@@ -105,9 +138,40 @@ fn spread(ages: [u8], oldest: u8, margin: Margin, edit marks: [u8]) {
 // Keeps only the marks of row y's unprotected pixels that differ from their medians.
 simd fn Job.keep_changes(self, y: Size, mask: [u8], edit marks: [u8]) {
   require y < @height, mask.size == @width, marks.size == @width
+  proved require @is_mask_row(mask, y)
+  proved require every x in 0..@width { (marks[x] != 0) == @is_near_blemish(x, y) }
+  claim every x in 0..@width { marks[x] == @mark_at(x, y) }
 
   (pixels, medians) = (@pixels.chunk(y, @width), @medians.chunk(y, @width))
   for x in 0..marks.size {
     marks[x] = if (marks[x] != 0) & (mask[x] == 0) & (pixels[x] != medians[x]) { 255 } else { 0 }
   }
+}
+
+// What the record has to hold for the pixel at (x, y).
+pub spec fn Job.mark_at(self, x: Int, y: Int) -> u8 {
+  opaque
+
+  differs = @pixels.get(y * @width + x) != @medians.get(y * @width + x)
+  if differs and not @is_protected(x, y) and @is_near_blemish(x, y) { 255 } else { 0 }
+}
+
+pub spec fn Job.is_near_blemish(self, x: Int, y: Int) -> Bool {
+  opaque
+
+  any u in x - @margin..x + @margin + 1 {
+    any v in y - @margin..y + @margin + 1 { @is_blemish(u, v) }
+  }
+}
+
+pub spec fn Job.is_blemish(self, x: Int, y: Int) -> Bool {
+  opaque
+
+  if not (0 <= x < @width and 0 <= y < @height) or @is_protected(x, y) { return false }
+  (pixel, median) = (@pixels[y * @width + x], @medians[y * @width + x])
+  median - pixel > @dark_threshold or pixel - median > @light_threshold
+}
+
+pub spec fn Job.is_protected(self, x: Int, y: Int) -> Bool {
+  @mask is some(bytes) and bytes.get(y * @width + x) != 0
 }

@@ -9,10 +9,23 @@ const min_part_size = 1 << 16
 // Returns how many pixels are marked, and so keep their medians.
 pub fn restore(pixels: [u8], record: [u8], edit output: [u8]) -> Size {
   require record.size == pixels.size, output.size == pixels.size
+  claim every i in 0..output.size {
+    output[i] == if record[i] == 0 { pixels[i] } else { (old output)[i] }
+  }
+
+  claim result == record.count(mark => mark != 0)
 
   size = max(pixels.size.ceil_div(max_parts), min_part_size)
   var counts = [0; max_parts]
   parallel.each_index(pixels.size.ceil_div(size), k => {
+    invariant every i in 0..output.size {
+      output[i] == if i < k * size and record[i] == 0 { pixels[i] } else { (old output)[i] }
+    }
+
+    invariant every later in k..max_parts { counts[later] == 0 }
+    invariant every count in counts { 0 <= count <= size }
+    invariant counts.sum() == record[..min(k * size, record.size)].count(mark => mark != 0)
+
     edit medians = output.chunk_up_to(k, size)
     counts[k] = restore_part(pixels.chunk_up_to(k, size), record.chunk_up_to(k, size), edit medians)
   })
@@ -22,6 +35,11 @@ pub fn restore(pixels: [u8], record: [u8], edit output: [u8]) -> Size {
 
 simd fn restore_part(pixels: [u8], record: [u8], edit output: [u8]) -> Size {
   require record.size == pixels.size, output.size == pixels.size
+  claim every i in 0..output.size {
+    output[i] == if record[i] == 0 { pixels[i] } else { (old output)[i] }
+  }
+
+  claim result == record.count(mark => mark != 0)
 
   for i in 0..output.size {
     output[i] = if record[i] == 0 { pixels[i] } else { output[i] }

@@ -1,0 +1,95 @@
+// Why the ages and the last column find exactly the squares around the blemishes.
+
+part of marking
+
+spec fn Job.mark_of(self, i: Int) -> u8 {
+  opaque
+
+  @mark_at(i % @width, i / @width)
+}
+
+spec fn Job.is_mask_row(self, mask: [u8], y: Int) -> Bool {
+  every x in 0..mask.size { (mask[x] != 0) == @is_protected(x, y) }
+}
+
+// Once the rows in `first..next` are added, each age leads back to its column's latest blemish.
+spec fn Job.are_ages(self, ages: [u8], first: Int, next: Int) -> Bool {
+  every x in 0..ages.size {
+    (ages[x] == long_ago or @is_blemish(x, next - 1 - ages[x]))
+      and every v in max(first, next - ages[x])..next { not @is_blemish(x, v) }
+  }
+}
+
+proof fn Job.ages_move_down(self, ages: [u8], before: [u8], first: Int, y: Int) {
+  require ages.size == before.size, @are_ages(before, first, y)
+  require every x in 0..ages.size {
+    ages[x] == if @is_blemish(x, y) { 0 } else { min(before[x] + 1, long_ago) }
+  }
+
+  claim @are_ages(ages, first, y + 1)
+}
+
+spec fn is_reached(ages: [u8], oldest: Int, margin: Int, x: Int) -> Bool {
+  opaque
+
+  any u in max(x - margin, 0)..min(x + margin + 1, ages.size) { ages[u] <= oldest }
+}
+
+// `last` is the last column before `end` that's young enough, or is out of reach if there's none.
+spec fn is_last(ages: [u8], oldest: Int, margin: Int, last: Int, end: Int) -> Bool {
+  last < end <= ages.size
+    and (last < -margin or (last >= 0 and ages[last] <= oldest))
+    and every u in max(last + 1, 0)..end { ages[u] > oldest }
+}
+
+proof fn last_decides(ages: [u8], oldest: Int, margin: Int, last: Int, x: Int) {
+  require x >= 0, is_last(ages, oldest, margin, last, min(x + margin + 1, ages.size))
+  claim (last >= x - margin) == is_reached(ages, oldest, margin, x)
+}
+
+proof fn Job.spread_is_square(self, marks: [u8], ages: [u8], first: Int, next: Int, y: Int) {
+  spec oldest = next - 1 - (y - @margin)
+
+  require marks.size == @width, ages.size == @width, @are_ages(ages, first, next)
+  require first <= y - @margin, next == min(y + @margin + 1, @height)
+  require every x in 0..@width { (marks[x] != 0) == is_reached(ages, oldest, @margin, x) }
+
+  claim every x in 0..@width { (marks[x] != 0) == @is_near_blemish(x, y) } by {
+    unfold @is_near_blemish(x, y)
+    unfold is_reached(ages, oldest, @margin, x)
+    prove every u in max(x - @margin, 0)..min(x + @margin + 1, @width) {
+      if ages[u] <= oldest {
+        @is_blemish(u, next - 1 - ages[u]) and @is_near_blemish(x, y)
+      }
+    }
+
+    prove every u in x - @margin..x + @margin + 1 {
+      every v in y - @margin..y + @margin + 1 {
+        if @is_blemish(u, v) { 0 <= u < @width and v < next and ages[u] <= oldest }
+      }
+    }
+  }
+}
+
+// A band that starts at row `top` has the right marks in its first few rows.
+spec fn Job.has_marks(self, band: [u8], top: Int, rows: Int) -> Bool {
+  every y in 0..rows {
+    every x in 0..@width { band.get(y * @width + x) == @mark_at(x, top + y) }
+  }
+}
+
+proof fn Job.one_more_row(self, band: [u8], before: [u8], top: Int, y: Int) {
+  require y >= 0, @has_marks(before, top, y)
+  require every i in 0..y * @width { band.get(i) == before.get(i) }
+  require every x in 0..@width { band.get(y * @width + x) == @mark_at(x, top + y) }
+  claim @has_marks(band, top, y + 1)
+}
+
+proof fn Job.band_is_in_place(self, band: [u8], start: Int, i: Int) {
+  require start >= 0, start % @width == 0, band.size % @width == 0, 0 <= i < band.size
+  require @has_marks(band, start / @width, band.size / @width)
+  claim band[i] == @mark_of(start + i)
+
+  (x, y) = (i % @width, i / @width)
+  prove y < band.size / @width and band.get(y * @width + x) == @mark_at(x, start / @width + y)
+}
