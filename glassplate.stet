@@ -127,6 +127,31 @@ pub fn retouch(
   margin: Int,
   mask: [u8]? = none,
 ) -> Retouched fails Problem {
+  spec request = Request {
+    pixels,
+    width,
+    height,
+    radius,
+    dark_threshold,
+    light_threshold,
+    margin,
+    mask,
+  }
+
+  claim if request.problem(pixels.size, pixels.size) is some(first) {
+    fails problem and problem == first
+  } else {
+    succeeds
+  }
+
+  claim if succeeds { request.is_retouched(result.pixels) }
+  claim if succeeds {
+    is_recorded(pixels, result.pixels, result.record, result.count)
+  }
+
+  claim if succeeds { is_mask_obeyed(pixels, result.pixels, mask) }
+  claim terminates
+
   var output = List.filled(pixels.size, u8(0)), record = List.filled(pixels.size, u8(0))
   count = retouch_into(
     pixels,
@@ -156,6 +181,32 @@ pub fn retouch_into(
   edit record: [u8],
   mask: [u8]? = none,
 ) -> Size fails Problem {
+  spec request = Request {
+    pixels,
+    width,
+    height,
+    radius,
+    dark_threshold,
+    light_threshold,
+    margin,
+    mask,
+  }
+
+  claim if request.problem(output.size, record.size) is some(first) {
+    fails problem and problem == first
+  } else {
+    succeeds
+  }
+
+  claim if fails { output == old output and record == old record }
+  claim if succeeds { request.is_retouched(output) }
+  claim if succeeds { is_recorded(pixels, output, record, result) }
+  claim terminates
+
+  // Whatever counts as a blemish, an inscription is safe, and so is a scan with both sides off.
+  claim if succeeds { is_mask_obeyed(pixels, output, mask) }
+  claim if succeeds and dark_threshold == 255 and light_threshold == 255 { output == pixels }
+
   check_scan(pixels, width, height, radius)
   dark = u8.of(dark_threshold) else fail :bad_dark_threshold(dark_threshold)
   light = u8.of(light_threshold) else fail :bad_light_threshold(light_threshold)
@@ -182,7 +233,11 @@ pub fn retouch_into(
   }
 
   job.mark(edit record)
-  restoring.restore(pixels, record, edit output)
+  spec marked = job
+  count = restoring.restore(pixels, record, edit output)
+  proof job_meets_request(marked, request, output, record)
+  proof job_does_no_harm(marked, output, record)
+  count
 }
 
 fn check_scan(pixels: [u8], width: Int, height: Int, radius: Int) fails Problem {
@@ -233,4 +288,82 @@ spec fn problem_with(
   }
 
   if output_size != pixels.size { :bad_output_size(output_size, pixels.size) } else { none }
+}
+
+// The arguments of a call to retouch a scan, for its claims.
+data Request {
+  pixels: [u8],
+  width: Int,
+  height: Int,
+  radius: Int,
+  dark_threshold: Int,
+  light_threshold: Int,
+  margin: Int,
+  mask: [u8]?,
+}
+
+// An unprotected pixel with a blemish within the margin is its median, and any other is as it was.
+spec fn Request.is_retouched(self, output: [u8]) -> Bool {
+  output.size == @pixels.size and every y in 0..@height {
+    every x in 0..@width {
+      is_replaced = not @is_protected(x, y) and @is_near_blemish(x, y)
+      output.get(y * @width + x) == if is_replaced { @median(x, y) } else { @grey(x, y) }
+    }
+  }
+}
+
+spec fn Request.is_near_blemish(self, x: Int, y: Int) -> Bool {
+  opaque
+
+  any u in 0..@width {
+    any v in 0..@height {
+      -@margin <= u - x <= @margin and -@margin <= v - y <= @margin and @is_blemish(u, v)
+    }
+  }
+}
+
+spec fn Request.is_blemish(self, x: Int, y: Int) -> Bool {
+  opaque
+
+  (grey, middle) = (@grey(x, y), @median(x, y))
+  not @is_protected(x, y) and (grey < middle - @dark_threshold or grey > middle + @light_threshold)
+}
+
+spec fn Request.is_protected(self, x: Int, y: Int) -> Bool {
+  @mask is some(bytes) and bytes.get(y * @width + x) != 0
+}
+
+spec fn Request.grey(self, x: Int, y: Int) -> u8 { @pixels.get(y * @width + x) else 0 }
+
+spec fn Request.median(self, x: Int, y: Int) -> u8 {
+  opaque
+
+  values = window(@pixels, @width, @height, @radius, x, y)
+  if 0 < values.size < 1 << 32 { values.sorted()[values.size / 2] } else { 0 }
+}
+
+// What a call to retouch is told. If it's wrong in several ways, that's the first of them here.
+spec fn Request.problem(self, output_size: Size, record_size: Size) -> Problem? {
+  needed = @pixels.size
+  if problem_with(@pixels, @width, @height, @radius, needed) is some(first) { return first }
+  if not (0 <= @dark_threshold <= 255) { return :bad_dark_threshold(@dark_threshold) }
+  if not (0 <= @light_threshold <= 255) { return :bad_light_threshold(@light_threshold) }
+  if not (0 <= @margin <= 100) { return :bad_margin(@margin) }
+  if @mask is some(bytes) and bytes.size != needed { return :bad_mask_size(bytes.size, needed) }
+  if output_size != needed { return :bad_output_size(output_size, needed) }
+  if record_size != needed { :bad_record_size(record_size, needed) } else { none }
+}
+
+// The record marks exactly the pixels that changed, and the count is their number.
+spec fn is_recorded(pixels: [u8], output: [u8], record: [u8], count: Int) -> Bool {
+  record.size == pixels.size
+    and count == record.count(mark => mark != 0)
+    and every i, mark in record {
+      mark == if output.get(i) == pixels[i] { 0 } else { 255 }
+    }
+}
+
+spec fn is_mask_obeyed(pixels: [u8], output: [u8], mask: [u8]?) -> Bool {
+  bytes = mask else return true
+  every i, byte in bytes { byte == 0 or output.get(i) == pixels.get(i) }
 }
