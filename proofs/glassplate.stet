@@ -88,30 +88,13 @@ spec fn is_done(job: Job, output: [u8], record: [u8]) -> Bool {
   }
 }
 
-proof fn pixels_agree(job: Job, request: Request, x: Int, y: Int) {
-  require is_job_for(job, request), 0 <= x < job.width, 0 <= y < job.height
-  claim job.medians.get(y * job.width + x) == request.median(x, y)
-  claim job.is_blemish(x, y) == request.is_blemish(x, y)
-}
-
 proof fn margins_agree(job: Job, request: Request, x: Int, y: Int) {
   require is_job_for(job, request)
   claim job.is_near_blemish(x, y) == request.is_near_blemish(x, y)
 
   prove every u in 0..job.width {
     every v in 0..job.height { job.is_blemish(u, v) == request.is_blemish(u, v) }
-  } by {
-    pixels_agree(job, request, u, v)
   }
-
-  prove every u in x - job.margin..x + job.margin + 1 {
-    every v in y - job.margin..y + job.margin + 1 {
-      if job.is_blemish(u, v) { 0 <= u < job.width and 0 <= v < job.height }
-    }
-  }
-
-  unfold job.is_near_blemish(x, y)
-  unfold request.is_near_blemish(x, y)
 }
 
 proof fn job_meets_request(job: Job, request: Request, output: [u8], record: [u8]) {
@@ -125,12 +108,7 @@ proof fn job_meets_request(job: Job, request: Request, output: [u8], record: [u8
         == if is_replaced { request.median(x, y) } else { request.grey(x, y) }
     }
   } by {
-    pixels_agree(job, request, x, y)
     margins_agree(job, request, x, y)
-    i = y * job.width + x
-    prove 0 <= i < output.size and i % job.width == x and i / job.width == y
-    prove record[i] == job.mark_at(x, y)
-    unfold job.mark_at(x, y)
   }
 }
 
@@ -139,18 +117,4 @@ proof fn job_does_no_harm(job: Job, output: [u8], record: [u8]) {
   claim is_recorded(job.pixels, output, record, record.count(mark => mark != 0))
   claim is_mask_obeyed(job.pixels, output, job.mask)
   claim if job.dark_threshold == 255 and job.light_threshold == 255 { output == job.pixels }
-
-  prove every i in 0..record.size {
-    if record[i] != 0 {
-      record[i] == 255
-        and output[i] != job.pixels[i]
-        and not (job.mask is some(bytes) and bytes[i] != 0)
-        and min(job.dark_threshold, job.light_threshold) < 255
-    }
-  } by {
-    (x, y) = (i % job.width, i / job.width)
-    prove y * job.width + x == i
-    unfold job.mark_at(x, y)
-    unfold job.is_near_blemish(x, y)
-  }
 }

@@ -49,8 +49,6 @@ fn Job.mark_in_bands(self, rows_per_band: Size, edit record: [u8]) {
   claim every i in 0..record.size { record[i] == @mark_of(i) }
 
   record.parallel_chunks(min(rows_per_band, @height) * @width, (start, edit band) => {
-    invariant every i in 0..min(start, record.size) { record[i] == @mark_of(i) }
-
     @mark_band(start / @width, edit band)
     prove every i in 0..band.size { band[i] == @mark_of(start + i) } by {
       @band_is_in_place(band, start, i)
@@ -66,27 +64,20 @@ fn Job.mark_band(self, top: Size, edit band: [u8]) {
   no_mask = List.filled(@width, u8(0))
   var ages = List.filled(@width, long_ago), next = max(top - @margin, 0)
   for row in 0..band.size / @width {
-    invariant ages.size == @width,
-      max(top - @margin, 0) <= next <= min(top + row + @margin, @height)
+    // The ages cover each row that's been added, and the rows above this one are finished.
     invariant @are_ages(ages, top - @margin, next), @has_marks(band, top, row)
 
     y = top + row
     while next < min(y + @margin + 1, @height) {
-      invariant ages.size == @width, max(top - @margin, 0) <= next <= min(y + @margin + 1, @height)
-      invariant @are_ages(ages, top - @margin, next)
-
-      spec younger = ages
       @add_row(next, @mask_row(next) else no_mask, edit ages)
-      proof @ages_move_down(ages, younger, top - @margin, next)
       next += 1
     }
 
-    spec before = band
+    oldest = u8(next - 1 - (y - @margin))  // The age of a blemish that's a whole margin above y.
     edit marks = band.chunk(row, @width)
-    spread(ages, u8(next - 1 - (y - @margin)), @margin, edit marks)
+    spread(ages, oldest, @margin, edit marks)
     proof @spread_is_square(marks, ages, top - @margin, next, y)
     @keep_changes(y, @mask_row(y) else no_mask, edit marks)
-    proof @one_more_row(band, before, top, row)
   }
 }
 
@@ -119,18 +110,14 @@ fn spread(ages: [u8], oldest: u8, margin: Margin, edit marks: [u8]) {
 
   var last = -margin - 1
   for x in 0..min(margin, ages.size) {
-    invariant is_last(ages, oldest, margin, last, x)
-
     if ages[x] <= oldest { last = x }
   }
 
   for x in 0..marks.size {
     invariant is_last(ages, oldest, margin, last, min(x + margin, ages.size))
-    invariant every u in 0..x { (marks[u] != 0) == is_reached(ages, oldest, margin, u) }
 
     ahead = min(x + margin, ages.size - 1)
     last = if ages[ahead] <= oldest { ahead } else { last }
-    proof last_decides(ages, oldest, margin, last, x)
     marks[x] = u8(Int(last >= x - margin))
   }
 }

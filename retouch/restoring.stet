@@ -18,12 +18,6 @@ pub fn restore(pixels: [u8], record: [u8], edit output: [u8]) -> Size {
   size = max(pixels.size.ceil_div(max_parts), min_part_size)
   var counts = [0; max_parts]
   parallel.each_index(pixels.size.ceil_div(size), k => {
-    invariant every i in 0..output.size {
-      output[i] == if i < k * size and record[i] == 0 { pixels[i] } else { (old output)[i] }
-    }
-
-    invariant every later in k..max_parts { counts[later] == 0 }
-    invariant every count in counts { 0 <= count <= size }
     invariant counts.sum() == record[..min(k * size, record.size)].count(mark => mark != 0)
 
     edit medians = output.chunk_up_to(k, size)

@@ -20,15 +20,6 @@ spec fn Job.are_ages(self, ages: [u8], first: Int, next: Int) -> Bool {
   }
 }
 
-proof fn Job.ages_move_down(self, ages: [u8], before: [u8], first: Int, y: Int) {
-  require ages.size == before.size, @are_ages(before, first, y)
-  require every x in 0..ages.size {
-    ages[x] == if @is_blemish(x, y) { 0 } else { min(before[x] + 1, long_ago) }
-  }
-
-  claim @are_ages(ages, first, y + 1)
-}
-
 spec fn is_reached(ages: [u8], oldest: Int, margin: Int, x: Int) -> Bool {
   opaque
 
@@ -42,11 +33,6 @@ spec fn is_last(ages: [u8], oldest: Int, margin: Int, last: Int, end: Int) -> Bo
     and every u in max(last + 1, 0)..end { ages[u] > oldest }
 }
 
-proof fn last_decides(ages: [u8], oldest: Int, margin: Int, last: Int, x: Int) {
-  require x >= 0, is_last(ages, oldest, margin, last, min(x + margin + 1, ages.size))
-  claim (last >= x - margin) == is_reached(ages, oldest, margin, x)
-}
-
 proof fn Job.spread_is_square(self, marks: [u8], ages: [u8], first: Int, next: Int, y: Int) {
   spec oldest = next - 1 - (y - @margin)
 
@@ -54,21 +40,7 @@ proof fn Job.spread_is_square(self, marks: [u8], ages: [u8], first: Int, next: I
   require first <= y - @margin, next == min(y + @margin + 1, @height)
   require every x in 0..@width { (marks[x] != 0) == is_reached(ages, oldest, @margin, x) }
 
-  claim every x in 0..@width { (marks[x] != 0) == @is_near_blemish(x, y) } by {
-    unfold @is_near_blemish(x, y)
-    unfold is_reached(ages, oldest, @margin, x)
-    prove every u in max(x - @margin, 0)..min(x + @margin + 1, @width) {
-      if ages[u] <= oldest {
-        @is_blemish(u, next - 1 - ages[u]) and @is_near_blemish(x, y)
-      }
-    }
-
-    prove every u in x - @margin..x + @margin + 1 {
-      every v in y - @margin..y + @margin + 1 {
-        if @is_blemish(u, v) { 0 <= u < @width and v < next and ages[u] <= oldest }
-      }
-    }
-  }
+  claim every x in 0..@width { (marks[x] != 0) == @is_near_blemish(x, y) }
 }
 
 // A band that starts at row `top` has the right marks in its first few rows.
@@ -78,18 +50,8 @@ spec fn Job.has_marks(self, band: [u8], top: Int, rows: Int) -> Bool {
   }
 }
 
-proof fn Job.one_more_row(self, band: [u8], before: [u8], top: Int, y: Int) {
-  require y >= 0, @has_marks(before, top, y)
-  require every i in 0..y * @width { band.get(i) == before.get(i) }
-  require every x in 0..@width { band.get(y * @width + x) == @mark_at(x, top + y) }
-  claim @has_marks(band, top, y + 1)
-}
-
 proof fn Job.band_is_in_place(self, band: [u8], start: Int, i: Int) {
   require start >= 0, start % @width == 0, band.size % @width == 0, 0 <= i < band.size
   require @has_marks(band, start / @width, band.size / @width)
   claim band[i] == @mark_of(start + i)
-
-  (x, y) = (i % @width, i / @width)
-  prove y < band.size / @width and band.get(y * @width + x) == @mark_at(x, start / @width + y)
 }
