@@ -1,7 +1,7 @@
 # Notes
 
 ## Open questions
-None.
+- Does rule 9 have to hold for a scan that's only a few pixels wide or tall? I took it to be about real plates. Every shape that I tried with at least 16 pixels each way took under a quarter of a second on four cores. But twenty million pixels in a single row or column take 1 to 10 s, nearly all of it in the plain filter, which works on whole tiles.
 
 ## Rules that must always hold
 1. Every pixel that I get back from the plain filter is exactly the median that sorting its window would give, at the edges and corners too. Retouching uses the same medians.

@@ -1,6 +1,8 @@
 # glassplate
 An exact median filter for eight-bit greyscale scans. It clears dust and scratches from glass-plate negatives, at a cost for each pixel that has a fixed ceiling whatever the radius. A negative of twenty million pixels takes about a hundredth of a second on four cores, and up to about a tenth at a radius of thousands.
 
+It can also retouch a scan, which replaces only the blemishes, and records each pixel that it altered.
+
 ## Using it
 Add this folder to your project with `stet add DIR local/glassplate`. It needs no grants.
 
@@ -24,16 +26,59 @@ fn main() {
 |-|-|
 | `median(pixels, width, height, radius)` | Returns the filtered scan. |
 | `median_into(pixels, width, height, radius, edit output)` | Writes it to a buffer of yours, of the same size. |
+| `retouch(pixels, width, height, radius, dark_threshold, light_threshold, margin, mask)` | Returns the retouched `pixels`, their `record` and its `count`. The mask may be left out. |
+| `retouch_into(pixels, width, height, radius, dark_threshold, light_threshold, margin, edit output, edit record, mask)` | Writes to two buffers of yours, of the scan's size, and returns the count. |
 | `sample.plate(width, height, seed)` | Makes up a clean negative. Import `local/glassplate/sample` for this and the next. |
 | `sample.blemish(edit pixels, width, height, seed)` | Adds dust and scratches to one. |
 
 - **A scan** is its rows from top to bottom, with one byte for each pixel and no padding.
 - **The window** is a square of `2 * radius + 1` pixels a side. The radius is from 0 to 32,767, and may be larger than the scan. A blemish goes when it covers less than half of the window, so start with a radius about as large as the blemish is wide.
 - **At the border,** the nearest pixel is repeated. That gives the outermost pixels more weight, so a blemish that touches the edge can survive. A scratch along the whole of the outermost row or column survives at any radius.
-- **A bad call** of the filter fails with a `Problem`, which is `bad_radius`, `bad_dimensions` or `bad_output_size`. The `sample` functions panic instead, if their sizes are wrong.
+- **A bad call** of the filter fails with a `Problem`, which is `bad_radius`, `bad_dimensions` or `bad_output_size`. Retouching adds `bad_dark_threshold`, `bad_light_threshold`, `bad_margin`, `bad_mask_size` and `bad_record_size`. The `sample` functions panic instead, if their sizes are wrong.
+
+## Retouching
+The plain filter changes nearly every pixel, and so wipes the grain. `retouch` leaves sound pixels alone.
+
+```stet
+import local/glassplate
+
+fn main() {
+  // One row, with a speck that has a soft rim, and then a stroke of an inscription.
+  scan: List<u8> = [100, 101, 100, 90, 10, 92, 100, 100, 100, 30, 100, 99]
+  mask: List<u8> = [0, 0, 0, 0, 0, 0, 0, 0, 0, 1, 0, 0]
+
+  retouched = glassplate.retouch(
+    scan,
+    width: 12,
+    height: 1,
+    radius: 3,
+    dark_threshold: 20,
+    light_threshold: 20,
+    margin: 1,
+    mask: mask,
+  )
+
+  Console.print("{retouched.pixels}")  // [100, 101, 100, 100, 100, 100, 100, 100, 100, 30, 100, 99]
+  Console.print("{retouched.record}")  // [0, 0, 0, 255, 255, 255, 0, 0, 0, 0, 0, 0]
+  Console.print("{retouched.count}")   // 3
+}
+```
+
+- **A blemish** is an unprotected pixel that's darker than its median by more than the dark threshold, or lighter by more than the light one. Each is from 0 to 255, and 255 turns that side off.
+- **The margin** is from 0 to 100. An unprotected pixel becomes its own median if a blemish is at most that far away, both across and down. Every other pixel keeps its grey.
+- **The mask** has one byte for each pixel, and any byte but 0 protects it. A protected pixel never changes and starts no margin, but it counts in windows, and a margin reaches across it.
+- **The record** is 255 where the grey now differs from the original, and 0 elsewhere. The count is how many differ.
+
+**Fine lines and sharp corners look like blemishes, unless they're protected.** Rigging, a signature or the tip of a roof covers less than half of its window, just as a scratch does. A hard, curved edge can lose a few pixels too. So look at the record, mask whatever of the picture shows in it, and retouch the original again.
+
+To choose the numbers:
+
+1. Choose the radius as for the plain filter. A larger one than the blemishes need rounds more corners.
+2. Set each threshold a little above the grain. The sample plate's grain reaches 12 greys either way. With no margin, thresholds of 20 change 99% of the demo's marred pixels and 0.15% of its sound ones, while thresholds of 8 change 9% of the sound ones. If the record is speckled all over, raise them, and if faint blemishes survive, lower them. On a negative, dust is dark and scratches are light, so turn off a side that you don't need.
+3. Start with a margin of 1 or 2, and widen it until no ring is left where the dust was. It smooths the grain that it covers: on the demo's plate, margin 1 changes 1.7% of the sound pixels, and margin 2 changes 3.5%.
 
 ## The demo
-This saves a marred plate as blemished.pgm, and the filtered one as cleaned.pgm:
+This saves a marred plate as blemished.pgm, the filtered one as cleaned.pgm, the retouched one as retouched.pgm, and its record as record.pgm. It uses no mask, so the lighthouse's corners show in the record.
 
     stet build demo/main.stet -o tmp/demo
     cd tmp && ./demo
@@ -54,8 +99,10 @@ A tile only pays for the levels that it needs. It starts with the fine levels ar
 | scan.stet, tile.stet | Read and write blocks of pixels, and work on vectors |
 | model.stet, proofs/ | Say what each count stands for, and hold the lemmas. None of this runs |
 
+Retouching first filters the scan into the output. Then retouch/marking.stet makes the record, by keeping how many rows ago each column last had a blemish, and retouch/restoring.stet puts back the pixels that aren't marked.
+
 ## Speed and memory
-These times are from a four-core Intel Xeon with AVX-512, and vary by a third or more when it's busy. With only AVX2 they're about twice as long. To measure your own machine, run `stet build bench/batch.stet -o tmp/bench && tmp/bench`, or the same with bench/main.stet.
+These times are from a four-core Intel Xeon with AVX-512, and vary by a third or more when it's busy. With only AVX2 they're about twice as long. To measure your own machine, run `stet build bench/batch.stet -o tmp/bench && tmp/bench`, or the same with bench/main.stet or bench/retouch.stet.
 
 bench/batch.stet filters an archive's forty scans, of 1,180 million pixels in all, in about 0.7 s. Its negatives have a town and a wood, for edges and fine detail. bench/main.stet times the sample plate, which is mostly smooth, and noise. The ramp goes from black at the left to white at the right. These are milliseconds for 5,000 by 4,000 pixels:
 
@@ -77,6 +124,14 @@ bench/batch.stet filters an archive's forty scans, of 1,180 million pixels in al
 
 Up to radius 10, the working memory is a few kilobytes of stack. Past that, each core works on a strip of about 1,536 columns, or four windows if that's more, along with the columns that its windows reach. It takes about 190 bytes for each column, and 16 more for each eight levels that are used there, up to 700. Past radius 243, add 130. For the batch, that's about 1 MB a core.
 
+Retouching adds two bytes a column for each core, and about 12 ms to the filter's time for 5,000 by 4,000 pixels. These are milliseconds for `retouch_into` at radius 8:
+
+| Margin | 0 | 2 | 20 | 100 |
+|-|-:|-:|-:|-:|
+| A sample plate, one core | 45 | 47 | 47 | 54 |
+| A sample plate, four cores | 15 | 15 | 15 | 14 |
+| Pure noise, which is mostly blemishes, four cores | 39 | 38 | 37 | 41 |
+
 ## What's proved
 These hold for every scan and radius, with or without AVX-512. The claims are in glassplate.stet.
 
@@ -84,16 +139,20 @@ These hold for every scan and radius, with or without AVX-512. The claims are in
 - **No count overflows.** The vector arithmetic wraps, with no run-time check, and some counts do wrap on their way. Each is proved to be the true one by the time that it decides a median. Up to radius 10 a window's count stops at 255 instead, which is proved to give the same answer.
 - No pixel comes out darker or lighter than the whole scan was, so a flat scan stays flat.
 - `median` and `median_into` fail exactly when the radius is out of range, the dimensions don't fit the pixels, or the output is the wrong size. The `Problem` is the first of those that applies, with the caller's own numbers. A call that fails writes nothing, and `median`'s result has as many pixels as the scan.
-- They never panic, short of running out of memory, and the filter always finishes.
+- **Retouching never changes a protected pixel, or one with no blemish within the margin. Every other pixel is exactly its median in the original scan.** That's for any thresholds, margin and mask.
+- **The record is 255 at exactly the pixels that changed,** and 0 elsewhere, and the count is their number. It doesn't matter what the buffers held.
+- `retouch` and `retouch_into` fail exactly when one of these is wrong: the radius, the dimensions, the dark threshold, the light threshold, the margin, or the size of the mask, the output or the record. The `Problem` is the first of those, with the caller's own numbers, and neither buffer is written.
+- None of the four calls panics, short of running out of memory, and each always finishes.
 
-The original can't be changed, since it's only borrowed for reading. The compiler enforces that, and that the output isn't the same memory.
+The original and the mask can't be changed, since they're only borrowed for reading. The compiler enforces that, and that the output and the record aren't the same memory as those or as each other.
 
 The proofs stop at the source code. They trust the compiler, the standard library's claims, and that a parallel loop gives a plain loop's result. Generic code is proved on the assumption that its types' methods return, and the last point above shows that for the types in use. The proofs say nothing about time or memory.
 
 ## What's only tested
 - **The machine code.** The optimized builds, with and without AVX-512, are compared with a plain median at every pixel of busy scans and of 400 generated ones, and at twenty million pixels along the edges and across the bands. The AVX-512 build is also run on one core.
+- **Retouching's machine code.** The same builds are compared with a plain retouching, which is given the filter's medians, at every pixel of 400 generated scans and of two with twenty million pixels.
 - **How much more work a wider window is.** tests/work.sh counts the work, which is the same on every run, at radii up to the largest. It may be at most twice radius 8's on sample plates of up to 2,000 by 1,600, 4 times on stripes, and 22.5 times on a long, thin ramp.
-- **Time.** A sample plate of twenty million pixels has to take under ten seconds. Radii 127 and 1,024 may take 6 and 13 times as long as radius 8, which leaves room for a busy machine.
+- **Time.** A sample plate of twenty million pixels has to take under ten seconds. Radii 127 and 1,024 may take 6 and 13 times as long as radius 8, which leaves room for a busy machine. Retouching twenty million pixels of noise may take 0.75 s, and margin 100 twice as long as margin 0.
 - **The largest scans and windows,** by slow/largest.sh, which you have to run by hand. On a sample plate of twenty million pixels it allows 2.3 times the work, and radius 32,767 may take 24 times as long as radius 8. On 12,000 by 9,600, radius 5,000 may take 32 times as long. On a ramp of 2,000 by 1,600 it allows 11 times the work.
-- **Memory.** A taller scan or band has to allocate exactly as much as a shorter one that needs the same levels, and there are limits on the bytes for each column.
+- **Memory.** A taller scan or band has to allocate exactly as much as a shorter one that needs the same levels, and there are limits on the bytes for each column. That goes for retouching too.
 - The wording of each `Problem`, and the sample plates.
