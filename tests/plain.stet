@@ -99,6 +99,9 @@ pub fn retouched(
   margin: Int,
   mask: [u8]?,
 ) -> List<u8> {
+  require width > 0, pixels.size % width == 0
+  require medians.size == pixels.size, (mask?.size else pixels.size) == pixels.size
+
   var output = copy pixels
   for i, pixel in pixels {
     lighter_by = Int(pixel) - Int(medians[i])
@@ -119,5 +122,7 @@ pub fn retouched(
 fn is_protected(mask: [u8]?, at: Int) -> Bool { mask is some(bytes) and bytes[at] != 0 }
 
 pub fn record(before: [u8], after: [u8]) -> List<u8> {
+  require after.size == before.size
+
   List.filled_by(before.size, i => if before[i] == after[i] { u8(0) } else { 255 })
 }
