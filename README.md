@@ -58,9 +58,10 @@ fn main() {
     mask: mask,
   )
 
-  Console.print("{retouched.pixels}")  // [100, 101, 100, 100, 100, 100, 100, 100, 100, 30, 100, 99]
-  Console.print("{retouched.record}")  // [0, 0, 0, 255, 255, 255, 0, 0, 0, 0, 0, 0]
-  Console.print("{retouched.count}")   // 3
+  Console.print("The speck is now {retouched.pixels[4]}")     // The speck is now 100
+  Console.print("The record has {retouched.record[4]} there") // The record has 255 there
+  Console.print("The stroke is still {retouched.pixels[9]}")  // The stroke is still 30
+  Console.print("{retouched.count} pixels changed")           // 3 pixels changed
 }
 ```
 
