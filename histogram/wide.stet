@@ -74,7 +74,8 @@ pub fn filter_band<G: Gain>(scan: Scan, radius: Radius, top: Size, edit band: [u
 
   width = strip_width(scan.width, radius)
   for left in 0..scan.width by width {
-    filter_strip<G>(scan, radius, top, left, min(left + width, scan.width), edit band)
+    var strip = Strip<G>(scan, radius, left, min(left + width, scan.width))
+    strip.filter(top, edit band)
   }
 }
 
@@ -87,30 +88,42 @@ fn strip_width(width: Size, radius: Radius) -> Size {
   width.ceil_div(strip_count).round_up(slide.width)
 }
 
-// Fills a band's columns in `left..right`. A tile's spare lanes are written too, and then the next
-// tile or strip covers them.
-simd fn filter_strip<G: Gain>(
-  scan: Scan,
-  radius: Radius,
-  top: Size,
-  left: Size,
-  right: Size,
-  edit band: [u8],
-) {
-  require left < right <= scan.width, top + band.size / scan.width <= scan.height
-  proved require slide.largest_gain(radius) < G.limit
-  proved require scan.has_medians(band, radius, top, 0, left, 0, band.size / scan.width)
-  claim scan.has_medians(band, radius, top, 0, right, 0, band.size / scan.width)
+// A scan's columns in `left..right`, which are filtered from the top downward. The slider sees only
+// the columns that their windows reach, and the first of those is `origin`.
+pub type Strip<G: Gain> { slider: Slider<G>, scan: Scan, origin: Size, left: Size, right: Size }
+  where origin <= left < right <= scan.width
 
-  spec rows = band.size / scan.width
+pub inline fn Strip.new(scan: Scan, radius: Radius, left: Size, right: Size) -> Strip<G> {
+  require left < right <= scan.width
+  proved require slide.largest_gain(radius) < G.limit
+  claim result.is_ready(scan, radius, left, right, 0)
+
   origin = max(left - radius - 1, 0)
-  strip = scan.crop(origin, min(right + radius, scan.width))
-  tiles_across = (right - left).ceil_div(slide.width)
-  var slider = Slider<G>(strip, radius, tiles_across), first_guess = scan.row(top)[left]
+  reached = scan.crop(origin, min(right + radius, scan.width))
+  var slider = Slider<G>(reached, radius, (right - left).ceil_div(slide.width))
   slider.first_x = proof_only(left - origin)
+  Strip { slider, scan, origin, left, right }
+}
+
+// Fills the strip's columns of a band whose first row is `top`, and keeps the counts for the band
+// below. A tile's spare lanes are written too, and then the next tile or strip covers them.
+pub simd fn Strip.filter(edit self, top: Size, edit band: [u8]) {
+  spec rows = band.size / (old @scan).width
+
+  require top + band.size / @scan.width <= @scan.height
+  proved require @is_ready(@scan, @slider.radius, @left, @right, top)
+  proved require @scan.has_medians(band, @slider.radius, top, 0, @left, 0, rows)
+  claim @is_ready(old @scan, old @slider.radius, old @left, old @right, top + rows)
+  claim @scan.has_medians(band, @slider.radius, top, 0, @right, 0, rows)
+
+  (scan, origin, left, right) = (@scan, @origin, @left, @right)
+  edit slider = @slider
+  (strip, radius) = (slider.columns.scan, slider.radius)
+  tiles_across = (right - left).ceil_div(slide.width)
+  var first_guess = scan.row(top)[left]
   for y in 0..band.size / scan.width by tile.height {
     invariant slider.is_for(strip, radius, left - origin, tiles_across)
-      and slider.columns.top <= top + y
+      and slider.columns.top <= top + min(y, rows)
     invariant scan.has_medians(band, radius, top, 0, left, 0, rows)
 
     slider.start_row(top + y)

@@ -55,6 +55,20 @@ test "strips leave no seams" {
   expect output == plain.slid_medians(pixels, width, height, radius)
 }
 
+// Only a band of whole tiles leaves lids that the next one can use.
+test "a strip carries on from one band to the next" {
+  (width, height) = (150, 70)
+  (radius, rows) = each((11, 1), (11, 16), (40, 21), (130, 32))
+  var rng = random.new(rows), output = List.filled(width * height, u8(0))
+  pixels = List.filled_by(width * height, i => u8(i / width + i % width / 3 + rng.below(30)))
+  var strip = Strip<i16>(Scan(pixels, width, height), radius, 0, width)
+  for top in 0..height by rows {
+    strip.filter(top, edit output[top * width..min(top + rows, height) * width])
+  }
+
+  expect output == plain.slid_medians(pixels, width, height, radius)
+}
+
 // Filters the first rows of a flat scan, as one band.
 fn bytes_for_band(width: Size, height: Size, rows: Size, radius: Radius) -> Int {
   pixels = List.filled(width * height, u8(100))

@@ -133,6 +133,26 @@ spec fn Slider.is_for(self, strip: Scan, radius: Radius, first_x: Int, tiles_acr
     and are_lids<G>(@lids, strip, radius, first_x)
 }
 
+// The strip is of these columns, and can go on from row `top`.
+pub spec fn Strip.is_ready(
+  self,
+  scan: Scan,
+  radius: Radius,
+  left: Int,
+  right: Int,
+  top: Int,
+) -> Bool {
+  reached = @slider.columns.scan
+  identical(@scan, scan)
+    and @left == left
+    and @right == right
+    and @origin == max(left - radius - 1, 0)
+    and slide.largest_gain(radius) < G.limit
+    and reached.is_crop_of(scan, @origin, min(right + radius, scan.width))
+    and @slider.is_for(reached, radius, left - @origin, (right - left).ceil_div(slide.width))
+    and @slider.columns.top <= top
+}
+
 spec fn Slider.is_in_row(self, top: Int) -> Bool {
   @top == top and @columns.top == top and @columns.is_loaded()
 }
