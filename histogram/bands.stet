@@ -53,7 +53,7 @@ fn filter_in_bands(scan: Scan, radius: Radius, rows_per_band: Size, edit output:
 }
 
 // Fills a band whose first row is `top`.
-inline fn filter_band(scan: Scan, radius: Radius, top: Size, edit band: [u8]) {
+pub inline fn filter_band(scan: Scan, radius: Radius, top: Size, edit band: [u8]) {
   require top + band.size / scan.width <= scan.height
   claim scan.has_medians(band, radius, top, 0, scan.width, 0, band.size / scan.width)
 
