@@ -223,7 +223,7 @@ pub fn retouch_into(
   median_into(pixels, width, height, radius, edit output)
   job = Job {
     pixels,
-    medians: output,
+    medians: proof_only(output),
     mask,
     width,
     height,
@@ -232,7 +232,7 @@ pub fn retouch_into(
     margin,
   }
 
-  job.mark(edit record)
+  job.mark(output, edit record)
   spec marked = job
   count = restoring.restore(pixels, record, edit output)
   proof job_meets_request(marked, request, output, record)

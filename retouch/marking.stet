@@ -19,10 +19,11 @@ claim 2 * max_margin < long_ago
 const band_count = 16
 const min_band_height = 64
 
-// All that decides whether a pixel changes.
+// All that decides whether a pixel changes. The medians needn't all be in memory at once, so the
+// code is passed the ones that it reads.
 pub data Job {
   pixels: [u8],
-  medians: [u8],
+  medians: ProofOnly<List<u8>>,
   mask: [u8]?,
   width: Size,
   height: Size,
@@ -33,23 +34,24 @@ pub data Job {
   where width > 0,
     height > 0,
     pixels.size == width * height,
-    medians.size == pixels.size,
     (mask?.size else pixels.size) == pixels.size
 
 // Sets the record to 255 for each pixel that's to change, and to 0 for the others.
-pub fn Job.mark(self, edit record: [u8]) {
-  require record.size == @pixels.size
+pub fn Job.mark(self, medians: [u8], edit record: [u8]) {
+  require medians.size == @pixels.size, record.size == @pixels.size
+  proved require medians == @medians
   claim every i in 0..record.size { record[i] == @mark_at(i % @width, i / @width) }
 
-  @mark_in_bands(max(@height.ceil_div(band_count), min_band_height), edit record)
+  @mark_in_bands(medians, max(@height.ceil_div(band_count), min_band_height), edit record)
 }
 
-fn Job.mark_in_bands(self, rows_per_band: Size, edit record: [u8]) {
-  require record.size == @pixels.size, rows_per_band > 0
+fn Job.mark_in_bands(self, medians: [u8], rows_per_band: Size, edit record: [u8]) {
+  require medians.size == @pixels.size, record.size == @pixels.size, rows_per_band > 0
+  proved require medians == @medians
   claim every i in 0..record.size { record[i] == @mark_of(i) }
 
   record.parallel_chunks(min(rows_per_band, @height) * @width, (start, edit band) => {
-    @mark_band(start / @width, edit band)
+    @mark_band(medians, start / @width, edit band)
     prove every i in 0..band.size { band[i] == @mark_of(start + i) } by {
       @band_is_in_place(band, start, i)
     }
@@ -57,8 +59,9 @@ fn Job.mark_in_bands(self, rows_per_band: Size, edit record: [u8]) {
 }
 
 // Fills a band whose first row is `top`.
-fn Job.mark_band(self, top: Size, edit band: [u8]) {
-  require top + band.size / @width <= @height
+fn Job.mark_band(self, medians: [u8], top: Size, edit band: [u8]) {
+  require medians.size == @pixels.size, top + band.size / @width <= @height
+  proved require medians == @medians
   claim @has_marks(band, top, band.size / @width)
 
   no_mask = List.filled(@width, u8(0))
@@ -69,7 +72,7 @@ fn Job.mark_band(self, top: Size, edit band: [u8]) {
 
     y = top + row
     while next < min(y + @margin + 1, @height) {
-      @add_row(next, @mask_row(next) else no_mask, edit ages)
+      @add_row(next, medians.chunk(next, @width), @mask_row(next) else no_mask, edit ages)
       next += 1
     }
 
@@ -77,7 +80,7 @@ fn Job.mark_band(self, top: Size, edit band: [u8]) {
     edit marks = band.chunk(row, @width)
     spread(ages, oldest, @margin, edit marks)
     proof @spread_is_square(marks, ages, top - @margin, next, y)
-    @keep_changes(y, @mask_row(y) else no_mask, edit marks)
+    @keep_changes(y, medians.chunk(y, @width), @mask_row(y) else no_mask, edit marks)
   }
 }
 
@@ -88,14 +91,14 @@ fn Job.mask_row(self, y: Size) -> [u8]? {
 }
 
 // Moves the columns' ages down to row y.
-simd fn Job.add_row(self, y: Size, mask: [u8], edit ages: [u8]) {
-  require y < @height, mask.size == @width, ages.size == @width
-  proved require @is_mask_row(mask, y)
+simd fn Job.add_row(self, y: Size, medians: [u8], mask: [u8], edit ages: [u8]) {
+  require y < @height, medians.size == @width, mask.size == @width, ages.size == @width
+  proved require @is_median_row(medians, y), @is_mask_row(mask, y)
   claim every x in 0..@width {
     ages[x] == if @is_blemish(x, y) { 0 } else { min((old ages)[x] + 1, long_ago) }
   }
 
-  (pixels, medians) = (@pixels.chunk(y, @width), @medians.chunk(y, @width))
+  pixels = @pixels.chunk(y, @width)
   for x in 0..ages.size {
     is_dark = medians[x].saturating_sub(pixels[x]) > @dark_threshold
     is_light = pixels[x].saturating_sub(medians[x]) > @light_threshold
@@ -123,13 +126,13 @@ fn spread(ages: [u8], oldest: u8, margin: Margin, edit marks: [u8]) {
 }
 
 // Keeps only the marks of row y's unprotected pixels that differ from their medians.
-simd fn Job.keep_changes(self, y: Size, mask: [u8], edit marks: [u8]) {
-  require y < @height, mask.size == @width, marks.size == @width
-  proved require @is_mask_row(mask, y)
+simd fn Job.keep_changes(self, y: Size, medians: [u8], mask: [u8], edit marks: [u8]) {
+  require y < @height, medians.size == @width, mask.size == @width, marks.size == @width
+  proved require @is_median_row(medians, y), @is_mask_row(mask, y)
   proved require every x in 0..@width { (marks[x] != 0) == @is_near_blemish(x, y) }
   claim every x in 0..@width { marks[x] == @mark_at(x, y) }
 
-  (pixels, medians) = (@pixels.chunk(y, @width), @medians.chunk(y, @width))
+  pixels = @pixels.chunk(y, @width)
   for x in 0..marks.size {
     marks[x] = if (marks[x] != 0) & (mask[x] == 0) & (pixels[x] != medians[x]) { 255 } else { 0 }
   }
@@ -155,7 +158,7 @@ pub spec fn Job.is_blemish(self, x: Int, y: Int) -> Bool {
   opaque
 
   if not (0 <= x < @width and 0 <= y < @height) or @is_protected(x, y) { return false }
-  (pixel, median) = (@pixels[y * @width + x], @medians[y * @width + x])
+  (pixel, median) = (@pixels[y * @width + x], @medians.get(y * @width + x) else 0)
   median - pixel > @dark_threshold or pixel - median > @light_threshold
 }
 

@@ -21,7 +21,7 @@ test "bands of any height mark what the plain retouching changes" (
 
   job = Job {
     pixels,
-    medians,
+    medians: proof_only(medians),
     mask,
     width,
     height,
@@ -31,7 +31,7 @@ test "bands of any height mark what the plain retouching changes" (
   }
 
   var record = List.filled(pixels.size, u8(77))
-  job.mark_in_bands(rows_per_band, edit record)
+  job.mark_in_bands(medians, rows_per_band, edit record)
   retouched = plain.retouched(pixels, medians, width, 16, 18, margin, mask)
   expect record == plain.record(pixels, retouched)
 }
@@ -39,9 +39,10 @@ test "bands of any height mark what the plain retouching changes" (
 // An age that wrapped would start a second margin, 256 rows below the blemish.
 test "the widest margin reaches exactly as far as it should, both across and down" {
   (width, height) = each((700, 1), (1, 700))
+  medians = List.filled(700, u8(100))
   job = Job {
     pixels: List.filled_by(700, i => if i == 150 { u8(0) } else { 99 }),
-    medians: List.filled(700, u8(100)),
+    medians: proof_only(medians),
     mask: none,
     width,
     height,
@@ -51,6 +52,6 @@ test "the widest margin reaches exactly as far as it should, both across and dow
   }
 
   var record = List.filled(700, u8(77))
-  job.mark_in_bands(each(1, 50, 251, 700), edit record)
+  job.mark_in_bands(medians, each(1, 50, 251, 700), edit record)
   expect record == List.filled_by(700, i => if 50 <= i <= 250 { u8(255) } else { 0 })
 }

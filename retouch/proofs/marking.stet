@@ -8,6 +8,10 @@ spec fn Job.mark_of(self, i: Int) -> u8 {
   @mark_at(i % @width, i / @width)
 }
 
+spec fn Job.is_median_row(self, medians: [u8], y: Int) -> Bool {
+  every x in 0..medians.size { @medians.get(y * @width + x) == medians[x] }
+}
+
 spec fn Job.is_mask_row(self, mask: [u8], y: Int) -> Bool {
   every x in 0..mask.size { (mask[x] != 0) == @is_protected(x, y) }
 }
