@@ -29,7 +29,7 @@ pub fn filter(scan: Scan, radius: Radius, edit output: [u8]) {
 // loaded. But before its first median, a band has to count a whole window's height of rows. So a
 // tall window gets fewer, which keeps that work from growing with the radius: it's at most four
 // more counts of each pixel.
-fn band_height(height: Size, radius: Radius) -> Size {
+pub fn band_height(height: Size, radius: Radius) -> Size {
   claim result > 0
 
   side = window_side(radius)

@@ -1,10 +1,16 @@
-// Marks the pixels that retouching changes, given a scan and its medians.
+// Marks the pixels that retouching changes, given a scan and its medians, or just counts them.
 //
 // A margin is a square, so it's found in two steps, neither of which costs more for a wider one.
 // Going down, each column keeps its *age*, which is how many rows ago it last had a blemish. Going
 // across, a row keeps the last column whose age was small enough.
 
 part proofs/marking
+
+import parallel
+import ../histogram/bands
+import ../histogram/descent { Descent }
+import ../histogram/model
+import ../histogram/scan { Radius, Scan }
 
 pub const max_margin = 100
 
@@ -18,6 +24,9 @@ claim 2 * max_margin < long_ago
 // A band also reads a margin's rows above and below its own, so there are only a few of them.
 const band_count = 16
 const min_band_height = 64
+
+// Counting holds two blocks of medians. Each is whole tiles, and is taller than any margin.
+const block_height = 128
 
 // All that decides whether a pixel changes. The medians needn't all be in memory at once, so the
 // code is passed the ones that it reads.
@@ -84,6 +93,61 @@ fn Job.mark_band(self, medians: [u8], top: Size, edit band: [u8]) {
   }
 }
 
+// Returns how many pixels `mark` would mark. It finds the medians as it goes, and keeps neither
+// them nor the marks, so it needs no buffer of the scan's size.
+pub fn Job.count_changes(self, radius: Radius) -> Size {
+  proved require @has_medians(radius)
+  claim result == @changes_in(0, @pixels.size)
+
+  // A band also filters the rows within its margin, and this keeps those to no more than its own.
+  least_height = max(bands.band_height(@height, radius), 2 * @margin)
+  @count_in_bands(radius, max(@height.ceil_div(band_count), least_height), block_height)
+}
+
+fn Job.count_in_bands(self, radius: Radius, rows_per_band: Size, rows_per_block: Size) -> Size {
+  require rows_per_band * band_count >= @height, rows_per_block > @margin
+  proved require @has_medians(radius)
+  claim result == @changes_in(0, @pixels.size)
+
+  var counts = [0; band_count]
+  parallel.each_index(@height.ceil_div(rows_per_band), k => {
+    invariant counts.sum() == @changes_in(0, min(k * rows_per_band, @height) * @width)
+
+    top = k * rows_per_band
+    counts[k] = @count_band(radius, top, min(top + rows_per_band, @height), rows_per_block)
+  })
+
+  counts.sum()
+}
+
+// Counts the changes in the rows in `top..bottom`.
+fn Job.count_band(self, radius: Radius, top: Size, bottom: Size, rows_per_block: Size) -> Size {
+  require top < bottom <= @height, rows_per_block > @margin
+  proved require @has_medians(radius)
+  claim result == @changes_in(top * @width, bottom * @width)
+
+  no_mask = List.filled(@width, u8(0))
+  var ages = List.filled(@width, long_ago), next = max(top - @margin, 0)
+  var marks = List.filled(@width, u8(0)), count = 0
+  scan = Scan(@pixels, @width, @height)
+  var medians = Descent(scan, radius, next, min(bottom + @margin, @height), rows_per_block)
+  for y in top..bottom {
+    while next < min(y + @margin + 1, @height) {
+      if next == medians.end { medians.advance() }
+      @add_row(next, medians.row(next), @mask_row(next) else no_mask, edit ages)
+      next += 1
+    }
+
+    spread(ages, u8(next - 1 - (y - @margin)), @margin, edit marks)
+    @keep_changes(y, medians.row(y), @mask_row(y) else no_mask, edit marks)
+    count += count_marks(marks)
+  }
+
+  count
+}
+
+simd fn count_marks(marks: [u8]) -> Size { marks.count(mark => mark != 0) }
+
 fn Job.mask_row(self, y: Size) -> [u8]? {
   require y < @height
 
@@ -144,6 +208,20 @@ pub spec fn Job.mark_at(self, x: Int, y: Int) -> u8 {
 
   differs = @pixels.get(y * @width + x) != @medians.get(y * @width + x)
   if differs and not @is_protected(x, y) and @is_near_blemish(x, y) { 255 } else { 0 }
+}
+
+// How many of the pixels whose indexes are in `from..to` are to change.
+pub spec fn Job.changes_in(self, from: Int, to: Int) -> Int {
+  range_list(from, to).count(i => @mark_of(i) != 0)
+}
+
+// The job's medians are the true ones for this radius.
+pub spec fn Job.has_medians(self, radius: Int) -> Bool {
+  every y in 0..@height {
+    every x in 0..@width {
+      @medians.get(y * @width + x) == model.median(Scan(@pixels, @width, @height), radius, x, y)
+    }
+  }
 }
 
 pub spec fn Job.is_near_blemish(self, x: Int, y: Int) -> Bool {

@@ -36,6 +36,43 @@ test "bands of any height mark what the plain retouching changes" (
   expect record == plain.record(pixels, retouched)
 }
 
+// The scan is grain with a few specks, so that a margin shows.
+test "bands and blocks of any height count what the plain retouching changes" (
+  width: Side,
+  height: Side,
+  rows_per_band: Side,
+  margin: SmallMargin,
+  has_mask: Bool,
+  seed: u32,
+) {
+  var rng = random.new(seed)
+  pixels = List.filled_by(width * height, _ => if rng.chance(0.03) {
+    0
+  } else {
+    u8(rng.between(100, 116))
+  })
+
+  bytes = List.filled_by(pixels.size, _ => if rng.chance(0.3) { u8(rng.below(256)) } else { 0 })
+  mask: [u8]? = if has_mask { bytes[..] } else { none }
+  for radius in [2, 11] {
+    medians = plain.slid_medians(pixels, width, height, radius)
+    job = Job {
+      pixels,
+      medians: proof_only(medians),
+      mask,
+      width,
+      height,
+      dark_threshold: 16,
+      light_threshold: 18,
+      margin,
+    }
+
+    retouched = plain.retouched(pixels, medians, width, 16, 18, margin, mask)
+    expect job.count_in_bands(radius, rows_per_band, margin + rng.between(1, 3))
+      == plain.record(pixels, retouched).count(mark => mark == 255)
+  }
+}
+
 // An age that wrapped would start a second margin, 256 rows below the blemish.
 test "the widest margin reaches exactly as far as it should, both across and down" {
   (width, height) = each((700, 1), (1, 700))
