@@ -41,6 +41,8 @@ pub type Problem =
   | bad_margin(Int)
   | bad_mask_size(found: Size, needed: Size)
   | bad_record_size(found: Size, needed: Size)
+  | bad_limit(Int)
+  | too_many_changes(count: Size, limit: Int)
 
 Problem is Shown {
   fn text(self) -> Text {
@@ -54,6 +56,9 @@ Problem is Shown {
       :bad_margin(margin) => "the margin is {margin}, but must be from 0 to {max_margin}"
       :bad_mask_size(found, needed) => "the mask has {found} pixels, but the scan has {needed}"
       :bad_record_size(found, needed) => "the record has {found} pixels, but the scan has {needed}"
+      :bad_limit(limit) => "the limit is {limit}, but must be 0 or more"
+      :too_many_changes(count, limit) =>
+        "retouching would change {count.with_noun("pixel", "pixels")}, but the limit is {limit}"
     }
   }
 }
@@ -117,6 +122,8 @@ pub fn median_into(pixels: [u8], width: Int, height: Int, radius: Int, edit outp
 // A blemish is an unprotected pixel that's darker than its median by more than `dark_threshold`, or
 // lighter by more than `light_threshold`. Its margin is the pixels that are at most `margin` away,
 // both across and down. Any byte but 0 in the mask protects its pixel, which then never changes.
+//
+// If more than `limit` pixels would change, it fails with `too_many_changes` and their count.
 pub fn retouch(
   pixels: [u8],
   width: Int,
@@ -126,6 +133,7 @@ pub fn retouch(
   light_threshold: Int,
   margin: Int,
   mask: [u8]? = none,
+  limit: Int? = none,
 ) -> Retouched fails Problem {
   spec request = Request {
     pixels,
@@ -136,10 +144,13 @@ pub fn retouch(
     light_threshold,
     margin,
     mask,
+    limit,
   }
 
   claim if request.problem(pixels.size, pixels.size) is some(first) {
     fails problem and problem == first
+  } else if request.is_over_limit() {
+    fails problem and request.is_refusal(problem)
   } else {
     succeeds
   }
@@ -150,6 +161,7 @@ pub fn retouch(
   }
 
   claim if succeeds { is_mask_obeyed(pixels, result.pixels, mask) }
+  claim if succeeds { is_limit_obeyed(pixels, result.pixels, limit) }
   claim terminates
 
   var output = List.filled(pixels.size, u8(0)), record = List.filled(pixels.size, u8(0))
@@ -164,11 +176,13 @@ pub fn retouch(
     edit output,
     edit record,
     mask,
+    limit,
   )
   Retouched { pixels: output, record, count }
 }
 
-// Like `retouch`, but writes to two buffers of the scan's size, and returns the count.
+// Like `retouch`, but writes to two buffers of the scan's size, and returns the count. A call that
+// fails writes to neither.
 pub fn retouch_into(
   pixels: [u8],
   width: Int,
@@ -180,6 +194,7 @@ pub fn retouch_into(
   edit output: [u8],
   edit record: [u8],
   mask: [u8]? = none,
+  limit: Int? = none,
 ) -> Size fails Problem {
   spec request = Request {
     pixels,
@@ -190,10 +205,13 @@ pub fn retouch_into(
     light_threshold,
     margin,
     mask,
+    limit,
   }
 
   claim if request.problem(output.size, record.size) is some(first) {
     fails problem and problem == first
+  } else if request.is_over_limit() {
+    fails problem and request.is_refusal(problem)
   } else {
     succeeds
   }
@@ -207,10 +225,14 @@ pub fn retouch_into(
   claim if succeeds { is_mask_obeyed(pixels, output, mask) }
   claim if succeeds and dark_threshold == 255 and light_threshold == 255 { output == pixels }
 
+  // However the changes are counted beforehand, no more than the limit are made.
+  claim if succeeds { is_limit_obeyed(pixels, output, limit) }
+
   check_scan(pixels, width, height, radius)
   dark = u8.of(dark_threshold) else fail :bad_dark_threshold(dark_threshold)
   light = u8.of(light_threshold) else fail :bad_light_threshold(light_threshold)
   if margin < 0 or margin > max_margin { fail :bad_margin(margin) }
+  if limit is some(most) and most < 0 { fail :bad_limit(most) }
   if mask is some(bytes) and bytes.size != pixels.size {
     fail :bad_mask_size(bytes.size, pixels.size)
   }
@@ -219,11 +241,9 @@ pub fn retouch_into(
   if record.size != pixels.size { fail :bad_record_size(record.size, pixels.size) }
   if pixels.is_empty() { return 0 }
 
-  // The output holds every median until the whole record is made, so they take no other memory.
-  median_into(pixels, width, height, radius, edit output)
   job = Job {
     pixels,
-    medians: proof_only(output),
+    medians: proof_only(request.medians()),
     mask,
     width,
     height,
@@ -232,11 +252,19 @@ pub fn retouch_into(
     margin,
   }
 
+  // A refusal has to leave the buffers alone, and there's no other room for the medians. So a call
+  // with a limit finds them twice.
+  if limit is some(most) {
+    changes = job.count_changes(radius)
+    if changes > most { fail :too_many_changes(changes, most) }
+  }
+
+  // The output holds every median until the whole record is made, so they take no other memory.
+  median_into(pixels, width, height, radius, edit output)
   job.mark(output, edit record)
-  spec marked = job
   count = restoring.restore(pixels, record, edit output)
-  proof job_meets_request(marked, request, output, record)
-  proof job_does_no_harm(marked, output, record)
+  proof job_meets_request(job, request, output, record)
+  proof job_does_no_harm(job, output, record)
   count
 }
 
@@ -300,6 +328,7 @@ data Request {
   light_threshold: Int,
   margin: Int,
   mask: [u8]?,
+  limit: Int?,
 }
 
 // An unprotected pixel with a blemish within the margin is its median, and any other is as it was.
@@ -310,6 +339,21 @@ spec fn Request.is_retouched(self, output: [u8]) -> Bool {
       output.get(y * @width + x) == if is_replaced { @median(x, y) } else { @grey(x, y) }
     }
   }
+}
+
+// How many pixels would come out with another grey, if there were no limit.
+spec fn Request.change_count(self) -> Int {
+  range_list(0, @pixels.size).count(i => @is_changed(i % @width, i / @width))
+}
+
+spec fn Request.is_changed(self, x: Int, y: Int) -> Bool {
+  not @is_protected(x, y) and @is_near_blemish(x, y) and @median(x, y) != @grey(x, y)
+}
+
+spec fn Request.is_over_limit(self) -> Bool { @limit is some(most) and @change_count() > most }
+
+spec fn Request.is_refusal(self, problem: Problem) -> Bool {
+  problem is :too_many_changes(count, most) and count == @change_count() and @limit == most
 }
 
 spec fn Request.is_near_blemish(self, x: Int, y: Int) -> Bool {
@@ -342,13 +386,14 @@ spec fn Request.median(self, x: Int, y: Int) -> u8 {
   if 0 < values.size < 1 << 32 { values.sorted()[values.size / 2] } else { 0 }
 }
 
-// What a call to retouch is told. If it's wrong in several ways, that's the first of them here.
+// What a bad call to retouch is told. If it's wrong in several ways, that's the first of them here.
 spec fn Request.problem(self, output_size: Size, record_size: Size) -> Problem? {
   needed = @pixels.size
   if problem_with(@pixels, @width, @height, @radius, needed) is some(first) { return first }
   if not (0 <= @dark_threshold <= 255) { return :bad_dark_threshold(@dark_threshold) }
   if not (0 <= @light_threshold <= 255) { return :bad_light_threshold(@light_threshold) }
   if not (0 <= @margin <= 100) { return :bad_margin(@margin) }
+  if @limit is some(most) and most < 0 { return :bad_limit(most) }
   if @mask is some(bytes) and bytes.size != needed { return :bad_mask_size(bytes.size, needed) }
   if output_size != needed { return :bad_output_size(output_size, needed) }
   if record_size != needed { :bad_record_size(record_size, needed) } else { none }
@@ -366,4 +411,9 @@ spec fn is_recorded(pixels: [u8], output: [u8], record: [u8], count: Int) -> Boo
 spec fn is_mask_obeyed(pixels: [u8], output: [u8], mask: [u8]?) -> Bool {
   bytes = mask else return true
   every i, byte in bytes { byte == 0 or output.get(i) == pixels.get(i) }
+}
+
+spec fn is_limit_obeyed(pixels: [u8], output: [u8], limit: Int?) -> Bool {
+  most = limit else return true
+  range_list(0, pixels.size).count(i => output.get(i) != pixels.get(i)) <= most
 }

@@ -43,6 +43,10 @@ test "each problem says what was wrong" {
   expect "{Problem.bad_margin(101)}" == "the margin is 101, but must be from 0 to 100"
   expect "{Problem.bad_mask_size(0, 6)}" == "the mask has 0 pixels, but the scan has 6"
   expect "{Problem.bad_record_size(7, 6)}" == "the record has 7 pixels, but the scan has 6"
+  expect "{Problem.bad_limit(-1)}" == "the limit is -1, but must be 0 or more"
+  expect "{Problem.too_many_changes(5, 4)}"
+    == "retouching would change 5 pixels, but the limit is 4"
+  expect "{Problem.too_many_changes(1, 0)}" == "retouching would change 1 pixel, but the limit is 0"
 }
 
 test "a scan with no pixels gives none" {

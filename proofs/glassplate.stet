@@ -70,6 +70,10 @@ proof fn medians_are_in_range(
   }
 }
 
+spec fn Request.medians(self) -> List<u8> {
+  range_list(0, @pixels.size).map(i => @median(i % @width, i / @width))
+}
+
 spec fn is_job_for(job: Job, request: Request) -> Bool {
   job.pixels == request.pixels
     and job.mask == request.mask
