@@ -228,6 +228,9 @@ pub fn retouch_into(
   // However the changes are counted beforehand, no more than the limit are made.
   claim if succeeds { is_limit_obeyed(pixels, output, limit) }
 
+  // The count that a refusal gives is the one that the call returns when it's let through.
+  claim if succeeds { result == request.change_count() }
+
   check_scan(pixels, width, height, radius)
   dark = u8.of(dark_threshold) else fail :bad_dark_threshold(dark_threshold)
   light = u8.of(light_threshold) else fail :bad_light_threshold(light_threshold)
@@ -252,6 +255,9 @@ pub fn retouch_into(
     margin,
   }
 
+  proof medians_are_true(job, request)
+  proof counts_agree(job, request)
+
   // A refusal has to leave the buffers alone, and there's no other room for the medians. So a call
   // with a limit finds them twice.
   if limit is some(most) {
@@ -261,10 +267,12 @@ pub fn retouch_into(
 
   // The output holds every median until the whole record is made, so they take no other memory.
   median_into(pixels, width, height, radius, edit output)
+  proof output_is_medians(output, request)
   job.mark(output, edit record)
   count = restoring.restore(pixels, record, edit output)
   proof job_meets_request(job, request, output, record)
   proof job_does_no_harm(job, output, record)
+  proof changes_are_counted(job, output, record)
   count
 }
 

@@ -91,7 +91,8 @@ fn strip_width(width: Size, radius: Radius) -> Size {
 // A scan's columns in `left..right`, which are filtered from the top downward. The slider sees only
 // the columns that their windows reach, and the first of those is `origin`.
 pub type Strip<G: Gain> { slider: Slider<G>, scan: Scan, origin: Size, left: Size, right: Size }
-  where origin <= left < right <= scan.width
+  where origin <= left < right <= scan.width,
+    slider.lids.size == (right - left).ceil_div(slide.width) * lid_count
 
 pub inline fn Strip.new(scan: Scan, radius: Radius, left: Size, right: Size) -> Strip<G> {
   require left < right <= scan.width

@@ -71,6 +71,11 @@ proof fn medians_are_in_range(
 }
 
 spec fn Request.medians(self) -> List<u8> {
+  opaque
+
+  require @width > 0
+  claim result.size == @pixels.size
+
   range_list(0, @pixels.size).map(i => @median(i % @width, i / @width))
 }
 
@@ -82,14 +87,19 @@ spec fn is_job_for(job: Job, request: Request) -> Bool {
     and job.dark_threshold == request.dark_threshold
     and job.light_threshold == request.light_threshold
     and job.margin == request.margin
+    and job.medians.size == job.pixels.size
     and is_filtered(job.medians, request.pixels, request.width, request.height, request.radius)
 }
 
 spec fn is_done(job: Job, output: [u8], record: [u8]) -> Bool {
-  output.size == job.pixels.size and record.size == job.pixels.size and every i in 0..output.size {
-    record[i] == job.mark_at(i % job.width, i / job.width)
-      and output[i] == if record[i] == 0 { job.pixels[i] } else { job.medians[i] }
-  }
+  size = job.pixels.size
+  job.medians.size == size
+    and output.size == size
+    and record.size == size
+    and every i in 0..output.size {
+      record[i] == job.mark_at(i % job.width, i / job.width)
+        and output[i] == if record[i] == 0 { job.pixels[i] } else { job.medians[i] }
+    }
 }
 
 proof fn margins_agree(job: Job, request: Request, x: Int, y: Int) {
@@ -121,4 +131,63 @@ proof fn job_does_no_harm(job: Job, output: [u8], record: [u8]) {
   claim is_recorded(job.pixels, output, record, record.count(mark => mark != 0))
   claim is_mask_obeyed(job.pixels, output, job.mask)
   claim if job.dark_threshold == 255 and job.light_threshold == 255 { output == job.pixels }
+}
+
+proof fn medians_are_true(job: Job, request: Request) {
+  require job.pixels == request.pixels, job.width == request.width, job.height == request.height
+  require 0 <= request.radius <= max_radius, job.medians == request.medians()
+  claim job.has_medians(request.radius)
+  claim is_filtered(job.medians, request.pixels, request.width, request.height, request.radius)
+
+  scan = Scan(job.pixels, job.width, job.height)
+  prove every y in 0..job.height {
+    every x in 0..job.width {
+      job.medians.get(y * job.width + x) == model.median(scan, request.radius, x, y)
+    }
+  } by {
+    i = y * job.width + x
+    prove 0 <= i < job.pixels.size and i % job.width == x and i / job.width == y
+    prove job.medians.get(i) == request.median(x, y)
+    windows_agree(scan, request.radius, x, y)
+    model.span_counts(scan, request.radius, 0, x - request.radius, x + request.radius + 1, y)
+  }
+
+  medians_are_sorted_windows(job.medians, scan, request.radius)
+}
+
+proof fn output_is_medians(output: [u8], request: Request) {
+  require is_accepted(request.pixels, request.width, request.height, request.radius)
+  require request.width > 0, output.size == request.pixels.size
+  require is_filtered(output, request.pixels, request.width, request.height, request.radius)
+  claim output == request.medians()
+
+  prove every i in 0..output.size { output[i] == request.medians()[i] } by {
+    (x, y) = (i % request.width, i / request.width)
+    prove 0 <= x < request.width and 0 <= y < request.height and y * request.width + x == i
+    prove output[i] == request.median(x, y)
+  }
+}
+
+proof fn counts_agree(job: Job, request: Request) {
+  require is_job_for(job, request)
+  claim job.changes_in(0, job.pixels.size) == request.change_count()
+
+  prove every i in 0..job.pixels.size {
+    (job.mark_at(i % job.width, i / job.width) != 0)
+      == request.is_changed(i % job.width, i / job.width)
+  } by {
+    (x, y) = (i % job.width, i / job.width)
+    prove 0 <= x < job.width and 0 <= y < job.height and y * job.width + x == i
+    margins_agree(job, request, x, y)
+  }
+}
+
+proof fn changes_are_counted(job: Job, output: [u8], record: [u8]) {
+  require is_done(job, output, record)
+  claim range_list(0, job.pixels.size).count(i => output.get(i) != job.pixels.get(i))
+    == job.changes_in(0, job.pixels.size)
+
+  prove every i in 0..job.pixels.size {
+    (job.mark_at(i % job.width, i / job.width) != 0) == (output.get(i) != job.pixels.get(i))
+  }
 }

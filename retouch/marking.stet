@@ -114,7 +114,9 @@ fn Job.count_in_bands(self, radius: Radius, rows_per_band: Size, rows_per_block:
     invariant counts.sum() == @changes_in(0, min(k * rows_per_band, @height) * @width)
 
     top = k * rows_per_band
-    counts[k] = @count_band(radius, top, min(top + rows_per_band, @height), rows_per_block)
+    bottom = min(top + rows_per_band, @height)
+    counts[k] = @count_band(radius, top, bottom, rows_per_block)
+    proof @changes_join(0, top * @width, bottom * @width)
   })
 
   counts.sum()
@@ -132,21 +134,41 @@ fn Job.count_band(self, radius: Radius, top: Size, bottom: Size, rows_per_block:
   scan = Scan(@pixels, @width, @height)
   var medians = Descent(scan, radius, next, min(bottom + @margin, @height), rows_per_block)
   for y in top..bottom {
+    invariant @are_ages(ages, top - @margin, next), count == @changes_in(top * @width, y * @width)
+    invariant @is_descending(medians, radius, bottom, rows_per_block), next <= medians.end
+    invariant max(y - @margin, 0) <= next <= y + @margin + 1
+
+    // The newer block has the last row that was added, so the two of them reach back to row y.
+    invariant medians.middle <= next, medians.first <= y
+
     while next < min(y + @margin + 1, @height) {
+      invariant @are_ages(ages, top - @margin, next)
+      invariant @is_descending(medians, radius, bottom, rows_per_block), next <= medians.end
+      invariant medians.middle <= next, medians.first <= y
+
       if next == medians.end { medians.advance() }
+      proof @row_is_true(medians.row(next), radius, next)
       @add_row(next, medians.row(next), @mask_row(next) else no_mask, edit ages)
       next += 1
     }
 
     spread(ages, u8(next - 1 - (y - @margin)), @margin, edit marks)
+    proof @spread_is_square(marks, ages, top - @margin, next, y)
+    proof @row_is_true(medians.row(y), radius, y)
     @keep_changes(y, medians.row(y), @mask_row(y) else no_mask, edit marks)
+    proof @row_is_counted(marks, y)
+    proof @changes_join(top * @width, y * @width, y * @width + @width)
     count += count_marks(marks)
   }
 
   count
 }
 
-simd fn count_marks(marks: [u8]) -> Size { marks.count(mark => mark != 0) }
+simd fn count_marks(marks: [u8]) -> Size {
+  claim result == marks.count(mark => mark != 0)
+
+  marks.count(mark => mark != 0)
+}
 
 fn Job.mask_row(self, y: Size) -> [u8]? {
   require y < @height
@@ -212,11 +234,17 @@ pub spec fn Job.mark_at(self, x: Int, y: Int) -> u8 {
 
 // How many of the pixels whose indexes are in `from..to` are to change.
 pub spec fn Job.changes_in(self, from: Int, to: Int) -> Int {
-  range_list(from, to).count(i => @mark_of(i) != 0)
+  opaque
+
+  claim 0 <= result <= max(to - from, 0)
+
+  range_list(from, to).count(i => @mark_at(i % @width, i / @width) != 0)
 }
 
 // The job's medians are the true ones for this radius.
 pub spec fn Job.has_medians(self, radius: Int) -> Bool {
+  opaque
+
   every y in 0..@height {
     every x in 0..@width {
       @medians.get(y * @width + x) == model.median(Scan(@pixels, @width, @height), radius, x, y)

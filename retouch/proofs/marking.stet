@@ -59,3 +59,57 @@ proof fn Job.band_is_in_place(self, band: [u8], start: Int, i: Int) {
   require @has_marks(band, start / @width, band.size / @width)
   claim band[i] == @mark_of(start + i)
 }
+
+// The descent is of the job's scan, as far as a band that ends at `bottom` looks. Its blocks are
+// full, until the last.
+spec fn Job.is_descending(self, medians: Descent, radius: Int, bottom: Int, rows: Int) -> Bool {
+  identical(medians.scan, Scan(@pixels, @width, @height))
+    and medians.radius == radius
+    and medians.bottom == min(bottom + @margin, @height)
+    and medians.block_height == rows
+    and (medians.end == medians.bottom
+      or medians.end == medians.middle + rows
+      or medians.end == medians.first)
+}
+
+proof fn Job.row_is_true(self, row: [u8], radius: Int, y: Int) {
+  require @has_medians(radius), 0 <= y < @height, row.size == @width
+  require every x in 0..@width {
+    row[x] == model.median(Scan(@pixels, @width, @height), radius, x, y)
+  }
+
+  claim @is_median_row(row, y)
+}
+
+proof fn Job.changes_join(self, from: Int, middle: Int, to: Int) {
+  require from <= middle <= to
+  claim @changes_in(from, to) == @changes_in(from, middle) + @changes_in(middle, to)
+
+  range_list_join(from, middle, to)
+}
+
+// Marks that start at index `from` count the changes there.
+proof fn Job.marks_are_counted(self, marks: [u8], from: Int) {
+  require every i in 0..marks.size {
+    marks[i] == @mark_at((from + i) % @width, (from + i) / @width)
+  }
+
+  claim marks.count(mark => mark != 0) == @changes_in(from, from + marks.size)
+
+  if marks.size > 0 {
+    last = marks.size - 1
+    @marks_are_counted(marks[..last], from)
+    @changes_join(from, from + last, from + marks.size)
+  }
+}
+
+proof fn Job.row_is_counted(self, marks: [u8], y: Int) {
+  require y >= 0, marks.size == @width, every x in 0..@width { marks[x] == @mark_at(x, y) }
+  claim marks.count(mark => mark != 0) == @changes_in(y * @width, y * @width + @width)
+
+  prove every x in 0..@width {
+    (y * @width + x) % @width == x and (y * @width + x) / @width == y
+  }
+
+  @marks_are_counted(marks, y * @width)
+}
