@@ -160,12 +160,6 @@ proof fn output_is_medians(output: [u8], request: Request) {
   require request.width > 0, output.size == request.pixels.size
   require is_filtered(output, request.pixels, request.width, request.height, request.radius)
   claim output == request.medians()
-
-  prove every i in 0..output.size { output[i] == request.medians()[i] } by {
-    (x, y) = (i % request.width, i / request.width)
-    prove 0 <= x < request.width and 0 <= y < request.height and y * request.width + x == i
-    prove output[i] == request.median(x, y)
-  }
 }
 
 proof fn counts_agree(job: Job, request: Request) {

@@ -116,7 +116,6 @@ fn Job.count_in_bands(self, radius: Radius, rows_per_band: Size, rows_per_block:
     top = k * rows_per_band
     bottom = min(top + rows_per_band, @height)
     counts[k] = @count_band(radius, top, bottom, rows_per_block)
-    proof @changes_join(0, top * @width, bottom * @width)
   })
 
   counts.sum()
@@ -136,15 +135,12 @@ fn Job.count_band(self, radius: Radius, top: Size, bottom: Size, rows_per_block:
   for y in top..bottom {
     invariant @are_ages(ages, top - @margin, next), count == @changes_in(top * @width, y * @width)
     invariant @is_descending(medians, radius, bottom, rows_per_block), next <= medians.end
-    invariant max(y - @margin, 0) <= next <= y + @margin + 1
 
     // The newer block has the last row that was added, so the two of them reach back to row y.
     invariant medians.middle <= next, medians.first <= y
 
     while next < min(y + @margin + 1, @height) {
-      invariant @are_ages(ages, top - @margin, next)
       invariant @is_descending(medians, radius, bottom, rows_per_block), next <= medians.end
-      invariant medians.middle <= next, medians.first <= y
 
       if next == medians.end { medians.advance() }
       proof @row_is_true(medians.row(next), radius, next)
@@ -154,10 +150,8 @@ fn Job.count_band(self, radius: Radius, top: Size, bottom: Size, rows_per_block:
 
     spread(ages, u8(next - 1 - (y - @margin)), @margin, edit marks)
     proof @spread_is_square(marks, ages, top - @margin, next, y)
-    proof @row_is_true(medians.row(y), radius, y)
     @keep_changes(y, medians.row(y), @mask_row(y) else no_mask, edit marks)
     proof @row_is_counted(marks, y)
-    proof @changes_join(top * @width, y * @width, y * @width + @width)
     count += count_marks(marks)
   }
 

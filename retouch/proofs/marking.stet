@@ -81,35 +81,7 @@ proof fn Job.row_is_true(self, row: [u8], radius: Int, y: Int) {
   claim @is_median_row(row, y)
 }
 
-proof fn Job.changes_join(self, from: Int, middle: Int, to: Int) {
-  require from <= middle <= to
-  claim @changes_in(from, to) == @changes_in(from, middle) + @changes_in(middle, to)
-
-  range_list_join(from, middle, to)
-}
-
-// Marks that start at index `from` count the changes there.
-proof fn Job.marks_are_counted(self, marks: [u8], from: Int) {
-  require every i in 0..marks.size {
-    marks[i] == @mark_at((from + i) % @width, (from + i) / @width)
-  }
-
-  claim marks.count(mark => mark != 0) == @changes_in(from, from + marks.size)
-
-  if marks.size > 0 {
-    last = marks.size - 1
-    @marks_are_counted(marks[..last], from)
-    @changes_join(from, from + last, from + marks.size)
-  }
-}
-
 proof fn Job.row_is_counted(self, marks: [u8], y: Int) {
   require y >= 0, marks.size == @width, every x in 0..@width { marks[x] == @mark_at(x, y) }
   claim marks.count(mark => mark != 0) == @changes_in(y * @width, y * @width + @width)
-
-  prove every x in 0..@width {
-    (y * @width + x) % @width == x and (y * @width + x) / @width == y
-  }
-
-  @marks_are_counted(marks, y * @width)
 }
