@@ -25,17 +25,27 @@ test "both blocks hold their rows' medians, with each kind of window" (
   }
 }
 
-// Goes down the whole of a flat scan, in blocks of 16 rows.
-fn bytes_to_descend(width: Size, height: Size, radius: Radius) -> Int {
-  pixels = List.filled(width * height, u8(100))
+// Goes down the whole of a scan that's 8 pixels wide, in blocks of 16 rows.
+fn bytes_to_descend(pixels: [u8], radius: Radius) -> Int {
+  height = pixels.size / 8
   sim.bytes_allocated(() => {
-    var descent = Descent(Scan(pixels, width, height), radius, 0, height, 16)
+    var descent = Descent(Scan(pixels, 8, height), radius, 0, height, 16)
     while descent.end < height { descent.advance() }
   })
 }
 
+// Every median is 100, but nearly every block starts with a speck, of a grey of its own.
+test "only the first block's guess comes from a pixel" {
+  flat = List.filled(8 * 512, u8(100))
+  specked =
+    List.filled_by(flat.size, i => if i > 0 and i % (8 * 16) == 0 { u8(i / 16) } else { 100 })
+  _ = bytes_to_descend(flat, 11)
+  expect bytes_to_descend(specked, 11) == bytes_to_descend(flat, 11)
+}
+
 test "more rows take no more memory" {
   radius = each(3, 11, 244)
-  _ = bytes_to_descend(1, 100, radius)  // The runner allocates when it first chooses a processor.
-  expect bytes_to_descend(8, 1001, radius) == bytes_to_descend(8, 32, radius)
+  flat = List.filled(8 * 1001, u8(100))
+  _ = bytes_to_descend(flat, radius)  // The runner allocates when it first chooses a processor.
+  expect bytes_to_descend(flat, radius) == bytes_to_descend(flat[..8 * 32], radius)
 }

@@ -90,7 +90,14 @@ fn strip_width(width: Size, radius: Radius) -> Size {
 
 // A scan's columns in `left..right`, which are filtered from the top downward. The slider sees only
 // the columns that their windows reach, and the first of those is `origin`.
-pub type Strip<G: Gain> { slider: Slider<G>, scan: Scan, origin: Size, left: Size, right: Size }
+pub type Strip<G: Gain> {
+  slider: Slider<G>,
+  scan: Scan,
+  origin: Size,
+  left: Size,
+  right: Size,
+  first_guess: u8? = none,
+}
   where origin <= left < right <= scan.width,
     slider.lids.size == (right - left).ceil_div(slide.width) * lid_count
 
@@ -121,7 +128,9 @@ pub simd fn Strip.filter(edit self, top: Size, edit band: [u8]) {
   edit slider = @slider
   (strip, radius) = (slider.columns.scan, slider.radius)
   tiles_across = (right - left).ceil_div(slide.width)
-  var first_guess = scan.row(top)[left]
+
+  // A pixel is a worse guess than a median from above, since its level may have to be counted.
+  var first_guess = @first_guess else scan.row(top)[left]
   for y in 0..band.size / scan.width by tile.height {
     invariant slider.is_for(strip, radius, left - origin, tiles_across)
       and slider.columns.top <= top + min(y, rows)
@@ -179,6 +188,8 @@ pub simd fn Strip.filter(edit self, top: Size, edit band: [u8]) {
       if number == 0 { first_guess = slider.medians[tile.height - 1][0] }
     }
   }
+
+  @first_guess = first_guess
 }
 
 inline fn Slider.start_row(edit self, top: Size) {
