@@ -1,4 +1,4 @@
-// Times retouching on twenty million pixels, at each of several margins.
+// Times retouching on twenty million pixels, at each of several margins, with and without a limit.
 
 import glassplate
 import random
@@ -16,18 +16,33 @@ fn main() {
   noise = rng.bytes(width * height)
 
   Console.print("Milliseconds for {width} by {height} pixels at radius 8, the best of five runs")
-  Console.print("margin   plate   noise")
+  Console.print("margin   plate   noise   plate   noise  (the last two have a limit)")
   for margin in [0, 2, 20, glassplate.max_margin] {
-    cells = [margin, best_time(plate, margin).ms(), best_time(noise, margin).ms()]
+    var cells: List<Int> = [margin]
+    for limit in [none, some(width * height)] {
+      cells.extend([best_time(plate, margin, limit).ms(), best_time(noise, margin, limit).ms()])
+    }
+
     Console.print(cells.map(cell => "{cell}".pad_start(6)).join("  "))
   }
 }
 
-fn best_time(pixels: [u8], margin: Int) -> Duration {
+fn best_time(pixels: [u8], margin: Int, limit: Int?) -> Duration {
   var output = List.filled(pixels.size, u8(0)), record = List.filled(pixels.size, u8(0)), best = 24h
   for _ in 0..5 {
     start = Clock.monotonic()
-    _ = glassplate.retouch_into(pixels, width, height, 8, 20, 20, margin, edit output, edit record)
+    _ = glassplate.retouch_into(
+      pixels,
+      width,
+      height,
+      8,
+      20,
+      20,
+      margin,
+      edit output,
+      edit record,
+      limit: limit,
+    )
     best = min(best, Clock.monotonic() - start)
   }
 

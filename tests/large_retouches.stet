@@ -1,7 +1,7 @@
 // The part of tests/full_size.stet that runs the optimized retouching.
 
 import error
-import glassplate { max_margin, median, retouch_into }
+import glassplate { max_margin, max_radius, median, retouch_into }
 import random
 import ./plain
 
@@ -15,6 +15,10 @@ pub fn check(plate: [u8], width: Int) {
 
   check_generated_scans(edit rng)
   check_speed(rng.bytes(plate.size), width)
+
+  // On the tall scan, starting a wide window again for every few rows would stand out most.
+  check_speed_with_limit(plate, 100, max_radius)
+  check_speed_with_limit(plate, width, 8)
 }
 
 // Grain with a few specks. Most pixels differ from their medians, so a margin's edge shows.
@@ -64,6 +68,37 @@ fn check_every_pixel(
   if not is_right {
     fail error.other("a scan of {width} by {height} is retouched wrongly at margin {margin}")
   }
+
+  // A limit that's one too small has to write nothing, and the count itself has to give the same.
+  var again = List.filled(pixels.size, u8(77)), its_record = List.filled(pixels.size, u8(77))
+  for limit in max(count - 1, 0)..=count {
+    is_untouched = again.all(byte => byte == 77) and its_record.all(byte => byte == 77)
+    var is_refused = false
+    told = retouch_into(
+      pixels,
+      width,
+      height,
+      radius,
+      dark,
+      light,
+      margin,
+      edit again,
+      edit its_record,
+      mask,
+      limit,
+    ) catch :too_many_changes(found, _) {
+      is_refused = true
+      found
+    }
+
+    if not is_untouched or told != count or is_refused != (count > limit) {
+      fail error.other("a scan of {width} by {height} is counted wrongly at margin {margin}")
+    }
+  }
+
+  if again != output or its_record != record {
+    fail error.other("a limit changed the retouching of a scan of {width} by {height}")
+  }
 }
 
 // Nine in ten pixels of the noise are blemishes. The margins take turns, so that a busy spell
@@ -82,5 +117,34 @@ fn check_speed(noise: [u8], width: Int) {
 
   if best.any(time => time > 750ms) or best[1] > best[0] * 2 {
     fail error.other("margin {max_margin} took {best[1]}, and margin 0 took {best[0]}")
+  }
+}
+
+// It's usually under three times as long, and the rest is room for a busy machine.
+fn check_speed_with_limit(pixels: [u8], width: Int, radius: Int) {
+  height = pixels.size / width
+  var output = List.filled(pixels.size, u8(0)), record = List.filled(pixels.size, u8(0))
+  var best = [24h; 2]
+  for _ in 0..4 {
+    for i, limit in [none, some(pixels.size - 1)] {
+      start = Clock.monotonic()
+      _ = retouch_into(
+        pixels,
+        width,
+        height,
+        radius,
+        20,
+        20,
+        max_margin,
+        edit output,
+        edit record,
+        limit: limit,
+      )
+      best[i] = min(best[i], Clock.monotonic() - start)
+    }
+  }
+
+  if best[1] > best[0] * 6 {
+    fail error.other("radius {radius} took {best[1]} with a limit, and {best[0]} without")
   }
 }

@@ -77,3 +77,36 @@ test "retouching to new buffers allocates only one output and one record" {
 
   expect used[1] - used[0] == 2 * 32 * 2048
 }
+
+// What it takes to count the changes of a flat scan with one speck, and refuse it.
+fn bytes_to_refuse(width: Int, height: Int, radius: Int, margin: Int) -> Int {
+  pixels = List.filled_by(width * height, i => if i == 5 * width + 5 { u8(0) } else { 100 })
+  var output = List.filled(pixels.size, u8(0)), record = List.filled(pixels.size, u8(0))
+  sim.bytes_allocated(() => {
+    expect retouch_into(
+      pixels,
+      width,
+      height,
+      radius,
+      20,
+      20,
+      margin,
+      edit output,
+      edit record,
+      limit: 0,
+    ) fails :too_many_changes(1, 0)
+  })
+}
+
+// Both heights have as many bands as the radius allows, and each band has at least two full blocks.
+test "counting for a limit takes no more memory for a taller scan" {
+  (radius, margin) = each((3, 0), (11, max_margin), (max_radius, 2))
+  _ = bytes_to_refuse(8, 100, radius, margin)  // The runner chooses a processor, as above.
+  expect bytes_to_refuse(8, 6144, radius, margin) == bytes_to_refuse(8, 4096, radius, margin)
+}
+
+test "counting takes two blocks of medians and three bytes a column, for each of sixteen bands" {
+  _ = bytes_to_refuse(8, 100, 3, max_margin)
+  used = [32, 64].map(width => bytes_to_refuse(width, 4096, 3, max_margin))
+  expect used[1] - used[0] == 16 * (2 * 128 + 3) * 32
+}
