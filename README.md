@@ -1,7 +1,7 @@
 # glassplate
 An exact median filter for eight-bit greyscale scans. It clears dust and scratches from glass-plate negatives, at a cost for each pixel that has a fixed ceiling whatever the radius. A negative of twenty million pixels takes about a hundredth of a second on four cores, and up to about a tenth at a radius of thousands.
 
-It can also retouch a scan, which replaces only the blemishes, and records each pixel that it altered.
+It can also retouch a scan, which replaces only the blemishes, and records each pixel that it altered. Given a limit, it refuses a plate that would change too much.
 
 ## Using it
 Add this folder to your project with `stet add DIR local/glassplate`. It needs no grants.
@@ -26,15 +26,15 @@ fn main() {
 |-|-|
 | `median(pixels, width, height, radius)` | Returns the filtered scan. |
 | `median_into(pixels, width, height, radius, edit output)` | Writes it to a buffer of yours, of the same size. |
-| `retouch(pixels, width, height, radius, dark_threshold, light_threshold, margin, mask)` | Returns the retouched `pixels`, their `record` and its `count`. The mask may be left out. |
-| `retouch_into(pixels, width, height, radius, dark_threshold, light_threshold, margin, edit output, edit record, mask)` | Writes to two buffers of yours, of the scan's size, and returns the count. |
+| `retouch(pixels, width, height, radius, dark_threshold, light_threshold, margin, mask, limit)` | Returns the retouched `pixels`, their `record` and its `count`. The mask and the limit may each be left out. |
+| `retouch_into(pixels, width, height, radius, dark_threshold, light_threshold, margin, edit output, edit record, mask, limit)` | Writes to two buffers of yours, of the scan's size, and returns the count. |
 | `sample.plate(width, height, seed)` | Makes up a clean negative. Import `local/glassplate/sample` for this and the next. |
 | `sample.blemish(edit pixels, width, height, seed)` | Adds dust and scratches to one. |
 
 - **A scan** is its rows from top to bottom, with one byte for each pixel and no padding.
 - **The window** is a square of `2 * radius + 1` pixels a side. The radius is from 0 to 32,767, and may be larger than the scan. A blemish goes when it covers less than half of the window, so start with a radius about as large as the blemish is wide.
 - **At the border,** the nearest pixel is repeated. That gives the outermost pixels more weight, so a blemish that touches the edge can survive. A scratch along the whole of the outermost row or column survives at any radius.
-- **A bad call** of the filter fails with a `Problem`, which is `bad_radius`, `bad_dimensions` or `bad_output_size`. Retouching adds `bad_dark_threshold`, `bad_light_threshold`, `bad_margin`, `bad_mask_size` and `bad_record_size`. The `sample` functions panic instead, if their sizes are wrong.
+- **A bad call** of the filter fails with a `Problem`, which is `bad_radius`, `bad_dimensions` or `bad_output_size`. Retouching adds `bad_dark_threshold`, `bad_light_threshold`, `bad_margin`, `bad_limit`, `bad_mask_size` and `bad_record_size`, and `too_many_changes` for a good call that's over its limit. The `sample` functions panic instead, if their sizes are wrong.
 
 ## Retouching
 The plain filter changes nearly every pixel, and so wipes the grain. `retouch` leaves sound pixels alone.
@@ -78,6 +78,45 @@ To choose the numbers:
 2. Set each threshold a little above the grain. The sample plate's grain reaches 12 greys either way. With no margin, thresholds of 20 change 99% of the demo's marred pixels and 0.15% of its sound ones, while thresholds of 8 change 9% of the sound ones. If the record is speckled all over, raise them, and if faint blemishes survive, lower them. On a negative, dust is dark and scratches are light, so turn off a side that you don't need.
 3. Start with a margin of 1 or 2, and widen it until no ring is left where the dust was. It smooths the grain that it covers: on the demo's plate, margin 1 changes 1.7% of the sound pixels, and margin 2 changes 3.5%.
 
+### Setting a limit
+Numbers that suit one plate can change most of a grainier one. To have such a plate refused, give either form a `limit`, which is the most pixels that may change.
+
+```stet
+import local/glassplate
+
+fn main() {
+  // A plate with one speck, and a grainy one.
+  plates: List<List<u8>> = [
+    [100, 102, 10, 101, 99, 100, 100, 103],
+    [100, 140, 60, 130, 70, 150, 90, 103],
+  ]
+
+  for number, scan in plates {
+    retouched = glassplate.retouch(
+      scan,
+      width: 8,
+      height: 1,
+      radius: 1,
+      dark_threshold: 20,
+      light_threshold: 20,
+      margin: 0,
+      limit: scan.size / 4,
+    ) catch :too_many_changes(count, limit) {
+      Console.print("Set plate {number} aside: {count} is over {limit}")  // 5 is over 2
+      continue
+    }
+
+    Console.print("Plate {number} is done: {retouched.count} changed")  // 1 changed
+  }
+}
+```
+
+- **Within the limit,** or exactly at it, a call gives just what it would without one. The limit may be larger than the scan.
+- **Over the limit,** it fails with `too_many_changes`, which has the whole count and your limit. `retouch_into` leaves both buffers as they were.
+- **Only pixels whose grey would change are counted,** as in the record. For a share of the plate, such as 10%, pass `scan.size / 10`.
+- **A limit of 0 allows no change,** so leave it out to have no limit. A negative one fails with `bad_limit`, and any bad call is told before a refusal.
+- **It takes about twice as long,** since the changes are counted before anything is written.
+
 ## The demo
 This saves a marred plate as blemished.pgm, the filtered one as cleaned.pgm, the retouched one as retouched.pgm, and its record as record.pgm. It uses no mask, so the lighthouse's corners show in the record.
 
@@ -95,12 +134,13 @@ A tile only pays for the levels that it needs. It starts with the fine levels ar
 | search.stet | Chooses the coarse and fine levels that a tile needs |
 | narrow.stet | Radii 1 to 10, where the columns' counts stay in a register and a window is added up directly |
 | wide.stet | Larger radii. Keeps each level of the window where it was last used, and catches it up |
+| descent.stet | Goes down a scan, and holds only its latest medians |
 | slide.stet | Slides one level of the window across a tile |
 | columns.stet, marks.stet | Keep the columns' histograms, and count eight levels of them at once |
 | scan.stet, tile.stet | Read and write blocks of pixels, and work on vectors |
 | model.stet, proofs/ | Say what each count stands for, and hold the lemmas. None of this runs |
 
-Retouching first filters the scan into the output. Then retouch/marking.stet makes the record, by keeping how many rows ago each column last had a blemish, and retouch/restoring.stet puts back the pixels that aren't marked.
+Retouching first filters the scan into the output. Then retouch/marking.stet makes the record, by keeping how many rows ago each column last had a blemish, and retouch/restoring.stet puts back the pixels that aren't marked. With a limit, it first counts the marks without keeping them, from medians that it finds 128 rows at a time.
 
 ## Speed and memory
 These times are from a four-core Intel Xeon with AVX-512, and vary by a third or more when it's busy. With only AVX2 they're about twice as long. To measure your own machine, run `stet build bench/batch.stet -o tmp/bench && tmp/bench`, or the same with bench/main.stet or bench/retouch.stet.
@@ -133,6 +173,8 @@ Retouching adds two bytes a column for each core, and about 12 ms to the filter'
 | A sample plate, four cores | 15 | 15 | 15 | 14 |
 | Pure noise, which is mostly blemishes, four cores | 39 | 38 | 37 | 41 |
 
+A call with a limit takes about twice as long, or up to three times at margin 100, and a refusal saves the time of a call without one. The slowest shape tried, 78,125 by 256 at margin 100, took five times as long. Counting takes 259 bytes a column for each core. Past radius 10 it also keeps the filter's working memory for the scan's whole width, and not just for a strip. For a plate that's 5,000 across, a limit typically adds 5 to 10 MB on four cores, however tall it is.
+
 ## What's proved
 These hold for every scan and radius, with or without AVX-512. The claims are in glassplate.stet.
 
@@ -142,7 +184,10 @@ These hold for every scan and radius, with or without AVX-512. The claims are in
 - `median` and `median_into` fail exactly when the radius is out of range, the dimensions don't fit the pixels, or the output is the wrong size. The `Problem` is the first of those that applies, with the caller's own numbers. A call that fails writes nothing, and `median`'s result has as many pixels as the scan.
 - **Retouching never changes a protected pixel, or one with no blemish within the margin. Every other pixel is exactly its median in the original scan.** That's for any thresholds, margin and mask.
 - **The record is 255 at exactly the pixels that changed,** and 0 elsewhere, and the count is their number. It doesn't matter what the buffers held.
-- `retouch` and `retouch_into` fail exactly when one of these is wrong: the radius, the dimensions, the dark threshold, the light threshold, the margin, or the size of the mask, the output or the record. The `Problem` is the first of those, with the caller's own numbers, and neither buffer is written.
+- **A retouching never changes more pixels than its limit.**
+- **An otherwise good call is refused exactly when it would change more,** and is told the limit and exactly how many. Any other good call succeeds, with the same pixels, record and count as if it had no limit.
+- A call of `retouch` or `retouch_into` is bad when one of these is wrong: the radius, the dimensions, the dark threshold, the light threshold, the margin, the limit, or the size of the mask, the output or the record. It fails with the first of those, and the caller's own numbers, even if it's over its limit too.
+- Neither a bad call nor a refused one writes to either buffer.
 - None of the four calls panics, short of running out of memory, and each always finishes.
 
 The original and the mask can't be changed, since they're only borrowed for reading. The compiler enforces that, and that the output and the record aren't the same memory as those or as each other.
@@ -151,9 +196,9 @@ The proofs stop at the source code. They trust the compiler, the standard librar
 
 ## What's only tested
 - **The machine code.** The optimized builds, with and without AVX-512, are compared with a plain median at every pixel of busy scans and of 400 generated ones, and at twenty million pixels along the edges and across the bands. The AVX-512 build is also run on one core.
-- **Retouching's machine code.** The same builds are compared with a plain retouching, which is given the filter's medians, at every pixel of 400 generated scans and of two with twenty million pixels.
+- **Retouching's machine code.** The same builds are compared with a plain retouching, which is given the filter's medians, at every pixel of 400 generated scans and of two with twenty million pixels. Each is also retouched with its count as the limit, and refused at one less.
 - **How much more work a wider window is.** tests/work.sh counts the work, which is the same on every run, at radii up to the largest. It may be at most twice radius 8's on sample plates of up to 2,000 by 1,600, 4 times on stripes, and 22.5 times on a long, thin ramp.
-- **Time.** A sample plate of twenty million pixels has to take under ten seconds. Radii 127 and 1,024 may take 6 and 13 times as long as radius 8, which leaves room for a busy machine. Retouching twenty million pixels of noise may take 0.75 s, and margin 100 twice as long as margin 0.
+- **Time.** A sample plate of twenty million pixels has to take under ten seconds. Radii 127 and 1,024 may take 6 and 13 times as long as radius 8, which leaves room for a busy machine. Retouching twenty million pixels of noise may take 0.75 s, and margin 100 twice as long as margin 0. A call with a limit may take 6 times as long as one without.
 - **The largest scans and windows,** by slow/largest.sh, which you have to run by hand. On a sample plate of twenty million pixels it allows 2.3 times the work, and radius 32,767 may take 24 times as long as radius 8. On 12,000 by 9,600, radius 5,000 may take 32 times as long. On a ramp of 2,000 by 1,600 it allows 11 times the work.
-- **Memory.** A taller scan or band has to allocate exactly as much as a shorter one that needs the same levels, and there are limits on the bytes for each column. That goes for retouching too.
+- **Memory.** A taller scan or band has to allocate exactly as much as a shorter one that needs the same levels, and there are limits on the bytes for each column. That goes for retouching too, and for counting its changes.
 - The wording of each `Problem`, and the sample plates.
