@@ -176,23 +176,32 @@ Retouching adds two bytes a column for each core, and about 12 ms to the filter'
 A call with a limit takes about twice as long, or up to three times at margin 100, and a refusal saves the time of a call without one. The slowest shape tried, 78,125 by 256 at margin 100, took five times as long. Counting takes 259 bytes a column for each core. Past radius 10 it also keeps the filter's working memory for the scan's whole width, and not just for a strip. For a plate that's 5,000 across, a limit typically adds 5 to 10 MB on four cores, however tall it is.
 
 ## What's proved
-These hold for every scan and radius, with or without AVX-512. The claims are in glassplate.stet.
+These hold for every scan, radius, threshold, margin, mask and limit, with or without AVX-512. The claims are in glassplate.stet.
 
-- **Every pixel is exactly the middle value of its sorted window,** at the edges and corners too. The proof covers all of the code that runs, from the call down to the vector lanes, so it includes which levels a tile tries and the seams between tiles, strips and bands.
-- **No count overflows.** The vector arithmetic wraps, with no run-time check, and some counts do wrap on their way. Each is proved to be the true one by the time that it decides a median. Up to radius 10 a window's count stops at 255 instead, which is proved to give the same answer.
-- No pixel comes out darker or lighter than the whole scan was, so a flat scan stays flat.
-- `median` and `median_into` fail exactly when the radius is out of range, the dimensions don't fit the pixels, or the output is the wrong size. The `Problem` is the first of those that applies, with the caller's own numbers. A call that fails writes nothing, and `median`'s result has as many pixels as the scan.
-- **Retouching never changes a protected pixel, or one with no blemish within the margin. Every other pixel is exactly its median in the original scan.** That's for any thresholds, margin and mask.
+The plain filter:
+
+- **Every pixel is exactly the middle value of its sorted window,** at the edges and corners too, where the nearest pixel is repeated. The result has as many pixels as the scan.
+- **No overflow can spoil a median,** even on a flat scan at the largest radius. Some counts wrap or stop at 255 on purpose, and the proof covers that.
+- No pixel comes out darker than the scan's darkest or lighter than its lightest, so a flat scan stays flat.
+
+Retouching:
+
+- **It never changes a protected pixel, or one with no blemish within the margin. Every other pixel is exactly its median in the original scan.**
 - **The record is 255 at exactly the pixels that changed,** and 0 elsewhere, and the count is their number. It doesn't matter what the buffers held.
-- **A retouching never changes more pixels than its limit.**
-- **An otherwise good call is refused exactly when it would change more,** and is told the limit and exactly how many. Any other good call succeeds, with the same pixels, record and count as if it had no limit.
-- A call of `retouch` or `retouch_into` is bad when one of these is wrong: the radius, the dimensions, the dark threshold, the light threshold, the margin, the limit, or the size of the mask, the output or the record. It fails with the first of those, and the caller's own numbers, even if it's over its limit too.
-- Neither a bad call nor a refused one writes to either buffer.
-- None of the four calls panics, short of running out of memory, and each always finishes.
+- **It never changes more pixels than your limit.**
+- **An otherwise good call is refused exactly when it would change more,** and you're told the limit and exactly how many. Within the limit, you get the same pixels, record and count as with no limit.
 
-The original and the mask can't be changed, since they're only borrowed for reading. The compiler enforces that, and that the output and the record aren't the same memory as those or as each other.
+All four calls:
 
-The proofs stop at the source code. They trust the compiler, the standard library's claims, and that a parallel loop gives a plain loop's result. Generic code is proved on the assumption that its types' methods return, and the last point above shows that for the types in use. The proofs say nothing about time or memory.
+- A call is bad only if one of these is wrong: the radius, the dimensions, the dark threshold, the light threshold, the margin, the limit, or the size of the mask, the output or the record. It fails with the first of those, and your own numbers, even if it's over its limit too. Any other call succeeds, unless it's over its limit.
+- A call that fails writes nothing to your buffers.
+- A call always finishes, and never panics, short of running out of memory.
+
+A call only writes to the output and the record, so your scan and mask stay as they were. **But if you pass the scan itself as the output or the record, it's overwritten.** The compiler allows that without a warning, and gives the call a temporary copy of the whole scan to read. It does refuse one buffer as both the output and the record.
+
+In these rules, a blemish is any unprotected pixel that's past a threshold. Nothing proves that it's really dust, or that all of the dust goes, so look at the result and the record.
+
+The proofs say nothing about time or memory. They cover the source code, and trust the compiler, the standard library, and that sharing a loop among cores doesn't change its result.
 
 ## What's only tested
 - **The machine code.** The optimized builds, with and without AVX-512, are compared with a plain median at every pixel of busy scans and of 400 generated ones, and at twenty million pixels along the edges and across the bands. The AVX-512 build is also run on one core.
