@@ -49,6 +49,19 @@ test "each problem says what was wrong" {
   expect "{Problem.too_many_changes(1, 0)}" == "retouching would change 1 pixel, but the limit is 0"
 }
 
+test "a refusal in the thousands writes both of its numbers in plain digits" {
+  row = List.filled_by(2002, i => u8(i % 2 * 200))
+  expect retouch(row, 2002, 1, 1, 20, 20, 0, limit: 1999) fails problem
+    and "{problem}" == "retouching would change 2000 pixels, but the limit is 1999"
+  expect retouch(row, 2002, 1, 1, 20, 20, 0, limit: 2000).count == 2000
+}
+
+test "numbers in the millions have no commas either" {
+  expect "{Problem.bad_limit(-1_234_567)}" == "the limit is -1234567, but must be 0 or more"
+  expect "{Problem.too_many_changes(18_210_043, 2_000_000)}"
+    == "retouching would change 18210043 pixels, but the limit is 2000000"
+}
+
 test "a scan with no pixels gives none" {
   (width, height) = each((0, 0), (0, 5), (5, 0), (Int.max_value(), 0))
   expect median([], width, height, 3) == []
