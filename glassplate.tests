@@ -62,6 +62,27 @@ test "numbers in the millions have no commas either" {
     == "retouching would change 18210043 pixels, but the limit is 2000000"
 }
 
+// The numbers that a problem holds, and any fixed bounds, in the order that its message gives them.
+fn numbers_to_tell(problem: Problem) -> List<Int> {
+  match problem {
+    :bad_radius(radius) => [radius, 0, 32_767]
+    :bad_dimensions(width, height, count) => [count, width, height]
+    :bad_dark_threshold(found) | :bad_light_threshold(found) => [found, 0, 255]
+    :bad_margin(margin) => [margin, 0, 100]
+    :bad_limit(limit) => [limit, 0]
+    :bad_output_size(found, needed) => [found, needed]
+    :bad_mask_size(found, needed) => [found, needed]
+    :bad_record_size(found, needed) => [found, needed]
+    :too_many_changes(count, limit) => [count, limit]
+  }
+}
+
+test "every number in any problem's message is its own, in plain digits" (problem: Problem) {
+  message = "{problem}".replace(", ", " ")
+  written = message.words().filter(word => word.bytes.any(byte => byte.is_digit()))
+  expect written.join(" ") == numbers_to_tell(problem).map(number => "{number}").join(" ")
+}
+
 test "a scan with no pixels gives none" {
   (width, height) = each((0, 0), (0, 5), (5, 0), (Int.max_value(), 0))
   expect median([], width, height, 3) == []
