@@ -15,6 +15,7 @@ None.
 9. Retouching twenty million pixels takes well under a second, and a wider margin not much longer, even when most pixels are blemishes. That's for real plates, of at least 100 pixels each way, and thinner scans may be slower. A call with a limit may take a few times as long as one without.
 10. A retouching never changes more pixels than my limit.
 11. An otherwise good call is refused only if it would change more, and I'm told exactly how many. Nothing is written then.
+12. Every number in a problem's message is in plain digits, with no commas, and is exactly the number that the problem holds.
 
 ## Other rules
 - A scan with no pixels is checked like any other. It gives no pixels, and if it's retouched, an empty record and a count of 0.

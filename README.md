@@ -34,7 +34,7 @@ fn main() {
 - **A scan** is its rows from top to bottom, with one byte for each pixel and no padding.
 - **The window** is a square of `2 * radius + 1` pixels a side. The radius is from 0 to 32,767, and may be larger than the scan. A blemish goes when it covers less than half of the window, so start with a radius about as large as the blemish is wide.
 - **At the border,** the nearest pixel is repeated. That gives the outermost pixels more weight, so a blemish that touches the edge can survive. A scratch along the whole of the outermost row or column survives at any radius.
-- **A bad call** of the filter fails with a `Problem`, which is `bad_radius`, `bad_dimensions` or `bad_output_size`. Retouching adds `bad_dark_threshold`, `bad_light_threshold`, `bad_margin`, `bad_limit`, `bad_mask_size` and `bad_record_size`, and `too_many_changes` for a good call that's over its limit. The `sample` functions panic instead, if their sizes are wrong.
+- **A bad call** of the filter fails with a `Problem`, which is `bad_radius`, `bad_dimensions` or `bad_output_size`. Retouching adds `bad_dark_threshold`, `bad_light_threshold`, `bad_margin`, `bad_limit`, `bad_mask_size` and `bad_record_size`, and `too_many_changes` for a good call that's over its limit. A problem's message writes its numbers in plain digits, with no commas. The `sample` functions panic instead, if their sizes are wrong.
 
 ## Retouching
 The plain filter changes nearly every pixel, and so wipes the grain. `retouch` leaves sound pixels alone.
@@ -210,4 +210,5 @@ The proofs say nothing about time or memory. They cover the source code, and tru
 - **Time.** A sample plate of twenty million pixels has to take under ten seconds. Radii 127 and 1,024 may take 6 and 13 times as long as radius 8, which leaves room for a busy machine. Retouching twenty million pixels of noise may take 0.75 s, and margin 100 twice as long as margin 0. A call with a limit may take 6 times as long as one without.
 - **The largest scans and windows,** by slow/largest.sh, which you have to run by hand. On a sample plate of twenty million pixels it allows 2.3 times the work, and radius 32,767 may take 24 times as long as radius 8. On 12,000 by 9,600, radius 5,000 may take 32 times as long. On a ramp of 2,000 by 1,600 it allows 11 times the work.
 - **Memory.** A taller scan or band has to allocate exactly as much as a shorter one that needs the same levels, and there are limits on the bytes for each column. That goes for retouching too, and for counting its changes.
-- The wording of each `Problem`, and the sample plates.
+- **The wording of each `Problem`.** On generated problems of every kind, the message has to give exactly the problem's numbers, in plain digits.
+- The sample plates.

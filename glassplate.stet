@@ -57,8 +57,10 @@ Problem is Shown {
       :bad_mask_size(found, needed) => "the mask has {found} pixels, but the scan has {needed}"
       :bad_record_size(found, needed) => "the record has {found} pixels, but the scan has {needed}"
       :bad_limit(limit) => "the limit is {limit}, but must be 0 or more"
-      :too_many_changes(count, limit) =>
-        "retouching would change {count.with_noun("pixel", "pixels")}, but the limit is {limit}"
+      :too_many_changes(count, limit) => {
+        noun = if count == 1 { "pixel" } else { "pixels" }
+        "retouching would change {count} {noun}, but the limit is {limit}"
+      }
     }
   }
 }
