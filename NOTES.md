@@ -1,12 +1,12 @@
 # Notes
 
 ## Open questions
-None.
+- Does rule 5 cover a scan that's passed as its own output or record? The compiler then makes a temporary copy of the whole scan, which grows with its height. It's taken to stand for the separate buffer, since the call needs no more memory in all than it would with one.
 
 ## Rules that must always hold
 1. Every pixel that I get back from the plain filter is exactly the median that sorting its window would give, at the edges and corners too. Retouching uses the same medians.
 2. No count overflows at any radius that's accepted, even if my scan is one flat grey.
-3. My original scan and my mask are never changed.
+3. My scan is changed only if I pass it as the output or the record, and the call then gives just what it would with a separate buffer. Every other call leaves my scan alone, and no call changes my mask.
 4. However wide the window is, the cost for each pixel has a ceiling, and twenty million pixels take seconds at most.
 5. Working memory, beyond the output and the record, is bounded by my scan's width, and doesn't grow with its height.
 6. If my sizes, radius, thresholds, margin or limit are wrong, I'm told which, and nothing is written.

@@ -34,6 +34,7 @@ fn main() {
 - **A scan** is its rows from top to bottom, with one byte for each pixel and no padding.
 - **The window** is a square of `2 * radius + 1` pixels a side. The radius is from 0 to 32,767, and may be larger than the scan. A blemish goes when it covers less than half of the window, so start with a radius about as large as the blemish is wide.
 - **At the border,** the nearest pixel is repeated. That gives the outermost pixels more weight, so a blemish that touches the edge can survive. A scratch along the whole of the outermost row or column survives at any radius.
+- **Your scan is changed only if you pass it as the output or the record.** That overwrites it without a warning, and gives just what a separate buffer would. It saves no memory, since the call reads a temporary copy of the whole scan. Every other call leaves your scan and your mask alone, and the compiler refuses a mask as the output or the record, or one buffer as both.
 - **A bad call** of the filter fails with a `Problem`, which is `bad_radius`, `bad_dimensions` or `bad_output_size`. Retouching adds `bad_dark_threshold`, `bad_light_threshold`, `bad_margin`, `bad_limit`, `bad_mask_size` and `bad_record_size`, and `too_many_changes` for a good call that's over its limit. A problem's message writes its numbers in plain digits, with no commas. The `sample` functions panic instead, if their sizes are wrong.
 
 ## Retouching
@@ -197,8 +198,6 @@ All four calls:
 - A call that fails writes nothing to your buffers.
 - A call always finishes, and never panics, short of running out of memory.
 
-A call only writes to the output and the record, so your scan and mask stay as they were. **But if you pass the scan itself as the output or the record, it's overwritten.** The compiler allows that without a warning, and gives the call a temporary copy of the whole scan to read. It does refuse one buffer as both the output and the record.
-
 In these rules, a blemish is any unprotected pixel that's past a threshold. Nothing proves that it's really dust, or that all of the dust goes, so look at the result and the record.
 
 The proofs say nothing about time or memory. They cover the source code, and trust the compiler, the standard library, and that sharing a loop among cores doesn't change its result.
@@ -206,6 +205,7 @@ The proofs say nothing about time or memory. They cover the source code, and tru
 ## What's only tested
 - **The machine code.** The optimized builds, with and without AVX-512, are compared with a plain median at every pixel of busy scans and of 400 generated ones, and at twenty million pixels along the edges and across the bands. The AVX-512 build is also run on one core.
 - **Retouching's machine code.** The same builds are compared with a plain retouching, which is given the filter's medians, at every pixel of 400 generated scans and of two with twenty million pixels. Each is also retouched with its count as the limit, and refused at one less.
+- **A scan as its own output or record.** The compiler makes the copy, so the proofs don't see it. Such calls are compared with ones that have separate buffers, on generated scans, and in the same builds at twenty million pixels. test/overlap.sh checks the calls that the compiler has to refuse.
 - **How much more work a wider window is.** tests/work.sh counts the work, which is the same on every run, at radii up to the largest. It may be at most twice radius 8's on sample plates of up to 2,000 by 1,600, 4 times on stripes, and 22.5 times on a long, thin ramp.
 - **Time.** A sample plate of twenty million pixels has to take under ten seconds. Radii 127 and 1,024 may take 6 and 13 times as long as radius 8, which leaves room for a busy machine. Retouching twenty million pixels of noise may take 0.75 s, and margin 100 twice as long as margin 0. A call with a limit may take 6 times as long as one without.
 - **The largest scans and windows,** by slow/largest.sh, which you have to run by hand. On a sample plate of twenty million pixels it allows 2.3 times the work, and radius 32,767 may take 24 times as long as radius 8. On 12,000 by 9,600, radius 5,000 may take 32 times as long. On a ramp of 2,000 by 1,600 it allows 11 times the work.

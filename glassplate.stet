@@ -100,6 +100,7 @@ pub fn median(pixels: [u8], width: Int, height: Int, radius: Int) -> List<u8> fa
 }
 
 // Like `median`, but writes to a buffer of the scan's size, which can be reused for the next scan.
+// If that's the scan itself, it's overwritten with the same result.
 pub fn median_into(pixels: [u8], width: Int, height: Int, radius: Int, edit output: [u8])
     fails Problem {
   claim succeeds == (is_accepted(pixels, width, height, radius) and output.size == pixels.size)
@@ -184,7 +185,7 @@ pub fn retouch(
 }
 
 // Like `retouch`, but writes to two buffers of the scan's size, and returns the count. A call that
-// fails writes to neither.
+// fails writes to neither. If one is the scan itself, it's overwritten with the same result.
 pub fn retouch_into(
   pixels: [u8],
   width: Int,

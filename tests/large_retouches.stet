@@ -1,7 +1,7 @@
 // The part of tests/full_size.stet that runs the optimized retouching.
 
 import error
-import glassplate { max_margin, max_radius, median, retouch_into }
+import glassplate { max_margin, max_radius, median, median_into, retouch, retouch_into }
 import random
 import ./plain
 
@@ -13,6 +13,7 @@ pub fn check(plate: [u8], width: Int) {
   mask = made_up_mask(plate.size, edit rng)
   check_every_pixel(specks, width, radius: 16, dark: 25, light: 30, margin: max_margin, mask: mask)
 
+  check_own_buffer(plate, width)
   check_generated_scans(edit rng)
   check_speed(rng.bytes(plate.size), width)
 
@@ -31,6 +32,30 @@ fn specked(size: Size, speck_count: Int, edit rng: random.Rng) -> List<u8> {
 // Protects about a quarter of the pixels, with bytes of any size.
 fn made_up_mask(size: Size, edit rng: random.Rng) -> List<u8> {
   rng.bytes(size).map(byte => if byte % 4 == 1 { byte } else { 0 })
+}
+
+// If a band could see what another had written to the scan, it would show here.
+fn check_own_buffer(plate: [u8], width: Int) {
+  height = plate.size / width
+  var scan = copy plate
+  median_into(scan, width, height, 8, edit scan)
+  if scan != median(plate, width, height, 8) {
+    fail error.other("a scan that's its own output is filtered wrongly")
+  }
+
+  expected = retouch(plate, width, height, 8, 20, 20, 2)
+  var other = List.filled(plate.size, u8(77))
+  scan = copy plate
+  var count = retouch_into(scan, width, height, 8, 20, 20, 2, edit scan, edit other)
+  if scan != expected.pixels or other != expected.record or count != expected.count {
+    fail error.other("a scan that's its own output is retouched wrongly")
+  }
+
+  scan = copy plate
+  count = retouch_into(scan, width, height, 8, 20, 20, 2, edit other, edit scan)
+  if other != expected.pixels or scan != expected.record or count != expected.count {
+    fail error.other("a scan that's its own record is retouched wrongly")
+  }
 }
 
 fn check_generated_scans(edit rng: random.Rng) {
