@@ -1,7 +1,7 @@
 # glassplate
 An exact median filter for eight-bit greyscale scans. It clears dust and scratches from glass-plate negatives, at a cost for each pixel that has a fixed ceiling whatever the radius. A negative of twenty million pixels takes about a hundredth of a second on four cores, and up to about a tenth at a radius of thousands.
 
-It can also retouch a scan, which replaces only the blemishes, and records each pixel that it altered. Given a limit, it refuses a plate that would change too much.
+It can also retouch a scan, which replaces only the pixels that look like blemishes and a margin around them, and records each pixel that it altered. Given a limit, it refuses a plate that would change too much.
 
 ## Using it
 Add this folder to your project with `stet add DIR local/glassplate`. It needs no grants.
@@ -32,13 +32,14 @@ fn main() {
 | `sample.blemish(edit pixels, width, height, seed)` | Adds dust and scratches to one. |
 
 - **A scan** is its rows from top to bottom, with one byte for each pixel and no padding.
-- **The window** is a square of `2 * radius + 1` pixels a side. The radius is from 0 to 32,767, and may be larger than the scan. A blemish goes when it covers less than half of the window, so start with a radius about as large as the blemish is wide.
+- **The window** is a square of `2 * radius + 1` pixels a side. The radius is from 0 to 32,767, and may be larger than the scan.
+- **A blemish is only sure to go where more than half of the window is the background that it lies on.** On an even background, start with a radius about as large as the blemish is wide. Beside a dark part of the picture, even small dust can stay, and the dark part can grow (see [What can go wrong](#what-can-go-wrong)).
 - **At the border,** the nearest pixel is repeated. That gives the outermost pixels more weight, so a blemish that touches the edge can survive. A scratch along the whole of the outermost row or column survives at any radius.
 - **Your scan is changed only if you pass it as the output or the record.** That overwrites it without a warning, and gives just what a separate buffer would. It saves no memory, since the call reads a temporary copy of the whole scan. Every other call leaves your scan and your mask alone, and the compiler refuses a mask as the output or the record, or one buffer as both.
 - **A bad call** of the filter fails with a `Problem`, which is `bad_radius`, `bad_dimensions` or `bad_output_size`. Retouching adds `bad_dark_threshold`, `bad_light_threshold`, `bad_margin`, `bad_limit`, `bad_mask_size` and `bad_record_size`, and `too_many_changes` for a good call that's over its limit. A problem's message writes its numbers in plain digits, with no commas. The `sample` functions panic instead, if their sizes are wrong.
 
 ## Retouching
-The plain filter changes nearly every pixel, and so wipes the grain. `retouch` leaves sound pixels alone.
+The plain filter changes nearly every pixel, and so wipes the grain. `retouch` leaves a pixel alone unless it looks like a blemish, or is near one that does.
 
 ```stet
 import local/glassplate
@@ -117,6 +118,16 @@ fn main() {
 - **Only pixels whose grey would change are counted,** as in the record. For a share of the plate, such as 10%, pass `scan.size / 10`.
 - **A limit of 0 allows no change,** so leave it out to have no limit. A negative one fails with `bad_limit`, and any bad call is told before a refusal.
 - **It takes about twice as long,** since the changes are counted before anything is written.
+
+## What can go wrong
+A median can't tell dust from picture. All of this happens with the plain filter too, which has no mask and no record.
+
+### Dust beside a dark part
+**It can stay, and make the dark part grow.** The dust and the dark part count together, and where they fill more than half of a window, its median is dark. The same goes for a light scratch beside a light part.
+
+Take 500 by 500, whose left half is grey 10 and right half 200, with a speck of 0 that's 7 by 7 and touches the dark half. It covers only a sixth of a window of radius 8. But at thresholds 20 and margin 2, 21 of its 49 pixels stay dark, and 28 sound pixels go from 200 to 10.
+
+**Dust that stays doesn't show in the record,** which says what changed, and not what's left. Of those 21 pixels, 3 keep their grey and have no mark. The other 18 only go from 0 to 10, and are marked just as if they'd been cleared. Nor does the count or a limit tell you of it, so look at the retouched plate itself, along the edges of its dark parts.
 
 ## The demo
 This saves a marred plate as blemished.pgm, the filtered one as cleaned.pgm, the retouched one as retouched.pgm, and its record as record.pgm. It uses no mask, so the lighthouse's corners show in the record.
@@ -211,4 +222,5 @@ The proofs say nothing about time or memory. They cover the source code, and tru
 - **The largest scans and windows,** by slow/largest.sh, which you have to run by hand. On a sample plate of twenty million pixels it allows 2.3 times the work, and radius 32,767 may take 24 times as long as radius 8. On 12,000 by 9,600, radius 5,000 may take 32 times as long. On a ramp of 2,000 by 1,600 it allows 11 times the work.
 - **Memory.** A taller scan or band has to allocate exactly as much as a shorter one that needs the same levels, and there are limits on the bytes for each column. That goes for retouching too, and for counting its changes.
 - **The wording of each `Problem`.** On generated problems of every kind, the message has to give exactly the problem's numbers, in plain digits.
+- **Which blemishes go.** One has to go from generated windows that are just over half background. The numbers under "What can go wrong" are tested too.
 - The sample plates.

@@ -1,5 +1,6 @@
 // A median filter for eight-bit greyscale scans, whose cost for each pixel has a ceiling at any
-// radius. It clears dust and scratches, and keeps edges sharp.
+// radius. It clears dust and scratches, and keeps edges sharp. But beside a dark part of the
+// picture, dust can stay and the dark part can grow, as README.md explains.
 //
 //     cleaned = glassplate.median(pixels, width, height, radius: 8)
 //

@@ -9,8 +9,9 @@ pub module
 import math { tau }
 import random
 
-// A radius that clears these plates' blemishes, apart from a few that touch the border. Half of it
-// would remove them too, but would leave faint ghosts of the wider scratches.
+// A radius that clears these plates' blemishes, apart from a few that touch the border or an edge
+// in the picture. Half of it would remove them too, but would leave faint ghosts of the wider
+// scratches.
 pub const clearing_radius = 8
 
 const largest_speck_radius = 3
