@@ -34,7 +34,7 @@ fn main() {
 - **A scan** is its rows from top to bottom, with one byte for each pixel and no padding.
 - **The window** is a square of `2 * radius + 1` pixels a side. The radius is from 0 to 32,767, and may be larger than the scan.
 - **A blemish is only sure to go where more than half of the window is the background that it lies on.** On an even background, start with a radius about as large as the blemish is wide. Beside a dark part of the picture, even small dust can stay, and the dark part can grow (see [What can go wrong](#what-can-go-wrong)).
-- **At the border,** the nearest pixel is repeated. That gives the outermost pixels more weight, so a blemish that touches the edge can survive. A scratch along the whole of the outermost row or column survives at any radius.
+- **At the border,** the nearest pixel is repeated. That gives the outermost pixels more weight, so a blemish that touches the edge can survive. A scratch along the whole of the outermost row or column survives at any radius. A dark border also [grows into the picture](#a-dark-border-or-a-masked-letter), even if it's masked.
 - **Your scan is changed only if you pass it as the output or the record.** That overwrites it without a warning, and gives just what a separate buffer would. It saves no memory, since the call reads a temporary copy of the whole scan. Every other call leaves your scan and your mask alone, and the compiler refuses a mask as the output or the record, or one buffer as both.
 - **A bad call** of the filter fails with a `Problem`, which is `bad_radius`, `bad_dimensions` or `bad_output_size`. Retouching adds `bad_dark_threshold`, `bad_light_threshold`, `bad_margin`, `bad_limit`, `bad_mask_size` and `bad_record_size`, and `too_many_changes` for a good call that's over its limit. A problem's message writes its numbers in plain digits, with no commas. The `sample` functions panic instead, if their sizes are wrong.
 
@@ -69,7 +69,7 @@ fn main() {
 
 - **A blemish** is an unprotected pixel that's darker than its median by more than the dark threshold, or lighter by more than the light one. Each is from 0 to 255, and 255 turns that side off.
 - **The margin** is from 0 to 100. An unprotected pixel becomes its own median if a blemish is at most that far away, both across and down. Every other pixel keeps its grey.
-- **The mask** has one byte for each pixel, and any byte but 0 protects it. A protected pixel never changes and starts no margin, but it counts in windows, and a margin reaches across it.
+- **The mask** has one byte for each pixel, and any byte but 0 protects it. A protected pixel never changes and starts no margin, and a margin reaches across it. It still counts in windows, so a dark border or letter can darken the pixels beside it, unless you [mask those too](#a-dark-border-or-a-masked-letter).
 - **The record** is 255 where the grey now differs from the original, and 0 elsewhere. The count is how many differ.
 
 **Fine lines and sharp corners look like blemishes, unless they're protected.** Rigging, a signature or the tip of a roof covers less than half of its window, just as a scratch does. A hard, curved edge can lose a few pixels too. So look at the record, mask whatever of the picture shows in it, and retouch the original again.
@@ -128,6 +128,16 @@ A median can't tell dust from picture. All of this happens with the plain filter
 Take 500 by 500, whose left half is grey 10 and right half 200, with a speck of 0 that's 7 by 7 and touches the dark half. It covers only a sixth of a window of radius 8. But at thresholds 20 and margin 2, 21 of its 49 pixels stay dark, and 28 sound pixels go from 200 to 10.
 
 **Dust that stays doesn't show in the record,** which says what changed, and not what's left. Of those 21 pixels, 3 keep their grey and have no mark. The other 18 only go from 0 to 10, and are marked just as if they'd been cleared. Nor does the count or a limit tell you of it, so look at the retouched plate itself, along the edges of its dark parts.
+
+### A dark border or a masked letter
+**A dark border grows into the picture, even when it's masked.** Protected pixels count in windows, and the outermost ones are repeated, so near a corner even a thin border fills more than half of a window. Take 500 by 500 of grey 200, whose outermost pixels are 0 and protected. At thresholds 20 and margin 0, 120 sound pixels in the corners go black at radius 8, and 2,532 at radius 40. Likewise, the hole of an "o" can be filled if you mask only its strokes. The record does show these changes.
+
+To avoid it:
+
+- **Mask the border, and every pixel within the radius of it.** At radius 8, a border that's 1 pixel wide needs a mask of the outermost 9. The corners alone aren't enough, since on a grainy plate the border also darkens pixels along the sides.
+- **Mask the whole of an inscription,** with the holes in its letters and the gaps between them. To be sure, take in every pixel within the radius of a stroke, both across and down.
+
+No unprotected pixel then has the border or a stroke in its window, so they have no effect on the rest. Any dust under the mask stays. For the plain filter, crop the border off first.
 
 ## The demo
 This saves a marred plate as blemished.pgm, the filtered one as cleaned.pgm, the retouched one as retouched.pgm, and its record as record.pgm. It uses no mask, so the lighthouse's corners show in the record.
@@ -222,5 +232,5 @@ The proofs say nothing about time or memory. They cover the source code, and tru
 - **The largest scans and windows,** by slow/largest.sh, which you have to run by hand. On a sample plate of twenty million pixels it allows 2.3 times the work, and radius 32,767 may take 24 times as long as radius 8. On 12,000 by 9,600, radius 5,000 may take 32 times as long. On a ramp of 2,000 by 1,600 it allows 11 times the work.
 - **Memory.** A taller scan or band has to allocate exactly as much as a shorter one that needs the same levels, and there are limits on the bytes for each column. That goes for retouching too, and for counting its changes.
 - **The wording of each `Problem`.** On generated problems of every kind, the message has to give exactly the problem's numbers, in plain digits.
-- **Which blemishes go.** One has to go from generated windows that are just over half background. The numbers under "What can go wrong" are tested too.
+- **What goes and what stays.** A blemish has to go from generated windows that are just over half background. The numbers under "What can go wrong" are tested too, and so is its advice on masks, on generated scans.
 - The sample plates.

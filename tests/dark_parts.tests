@@ -65,3 +65,94 @@ test "a blemish goes where more than half of its window is background" (
   expect 120 <= median(scan, side, side, radius)[middle] < 136
   expect 120 <= retouch(scan, side, side, radius, 20, 20, 0).pixels[middle] < 136
 }
+
+fn protecting(scan: [u8], grey: u8) -> List<u8> { scan.map(pixel => u8(Int(pixel == grey))) }
+
+test "a masked border grows into the corners, unless they're masked too" {
+  scan: List<u8> = [
+    0, 0, 0, 0, 0,
+    0, 200, 200, 200, 0,
+    0, 200, 200, 200, 0,
+    0, 200, 200, 200, 0,
+    0, 0, 0, 0, 0,
+  ]
+
+  retouched = retouch(scan, 5, 5, 1, 20, 20, 0, protecting(scan, 0))
+  expect retouched.count == 4
+    and retouched.pixels == [
+      0, 0, 0, 0, 0,
+      0, 0, 200, 0, 0,
+      0, 200, 200, 200, 0,
+      0, 0, 200, 0, 0,
+      0, 0, 0, 0, 0,
+    ]
+
+  spared = retouch(scan, 5, 5, 1, 20, 20, 0, protecting(retouched.pixels, 0))
+  expect spared.pixels == scan and spared.count == 0
+}
+
+test "a masked letter's hole is filled, unless it's masked too" {
+  scan: List<u8> = [
+    200, 200, 200, 200, 200,
+    200, 30, 30, 30, 200,
+    200, 30, 200, 30, 200,
+    200, 30, 30, 30, 200,
+    200, 200, 200, 200, 200,
+  ]
+
+  var mask = protecting(scan, 30), filled = copy scan
+  filled[12] = 30
+  retouched = retouch(scan, 5, 5, 1, 20, 20, 0, mask)
+  expect retouched.pixels == filled and retouched.count == 1
+
+  mask[12] = 1
+  spared = retouch(scan, 5, 5, 1, 20, 20, 0, mask)
+  expect spared.pixels == scan and spared.count == 0
+}
+
+test "README.md's masked border" {
+  (radius, blackened) = each((8, 120), (40, 2532))
+  scan = List.filled_by(500 * 500, i => {
+    if 0 < i % 500 < 499 and 0 < i / 500 < 499 { u8(200) } else { 0 }
+  })
+
+  retouched = retouch(scan, 500, 500, radius, 20, 20, 0, protecting(scan, 0))
+  expect retouched.count == blackened
+  expect retouched.pixels.count(grey => grey == 0) == scan.count(grey => grey == 0) + blackened
+}
+
+type Side = Int where 1 <= it <= 40
+type Reach = Int where 0 <= it <= 5
+
+// The dark parts are a border and a few dots. Painting them in mustn't alter what's changed, nor
+// what it's changed to.
+test "a dark part that's masked along with all within the radius has no effect on the rest" (
+  width: Side,
+  height: Side,
+  radius: Reach,
+  margin: Reach,
+  seed: u32,
+) {
+  var rng = random.new(seed), picture = rng.bytes(width * height), is_dark = List<Bool>()
+  for y in 0..height {
+    for x in 0..width {
+      is_dark.push(not (0 < x < width - 1 and 0 < y < height - 1) or rng.chance(0.005))
+    }
+  }
+
+  var mask = List.filled(picture.size, u8(0))
+  for i in 0..picture.size {
+    if not is_dark[i] { continue }
+    for y in max(i / width - radius, 0)..min(i / width + radius + 1, height) {
+      for x in max(i % width - radius, 0)..min(i % width + radius + 1, width) {
+        mask[y * width + x] = 1
+      }
+    }
+  }
+
+  scan = List.filled_by(picture.size, i => if is_dark[i] { u8(0) } else { picture[i] })
+  with_dark = retouch(scan, width, height, radius, 20, 20, margin, mask)
+  without = retouch(picture, width, height, radius, 20, 20, margin, mask)
+  expect with_dark.record == without.record
+  for i, grey in with_dark.pixels { expect is_dark[i] or grey == without.pixels[i] }
+}
