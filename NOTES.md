@@ -7,12 +7,12 @@
 1. Every pixel that I get back from the plain filter is exactly the median that sorting its window would give, at the edges and corners too. Retouching uses the same medians.
 2. No count overflows at any radius that's accepted, even if my scan is one flat grey.
 3. My scan is changed only if I pass it as the output or the record, and the call then gives just what it would with a separate buffer. Every other call leaves my scan alone, and no call changes my mask.
-4. However wide the window is, the cost for each pixel has a ceiling, and twenty million pixels take seconds at most.
+4. However wide the window is, the cost for each pixel has a ceiling, and in a built program on four cores, twenty million pixels take seconds at most.
 5. Working memory, beyond the output and the record, is bounded by my scan's width, and doesn't grow with its height.
 6. If my sizes, radius, thresholds, margin or limit are wrong, I'm told which, and nothing is written.
 7. When I retouch, a protected pixel never changes, nor does one with no blemish within the margin. Every other pixel is exactly its median in my original scan.
 8. The record marks exactly the pixels that changed, and the count is their number.
-9. Retouching twenty million pixels takes well under a second, and a wider margin not much longer, even when most pixels are blemishes. That's for real plates, of at least 100 pixels each way, and thinner scans may be slower. A call with a limit may take a few times as long as one without.
+9. In a built program on four cores, retouching twenty million pixels takes well under a second, and a wider margin not much longer, even when most pixels are blemishes. That's for real plates, of at least 100 pixels each way, and thinner scans may be slower. A call with a limit may take a few times as long as one without.
 10. A retouching never changes more pixels than my limit.
 11. An otherwise good call is refused only if it would change more, and I'm told exactly how many. Nothing is written then.
 12. Every number in a problem's message is in plain digits, with no commas, and is exactly the number that the problem holds.

@@ -1,10 +1,12 @@
 # glassplate
-An exact median filter for eight-bit greyscale scans. It clears dust and scratches from glass-plate negatives, at a cost for each pixel that has a fixed ceiling whatever the radius. A negative of twenty million pixels takes about a hundredth of a second on four cores, and up to about a tenth at a radius of thousands.
+An exact median filter for eight-bit greyscale scans. It clears dust and scratches from glass-plate negatives, at a cost for each pixel that has a fixed ceiling whatever the radius. In a built program on four cores, a negative of twenty million pixels takes about a hundredth of a second, and up to about a tenth at a radius of thousands.
 
 It can also retouch a scan, which replaces only the pixels that look like blemishes and a margin around them, and records each pixel that it altered. Given a limit, it refuses a plate that would change too much.
 
 ## Using it
 Add this folder to your project with `stet add DIR local/glassplate`. It needs no grants.
+
+**To get the promised speed, build your program** with `stet build` or `stet release`, and run what that writes, as in `stet build && tmp/main`. The quick ways for development, `stet run` and `stet build --dev`, give the same pixels, but are about 50 to 250 times slower. Retouching twenty million pixels of noise at radius 1 takes 20 to 30 seconds that way, and about a tenth of a second once it's built.
 
 ```stet
 import local/glassplate
@@ -165,7 +167,7 @@ A tile only pays for the levels that it needs. It starts with the fine levels ar
 Retouching first filters the scan into the output. Then retouch/marking.stet makes the record, by keeping how many rows ago each column last had a blemish, and retouch/restoring.stet puts back the pixels that aren't marked. With a limit, it first counts the marks without keeping them, from medians that it finds 128 rows at a time.
 
 ## Speed and memory
-These times are from a four-core Intel Xeon with AVX-512, and vary by a third or more when it's busy. With only AVX2 they're about twice as long. To measure your own machine, run `stet build bench/batch.stet -o tmp/bench && tmp/bench`, or the same with bench/main.stet or bench/retouch.stet.
+These times are for a built program, on a four-core Intel Xeon with AVX-512, and vary by a third or more when it's busy. With only AVX2 they're about twice as long. To measure your own machine, run `stet build bench/batch.stet -o tmp/bench && tmp/bench`, or the same with bench/main.stet or bench/retouch.stet.
 
 bench/batch.stet filters an archive's forty scans, of 1,180 million pixels in all, in about 0.7 s. Its negatives have a town and a wood, for edges and fine detail. bench/main.stet times the sample plate, which is mostly smooth, and noise. The ramp goes from black at the left to white at the right. These are milliseconds for 5,000 by 4,000 pixels:
 
@@ -228,7 +230,7 @@ The proofs say nothing about time or memory. They cover the source code, and tru
 - **Retouching's machine code.** The same builds are compared with a plain retouching, which is given the filter's medians, at every pixel of 400 generated scans and of two with twenty million pixels. Each is also retouched with its count as the limit, and refused at one less.
 - **A scan as its own output or record.** The compiler makes the copy, so the proofs don't see it. Such calls are compared with ones that have separate buffers, on generated scans, and in the same builds at twenty million pixels. test/overlap.sh checks the calls that the compiler has to refuse.
 - **How much more work a wider window is.** tests/work.sh counts the work, which is the same on every run, at radii up to the largest. It may be at most twice radius 8's on sample plates of up to 2,000 by 1,600, 4 times on stripes, and 22.5 times on a long, thin ramp.
-- **Time.** A sample plate of twenty million pixels has to take under ten seconds. Radii 127 and 1,024 may take 6 and 13 times as long as radius 8, which leaves room for a busy machine. Retouching twenty million pixels of noise may take 0.75 s, and margin 100 twice as long as margin 0. A call with a limit may take 6 times as long as one without.
+- **Time,** in a built program. A sample plate of twenty million pixels has to take under ten seconds. Radii 127 and 1,024 may take 6 and 13 times as long as radius 8, which leaves room for a busy machine. Retouching twenty million pixels of noise may take 0.75 s, and margin 100 twice as long as margin 0. A call with a limit may take 6 times as long as one without.
 - **The largest scans and windows,** by slow/largest.sh, which you have to run by hand. On a sample plate of twenty million pixels it allows 2.3 times the work, and radius 32,767 may take 24 times as long as radius 8. On 12,000 by 9,600, radius 5,000 may take 32 times as long. On a ramp of 2,000 by 1,600 it allows 11 times the work.
 - **Memory.** A taller scan or band has to allocate exactly as much as a shorter one that needs the same levels, and there are limits on the bytes for each column. That goes for retouching too, and for counting its changes.
 - **The wording of each `Problem`.** On generated problems of every kind, the message has to give exactly the problem's numbers, in plain digits.
