@@ -1,4 +1,5 @@
 import random
+import ../tests/made_up
 import ../tests/plain
 
 type Side = Int where 1 <= it <= 16
@@ -16,8 +17,7 @@ test "bands of any height mark what the plain retouching changes" (
   var rng = random.new(seed)
   pixels = List.filled_by(width * height, _ => u8(rng.between(100, 120)))
   medians = List.filled_by(pixels.size, _ => u8(rng.between(100, 120)))
-  bytes = List.filled_by(pixels.size, _ => if rng.chance(0.3) { u8(rng.below(256)) } else { 0 })
-  mask: [u8]? = if has_mask { bytes[..] } else { none }
+  mask = made_up.mask_if(has_mask, pixels.size, edit rng)
 
   job = Job {
     pixels,
@@ -36,7 +36,6 @@ test "bands of any height mark what the plain retouching changes" (
   expect record == plain.record(pixels, retouched)
 }
 
-// The scan is grain with a few specks, so that a margin shows.
 test "bands and blocks of any height count what the plain retouching changes" (
   width: Side,
   height: Side,
@@ -46,14 +45,8 @@ test "bands and blocks of any height count what the plain retouching changes" (
   seed: u32,
 ) {
   var rng = random.new(seed)
-  pixels = List.filled_by(width * height, _ => if rng.chance(0.03) {
-    0
-  } else {
-    u8(rng.between(100, 116))
-  })
-
-  bytes = List.filled_by(pixels.size, _ => if rng.chance(0.3) { u8(rng.below(256)) } else { 0 })
-  mask: [u8]? = if has_mask { bytes[..] } else { none }
+  pixels = made_up.specked(width * height, rng.between(0, width * height / 16 + 1), edit rng)
+  mask = made_up.mask_if(has_mask, pixels.size, edit rng)
   for radius in [2, 11] {
     medians = plain.slid_medians(pixels, width, height, radius)
     job = Job {

@@ -3,14 +3,15 @@
 import error
 import glassplate { max_margin, max_radius, median, median_into, retouch, retouch_into }
 import random
+import ./made_up
 import ./plain
 
 pub fn check(plate: [u8], width: Int) {
   var rng = random.new(2)
   check_every_pixel(plate, width, radius: 8, dark: 25, light: 30, margin: 2, mask: none)
 
-  specks = specked(plate.size, 500, edit rng)
-  mask = made_up_mask(plate.size, edit rng)
+  specks = made_up.specked(plate.size, 500, edit rng)
+  mask = made_up.mask(plate.size, edit rng)
   check_every_pixel(specks, width, radius: 16, dark: 25, light: 30, margin: max_margin, mask: mask)
 
   check_own_buffer(plate, width)
@@ -20,18 +21,6 @@ pub fn check(plate: [u8], width: Int) {
   // On the tall scan, starting a wide window again for every few rows would stand out most.
   check_speed_with_limit(plate, 100, max_radius)
   check_speed_with_limit(plate, width, 8)
-}
-
-// Grain with a few specks. Most pixels differ from their medians, so a margin's edge shows.
-fn specked(size: Size, speck_count: Int, edit rng: random.Rng) -> List<u8> {
-  var pixels = rng.bytes(size).map(byte => 120 + byte % 16)
-  for _ in 0..speck_count { pixels[rng.below(size)] = u8(rng.below(256)) }
-  pixels
-}
-
-// Protects about a quarter of the pixels, with bytes of any size.
-fn made_up_mask(size: Size, edit rng: random.Rng) -> List<u8> {
-  rng.bytes(size).map(byte => if byte % 4 == 1 { byte } else { 0 })
 }
 
 // If a band could see what another had written to the scan, it would show here.
@@ -61,9 +50,8 @@ fn check_own_buffer(plate: [u8], width: Int) {
 fn check_generated_scans(edit rng: random.Rng) {
   for _ in 0..400 {
     (width, height) = (1 + rng.below(1 << rng.between(1, 9)), 1 + rng.below(1 << rng.between(1, 9)))
-    pixels = specked(width * height, rng.below(20), edit rng)
-    bytes = made_up_mask(pixels.size, edit rng)
-    mask: [u8]? = if rng.chance(0.5) { bytes[..] } else { none }
+    pixels = made_up.specked(width * height, rng.below(20), edit rng)
+    mask = made_up.mask_if(rng.chance(0.5), pixels.size, edit rng)
     (dark, light) = (rng.between(15, 140), rng.between(15, 140))
     margin = rng.between(0, max_margin) >> rng.below(5)
     check_every_pixel(pixels, width, rng.below(20), dark, light, margin, mask)

@@ -2,10 +2,8 @@
 
 import glassplate { Retouched, max_margin, retouch, retouch_into }
 import random
+import ./made_up { soft_rim, two_specks }
 import ./plain
-
-const two_specks: List<u8> = [100, 102, 10, 101, 99, 250, 100, 103]
-const soft_rim: List<u8> = [100, 100, 100, 100, 104, 90, 10, 92, 103, 100, 100, 100, 100]
 
 test "a count that's at most the limit gives what no limit does" {
   limit: Int? = each(some(2), some(3), some(1_000_000), some(Int.max_value()), none)
@@ -116,10 +114,9 @@ test "generated scans are refused exactly when the plain retouching would be" (
   has_mask: Bool,
   seed: u32,
 ) {
-  var rng = random.new(seed), scan = rng.bytes(width * height).map(byte => 120 + byte % 16)
-  for _ in 0..3 { scan[rng.below(scan.size)] = u8(rng.below(256)) }
-  bytes = List.filled_by(scan.size, _ => if rng.chance(0.3) { u8(rng.below(256)) } else { 0 })
-  mask: [u8]? = if has_mask { bytes[..] } else { none }
+  var rng = random.new(seed)
+  scan = made_up.specked(width * height, speck_count: 3, edit rng)
+  mask = made_up.mask_if(has_mask, scan.size, edit rng)
   radius = [1, 4, 11][rng.below(3)]
 
   medians = plain.slid_medians(scan, width, height, radius)

@@ -2,6 +2,7 @@
 
 import glassplate { Retouched, median, median_into, retouch, retouch_into }
 import random
+import ./made_up
 
 test "a scan that's its own output is retouched, unless the call is refused" {
   var scan: List<u8> = [90, 0, 90], record = [u8(77); 3]
@@ -48,7 +49,7 @@ test "a generated scan that's its own output or record is retouched as any other
   seed: u32,
 ) {
   var rng = random.new(seed), scan = rng.bytes(width * height)
-  mask = rng.bytes(scan.size).map(byte => u8(Int(byte < 64)))
+  mask = made_up.mask(scan.size, edit rng)
   expected = retouch(scan, width, height, radius, 20, 30, margin, mask)
   limit = if has_limit { some(expected.count) } else { none }
 

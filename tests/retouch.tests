@@ -2,23 +2,21 @@
 
 import glassplate { Retouched, retouch, retouch_into }
 import random
+import ./made_up { soft_rim, two_specks }
 import ./plain
 
-const soft_rim: List<u8> = [100, 100, 100, 100, 104, 90, 10, 92, 103, 100, 100, 100, 100]
-
 test "dust and a scratch each have their own threshold" {
-  row: List<u8> = [100, 102, 10, 101, 99, 250, 100, 103]
-  expect retouch(row, 8, 1, 1, 20, 20, 0) == Retouched {
+  expect retouch(two_specks, 8, 1, 1, 20, 20, 0) == Retouched {
     pixels: [100, 102, 101, 101, 99, 100, 100, 103],
     record: [0, 0, 255, 0, 0, 255, 0, 0],
     count: 2,
   }
 
-  expect retouch(row, 8, 1, 1, 20, 255, 0).pixels == [100, 102, 101, 101, 99, 250, 100, 103]
-  expect retouch(row, 8, 1, 1, 255, 20, 0).pixels == [100, 102, 10, 101, 99, 100, 100, 103]
-  expect retouch(row, 8, 1, 1, 255, 255, 0).pixels == row
+  expect retouch(two_specks, 8, 1, 1, 20, 255, 0).pixels == [100, 102, 101, 101, 99, 250, 100, 103]
+  expect retouch(two_specks, 8, 1, 1, 255, 20, 0).pixels == [100, 102, 10, 101, 99, 100, 100, 103]
+  expect retouch(two_specks, 8, 1, 1, 255, 255, 0).pixels == two_specks
 
-  filtered = retouch(row, 8, 1, 1, 0, 0, 0)
+  filtered = retouch(two_specks, 8, 1, 1, 0, 0, 0)
   expect filtered.pixels == [100, 100, 101, 99, 101, 100, 103, 103] and filtered.count == 6
 }
 
@@ -107,8 +105,7 @@ test "generated scans match the plain retouching" (
 ) {
   var rng = random.new(seed)
   scan = rng.bytes(width * height)
-  bytes = List.filled_by(scan.size, _ => if rng.chance(0.3) { u8(rng.below(256)) } else { 0 })
-  mask: [u8]? = if has_mask { bytes[..] } else { none }
+  mask = made_up.mask_if(has_mask, scan.size, edit rng)
 
   medians = plain.slid_medians(scan, width, height, radius)
   pixels = plain.retouched(scan, medians, width, dark, light, margin, mask)
