@@ -1,9 +1,23 @@
 import random
+import ../tests/call { Call }
 import ../tests/made_up
 import ../tests/plain
 
 type Side = Int where 1 <= it <= 16
 type SmallMargin = Int where 0 <= it <= 18
+
+fn job_for(call: Call, medians: [u8]) -> Job {
+  Job {
+    pixels: call.scan,
+    medians: proof_only(copy medians),
+    mask: call.mask,
+    width: call.width,
+    height: call.height,
+    dark_threshold: u8(call.dark),
+    light_threshold: u8(call.light),
+    margin: call.margin,
+  }
+}
 
 // The medians are made up. Nearly every pixel differs from its own, so that a margin shows.
 test "bands of any height mark what the plain retouching changes" (
@@ -15,25 +29,14 @@ test "bands of any height mark what the plain retouching changes" (
   seed: u32,
 ) {
   var rng = random.new(seed)
-  pixels = List.filled_by(width * height, _ => u8(rng.between(100, 120)))
-  medians = List.filled_by(pixels.size, _ => u8(rng.between(100, 120)))
-  mask = made_up.mask_if(has_mask, pixels.size, edit rng)
+  scan = List.filled_by(width * height, _ => u8(rng.between(100, 120)))
+  medians = List.filled_by(scan.size, _ => u8(rng.between(100, 120)))
+  mask = made_up.mask_if(has_mask, scan.size, edit rng)
+  call = Call { scan, width, height, dark: 16, light: 18, margin, mask }
 
-  job = Job {
-    pixels,
-    medians: proof_only(medians),
-    mask,
-    width,
-    height,
-    dark_threshold: 16,
-    light_threshold: 18,
-    margin,
-  }
-
-  var record = List.filled(pixels.size, u8(77))
-  job.mark_in_bands(medians, rows_per_band, edit record)
-  retouched = plain.retouched(pixels, medians, width, 16, 18, margin, mask)
-  expect record == plain.record(pixels, retouched)
+  var record = List.filled(scan.size, u8(77))
+  job_for(call, medians).mark_in_bands(medians, rows_per_band, edit record)
+  expect record == call.expected_from(medians).record
 }
 
 test "bands and blocks of any height count what the plain retouching changes" (
@@ -45,24 +48,14 @@ test "bands and blocks of any height count what the plain retouching changes" (
   seed: u32,
 ) {
   var rng = random.new(seed)
-  pixels = made_up.specked(width * height, rng.between(0, width * height / 16 + 1), edit rng)
-  mask = made_up.mask_if(has_mask, pixels.size, edit rng)
+  scan = made_up.specked(width * height, rng.between(0, width * height / 16 + 1), edit rng)
+  mask = made_up.mask_if(has_mask, scan.size, edit rng)
   for radius in [2, 11] {
-    medians = plain.slid_medians(pixels, width, height, radius)
-    job = Job {
-      pixels,
-      medians: proof_only(medians),
-      mask,
-      width,
-      height,
-      dark_threshold: 16,
-      light_threshold: 18,
-      margin,
-    }
-
-    retouched = plain.retouched(pixels, medians, width, 16, 18, margin, mask)
-    expect job.count_in_bands(radius, rows_per_band, margin + rng.between(1, 3))
-      == plain.record(pixels, retouched).count(mark => mark == 255)
+    call = Call { scan, width, height, radius, dark: 16, light: 18, margin, mask }
+    medians = plain.slid_medians(scan, width, height, radius)
+    rows_per_block = margin + rng.between(1, 3)
+    expect job_for(call, medians).count_in_bands(radius, rows_per_band, rows_per_block)
+      == call.expected_from(medians).count
   }
 }
 
@@ -70,16 +63,8 @@ test "bands and blocks of any height count what the plain retouching changes" (
 test "the widest margin reaches exactly as far as it should, both across and down" {
   (width, height) = each((700, 1), (1, 700))
   medians = List.filled(700, u8(100))
-  job = Job {
-    pixels: List.filled_by(700, i => if i == 150 { u8(0) } else { 99 }),
-    medians: proof_only(medians),
-    mask: none,
-    width,
-    height,
-    dark_threshold: 20,
-    light_threshold: 20,
-    margin: max_margin,
-  }
+  scan = List.filled_by(700, i => if i == 150 { u8(0) } else { 99 })
+  job = job_for(Call { scan, width, height, margin: max_margin }, medians)
 
   var record = List.filled(700, u8(77))
   job.mark_in_bands(medians, each(1, 50, 251, 700), edit record)

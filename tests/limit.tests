@@ -2,12 +2,12 @@
 
 import glassplate { Retouched, max_margin, retouch, retouch_into }
 import random
-import ./made_up { soft_rim, two_specks }
-import ./plain
+import ./call { Call }
+import ./made_up { five_by_four, soft_rim, two_specks }
 
 test "a count that's at most the limit gives what no limit does" {
   limit: Int? = each(some(2), some(3), some(1_000_000), some(Int.max_value()), none)
-  expect retouch(two_specks, 8, 1, 1, 20, 20, 0, limit: limit) == Retouched {
+  expect Call { scan: two_specks, width: 8, limit }.retouch() == Retouched {
     pixels: [100, 102, 101, 101, 99, 100, 100, 103],
     record: [0, 0, 255, 0, 0, 255, 0, 0],
     count: 2,
@@ -15,24 +15,26 @@ test "a count that's at most the limit gives what no limit does" {
 }
 
 test "a count that's over the limit is refused, even if the limit is 0" {
-  expect retouch(two_specks, 8, 1, 1, 20, 20, 0, limit: 1) fails :too_many_changes(2, 1)
-  expect retouch(two_specks, 8, 1, 1, 20, 20, 0, limit: 0) fails :too_many_changes(2, 0)
+  expect Call { scan: two_specks, width: 8, limit: 1 }.retouch() fails :too_many_changes(2, 1)
+  expect Call { scan: two_specks, width: 8, limit: 0 }.retouch() fails :too_many_changes(2, 0)
 }
 
 test "a refusal gives the whole count" {
-  expect retouch(two_specks, 8, 1, 1, 0, 0, 0, limit: 1) fails :too_many_changes(6, 1)
+  call = Call { scan: two_specks, width: 8, dark: 0, light: 0, limit: 1 }
+  expect call.retouch() fails :too_many_changes(6, 1)
 }
 
 test "only the pixels of a margin that change are counted" {
-  retouched = retouch(soft_rim, 13, 1, 3, 20, 20, 100, limit: 5)
+  rim = Call { scan: soft_rim, width: 13, radius: 3, margin: 100 }
+  retouched = Call { ..rim, limit: 5 }.retouch()
   expect retouched.pixels == List.filled(13, u8(100)) and retouched.count == 5
-  expect retouch(soft_rim, 13, 1, 3, 20, 20, 100, limit: 4) fails :too_many_changes(5, 4)
+  expect Call { ..rim, limit: 4 }.retouch() fails :too_many_changes(5, 4)
 }
 
 test "a protected pixel isn't counted" {
   var mask = [u8(0); 13]
   mask[5] = 1
-  retouched = retouch(soft_rim, 13, 1, 3, 20, 20, 100, mask, limit: 4)
+  retouched = Call { scan: soft_rim, width: 13, radius: 3, margin: 100, mask, limit: 4 }.retouch()
   expect retouched.pixels == [100, 100, 100, 100, 100, 90, 100, 100, 100, 100, 100, 100, 100]
   expect retouched.count == 4
 }
@@ -40,47 +42,19 @@ test "a protected pixel isn't counted" {
 test "nor is the margin of a protected speck" {
   var mask = [u8(0); 13]
   mask[6] = 1
-  retouched = retouch(soft_rim, 13, 1, 3, 20, 20, 100, mask, limit: 0)
+  retouched = Call { scan: soft_rim, width: 13, radius: 3, margin: 100, mask, limit: 0 }.retouch()
   expect retouched.pixels == soft_rim and retouched.count == 0
 }
 
 test "a refusal leaves both buffers as they were" {
-  scan: List<u8> = [
-    50, 50, 50, 50, 50,
-    50, 50, 50, 50, 0,
-    47, 50, 46, 45, 50,
-    50, 50, 50, 50, 44,
-  ]
-
-  var output = [u8(77); 20], record = [u8(77); 20]
-  expect retouch_into(
-    scan,
-    5,
-    4,
-    1,
-    20,
-    20,
-    1,
-    edit output,
-    edit record,
-    limit: 2,
-  ) fails :too_many_changes(3, 2)
+  call = Call { scan: five_by_four, width: 5, height: 4, margin: 1 }
+  var output = List.filled(20, u8(77)), record = List.filled(20, u8(77))
+  expect Call { ..call, limit: 2 }.retouch_into(edit output, edit record) fails problem
+    and problem == :too_many_changes(3, 2)
   expect output == [77; 20] and record == [77; 20]
 
-  expect retouch_into(scan, 5, 4, 1, 20, 20, 1, edit output, edit record, limit: 3) == 3
-  expect output == [
-    50, 50, 50, 50, 50,
-    50, 50, 50, 50, 50,
-    47, 50, 46, 50, 45,
-    50, 50, 50, 50, 44,
-  ]
-
-  expect record == [
-    0, 0, 0, 0, 0,
-    0, 0, 0, 0, 255,
-    0, 0, 0, 255, 255,
-    0, 0, 0, 0, 0,
-  ]
+  expect Call { ..call, limit: 3 }.retouch_into(edit output, edit record) == 3
+  expect Retouched { pixels: output, record, count: 3 } == call.expected()
 }
 
 fn retouch_specks(margin: Int, edit output: [u8], edit record: [u8], mask: [u8]?, limit: Int) {
@@ -119,28 +93,15 @@ test "generated scans are refused exactly when the plain retouching would be" (
   mask = made_up.mask_if(has_mask, scan.size, edit rng)
   radius = [1, 4, 11][rng.below(3)]
 
-  medians = plain.slid_medians(scan, width, height, radius)
-  pixels = plain.retouched(scan, medians, width, 20, 30, margin, mask)
-  record = plain.record(scan, pixels)
-  count = record.count(mark => mark == 255)
+  call = Call { scan, width, height, radius, dark: 20, light: 30, margin, mask }
+  expected = call.expected()
+  count = expected.count
   for limit in [0, max(count - 1, 0), count, count + 1] {
+    limited = Call { ..call, limit }
     if count <= limit {
-      expect retouch(scan, width, height, radius, 20, 30, margin, mask, limit)
-        == Retouched { pixels, record, count }
+      expect limited.retouch() == expected
     } else {
-      expect retouch(
-        scan,
-        width,
-        height,
-        radius,
-        20,
-        30,
-        margin,
-        mask,
-        limit,
-      ) fails :too_many_changes(found, most)
-        and found == count
-        and most == limit
+      expect limited.retouch() fails problem and problem == :too_many_changes(count, limit)
     }
   }
 }

@@ -1,38 +1,40 @@
 // Retouching changes only blemishes and their margins, and records what it changed.
 
-import glassplate { Retouched, retouch, retouch_into }
+import glassplate { Retouched }
 import random
-import ./made_up { soft_rim, two_specks }
-import ./plain
+import ./call { Call }
+import ./made_up { five_by_four, soft_rim, two_specks }
 
 test "dust and a scratch each have their own threshold" {
-  expect retouch(two_specks, 8, 1, 1, 20, 20, 0) == Retouched {
+  row = Call { scan: two_specks, width: 8 }
+  expect row.retouch() == Retouched {
     pixels: [100, 102, 101, 101, 99, 100, 100, 103],
     record: [0, 0, 255, 0, 0, 255, 0, 0],
     count: 2,
   }
 
-  expect retouch(two_specks, 8, 1, 1, 20, 255, 0).pixels == [100, 102, 101, 101, 99, 250, 100, 103]
-  expect retouch(two_specks, 8, 1, 1, 255, 20, 0).pixels == [100, 102, 10, 101, 99, 100, 100, 103]
-  expect retouch(two_specks, 8, 1, 1, 255, 255, 0).pixels == two_specks
+  expect Call { ..row, light: 255 }.retouch().pixels == [100, 102, 101, 101, 99, 250, 100, 103]
+  expect Call { ..row, dark: 255 }.retouch().pixels == [100, 102, 10, 101, 99, 100, 100, 103]
+  expect Call { ..row, dark: 255, light: 255 }.retouch().pixels == two_specks
 
-  filtered = retouch(two_specks, 8, 1, 1, 0, 0, 0)
+  filtered = Call { ..row, dark: 0, light: 0 }.retouch()
   expect filtered.pixels == [100, 100, 101, 99, 101, 100, 103, 103] and filtered.count == 6
 }
 
 test "a pixel that's exactly at a threshold stays" {
-  row: List<u8> = [100, 80, 100, 100, 79, 100, 100, 130, 100, 100, 131, 100]
-  retouched = retouch(row, 12, 1, 1, 20, 30, 0)
+  scan: List<u8> = [100, 80, 100, 100, 79, 100, 100, 130, 100, 100, 131, 100]
+  retouched = Call { scan, width: 12, dark: 20, light: 30 }.retouch()
   expect retouched.pixels == [100, 80, 100, 100, 100, 100, 100, 130, 100, 100, 100, 100]
   expect retouched.count == 2
 }
 
 test "a margin takes in a soft rim" {
-  expect retouch(soft_rim, 13, 1, 3, 20, 20, 0).pixels
+  rim = Call { scan: soft_rim, width: 13, radius: 3 }
+  expect Call { ..rim, margin: 0 }.retouch().pixels
     == [100, 100, 100, 100, 104, 90, 100, 92, 103, 100, 100, 100, 100]
-  expect retouch(soft_rim, 13, 1, 3, 20, 20, 1).pixels
+  expect Call { ..rim, margin: 1 }.retouch().pixels
     == [100, 100, 100, 100, 104, 100, 100, 100, 103, 100, 100, 100, 100]
-  expect retouch(soft_rim, 13, 1, 3, 20, 20, each(2, 100)) == Retouched {
+  expect Call { ..rim, margin: each(2, 100) }.retouch() == Retouched {
     pixels: List.filled(13, u8(100)),
     record: [0, 0, 0, 0, 255, 255, 255, 255, 255, 0, 0, 0, 0],
     count: 5,
@@ -42,7 +44,7 @@ test "a margin takes in a soft rim" {
 test "a margin reaches across a protected pixel" {
   var mask = [u8(0); 13]
   mask[5] = 1
-  retouched = retouch(soft_rim, 13, 1, 3, 20, 20, 2, mask)
+  retouched = Call { scan: soft_rim, width: 13, radius: 3, margin: 2, mask }.retouch()
   expect retouched.pixels == [100, 100, 100, 100, 100, 90, 100, 100, 100, 100, 100, 100, 100]
   expect retouched.count == 4
 }
@@ -50,23 +52,17 @@ test "a margin reaches across a protected pixel" {
 test "a protected pixel starts no margin" {
   var mask = [u8(0); 13]
   mask[6] = 255
-  retouched = retouch(soft_rim, 13, 1, 3, 20, 20, 2, mask)
+  retouched = Call { scan: soft_rim, width: 13, radius: 3, margin: 2, mask }.retouch()
   expect retouched.pixels == soft_rim and retouched.count == 0
 }
 
 test "protected pixels count in a window" {
-  expect retouch([200, 0, 200], 3, 1, 1, 20, 20, 0, mask: [1, 0, 1])
+  expect Call { scan: [200, 0, 200], width: 3, mask: [1, 0, 1] }.retouch()
     == Retouched { pixels: [200, 200, 200], record: [0, 255, 0], count: 1 }
 }
 
 test "a margin is square and stops at the border, whatever the buffers held" {
-  scan: List<u8> = [
-    50, 50, 50, 50, 50,
-    50, 50, 50, 50, 0,
-    47, 50, 46, 45, 50,
-    50, 50, 50, 50, 44,
-  ]
-
+  call = Call { scan: five_by_four, width: 5, height: 4, margin: 1 }
   expected = Retouched {
     pixels: [
       50, 50, 50, 50, 50,
@@ -83,10 +79,10 @@ test "a margin is square and stops at the border, whatever the buffers held" {
     count: 3,
   }
 
-  expect retouch(scan, 5, 4, 1, 20, 20, 1) == expected
+  expect call.retouch() == expected
 
   var output = List.filled(20, u8(77)), record = List.filled(20, u8(77))
-  expect retouch_into(scan, 5, 4, 1, 20, 20, 1, edit output, edit record) == 3
+  expect call.retouch_into(edit output, edit record) == 3
   expect output == expected.pixels and record == expected.record
 }
 
@@ -106,10 +102,6 @@ test "generated scans match the plain retouching" (
   var rng = random.new(seed)
   scan = rng.bytes(width * height)
   mask = made_up.mask_if(has_mask, scan.size, edit rng)
-
-  medians = plain.slid_medians(scan, width, height, radius)
-  pixels = plain.retouched(scan, medians, width, dark, light, margin, mask)
-  record = plain.record(scan, pixels)
-  expect retouch(scan, width, height, radius, dark, light, margin, mask)
-    == Retouched { pixels, record, count: record.count(mark => mark == 255) }
+  call = Call { scan, width, height, radius, dark, light, margin, mask }
+  expect call.retouch() == call.expected()
 }
