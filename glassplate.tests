@@ -1,3 +1,6 @@
+import ./tests/call { Call }
+import ./tests/made_up { two_specks }
+
 test "a radius out of range is refused" {
   radius = each(-1, max_radius + 1, Int.min_value(), Int.max_value())
   expect median([1, 2], 2, 1, radius) fails :bad_radius(_)
@@ -51,9 +54,9 @@ test "each problem says what was wrong" {
 
 test "a refusal in the thousands writes both of its numbers in plain digits" {
   row = List.filled_by(2002, i => u8(i % 2 * 200))
-  expect retouch(row, 2002, 1, 1, 20, 20, 0, limit: 1999) fails problem
+  expect Call { scan: row, width: 2002, limit: 1999 }.retouch() fails problem
     and "{problem}" == "retouching would change 2000 pixels, but the limit is 1999"
-  expect retouch(row, 2002, 1, 1, 20, 20, 0, limit: 2000).count == 2000
+  expect Call { scan: row, width: 2002, limit: 2000 }.retouch().count == 2000
 }
 
 test "numbers in the millions have no commas either" {
@@ -95,63 +98,69 @@ test "a reused buffer is overwritten, and the original is left as it was" {
   expect output == [5, 5, 5, 5, 5] and pixels == [5, 5, 250, 5, 5]
 }
 
+// The call starts out wrong in every way, and each step mends what it was last told.
 test "a bad retouch is told the first thing that's wrong, and writes to neither buffer" {
-  six: List<u8> = [1, 2, 3, 4, 5, 6]
-  var short = [u8(77); 5], output = [u8(77); 6], long = [u8(77); 7]
-  expect retouch_into(six, 4, 2, -1, 256, -1, 101, edit short, edit long, []) fails :bad_radius(-1)
-  expect retouch_into(six, 4, 2, 1, 256, -1, 101, edit short, edit long, []) fails :bad_dimensions(
-    4,
-    2,
-    6,
-  )
-  expect retouch_into(
-    six,
-    3,
-    2,
-    1,
-    256,
-    -1,
-    101,
-    edit short,
-    edit long,
-    [],
-  ) fails :bad_dark_threshold(256)
-  expect retouch_into(
-    six,
-    3,
-    2,
-    1,
-    0,
-    -1,
-    101,
-    edit short,
-    edit long,
-    [],
-  ) fails :bad_light_threshold(-1)
-  expect retouch_into(six, 3, 2, 1, 0, 0, 101, edit short, edit long, []) fails :bad_margin(101)
-  expect retouch_into(six, 3, 2, 1, 0, 0, 100, edit short, edit long, []) fails :bad_mask_size(0, 6)
-  expect retouch_into(six, 3, 2, 1, 0, 0, 100, edit short, edit long, six) fails :bad_output_size(
-    5,
-    6,
-  )
-  expect retouch_into(six, 3, 2, 1, 0, 0, 100, edit output, edit long, six) fails :bad_record_size(
-    7,
-    6,
-  )
-  expect short == [77; 5] and output == [77; 6] and long == [77; 7]
+  (has_mask, has_limit) = (each(true, false), each(true, false))
+  var short = [u8(77); 7], output = [u8(77); 8], record = [u8(77); 8], long = [u8(77); 9]
+  var call = Call {
+    scan: two_specks,
+    width: 9,
+    radius: -1,
+    dark: 256,
+    light: -1,
+    margin: 101,
+    limit: if has_limit { -1 } else { none },
+    mask: if has_mask { two_specks[..0] } else { none },
+  }
+
+  expect call.retouch_into(edit short, edit long) fails :bad_radius(-1)
+  call.radius = 1
+  expect call.retouch_into(edit short, edit long) fails :bad_dimensions(9, 1, 8)
+  call.width = 8
+  expect call.retouch_into(edit short, edit long) fails :bad_dark_threshold(256)
+  call.dark = 0
+  expect call.retouch_into(edit short, edit long) fails :bad_light_threshold(-1)
+  call.light = 0
+  expect call.retouch_into(edit short, edit long) fails :bad_margin(101)
+  call.margin = 100
+
+  if has_limit {
+    expect call.retouch_into(edit short, edit long) fails :bad_limit(-1)
+    call.limit = 0
+  }
+
+  zeros = [u8(0); 8]
+  if has_mask {
+    expect call.retouch_into(edit short, edit long) fails :bad_mask_size(0, 8)
+    call.mask = zeros[..]
+  }
+
+  expect call.retouch_into(edit short, edit long) fails :bad_output_size(7, 8)
+  expect call.retouch_into(edit output, edit long) fails :bad_record_size(9, 8)
+  expect call.retouch_into(edit output, edit short) fails :bad_record_size(7, 8)
+  if has_limit {
+    expect call.retouch_into(edit output, edit record) fails :too_many_changes(6, 0)
+  }
+
+  expect short == [77; 7] and output == [77; 8] and record == [77; 8] and long == [77; 9]
 }
 
 test "a threshold, a margin or a mask's size is refused on either side of its range" {
-  expect retouch([1], 1, 1, 1, -1, 0, 0) fails :bad_dark_threshold(-1)
-  expect retouch([1], 1, 1, 1, 0, 256, 0) fails :bad_light_threshold(256)
-  expect retouch([1], 1, 1, 1, 0, 0, each(Int.min_value(), Int.max_value())) fails :bad_margin(_)
-  expect retouch([1], 1, 1, 1, 0, 0, 0, [0, 0]) fails :bad_mask_size(2, 1)
+  good = Call { scan: [1], width: 1, dark: 0, light: 0 }
+  expect Call { ..good, dark: -1 }.retouch() fails :bad_dark_threshold(-1)
+  expect Call { ..good, light: 256 }.retouch() fails :bad_light_threshold(256)
+  margin = each(Int.min_value(), Int.max_value())
+  expect Call { ..good, margin }.retouch() fails :bad_margin(_)
+  expect Call { ..good, mask: [0, 0] }.retouch() fails :bad_mask_size(2, 1)
 }
 
-test "retouching no pixels gives none, and is still checked" {
+test "retouching no pixels gives none, is within any limit, and is still checked" {
+  empty = Call { scan: [], width: 0, height: 5, radius: 8, margin: 2 }
   nothing = Retouched { pixels: [], record: [], count: 0 }
-  expect retouch([], 0, 5, 8, 20, 20, 2) == nothing
-  expect retouch([], 0, 5, 8, 20, 20, 2, mask: []) == nothing
-  expect retouch([], 0, 5, 8, 20, 20, -1) fails :bad_margin(-1)
-  expect retouch([], 0, 5, 8, 20, 20, 2, mask: [0]) fails :bad_mask_size(1, 0)
+  expect empty.retouch() == nothing
+  expect Call { ..empty, mask: [] }.retouch() == nothing
+  expect Call { ..empty, limit: 0 }.retouch() == nothing
+  expect Call { ..empty, margin: -1 }.retouch() fails :bad_margin(-1)
+  expect Call { ..empty, limit: -1 }.retouch() fails :bad_limit(-1)
+  expect Call { ..empty, mask: [0] }.retouch() fails :bad_mask_size(1, 0)
 }

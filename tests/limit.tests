@@ -1,6 +1,6 @@
 // A retouching that would change more pixels than its limit is refused, and writes nothing.
 
-import glassplate { Retouched, max_margin, retouch, retouch_into }
+import glassplate { Retouched, max_margin }
 import random
 import ./call { Call }
 import ./made_up { five_by_four, soft_rim, two_specks }
@@ -55,25 +55,6 @@ test "a refusal leaves both buffers as they were" {
 
   expect Call { ..call, limit: 3 }.retouch_into(edit output, edit record) == 3
   expect Retouched { pixels: output, record, count: 3 } == call.expected()
-}
-
-fn retouch_specks(margin: Int, edit output: [u8], edit record: [u8], mask: [u8]?, limit: Int) {
-  _ = retouch_into(two_specks, 8, 1, 1, 20, 20, margin, edit output, edit record, mask, limit)
-}
-
-test "a bad limit is told after the margin and before the mask, and a refusal comes last" {
-  var output = [u8(77); 8], record = [u8(77); 8], short = [u8(77); 7]
-  expect retouch_specks(101, edit output, edit record, none, -1) fails :bad_margin(101)
-  expect retouch_specks(0, edit output, edit record, [], -1) fails :bad_limit(-1)
-  expect retouch_specks(0, edit output, edit record, [], 0) fails :bad_mask_size(0, 8)
-  expect retouch_specks(0, edit short, edit record, none, 0) fails :bad_output_size(7, 8)
-  expect retouch_specks(0, edit output, edit short, none, 0) fails :bad_record_size(7, 8)
-  expect output == [77; 8] and record == [77; 8] and short == [77; 7]
-}
-
-test "a scan with no pixels is within any limit, which is still checked" {
-  expect retouch([], 0, 5, 8, 20, 20, 2, limit: 0) == Retouched { pixels: [], record: [], count: 0 }
-  expect retouch([], 0, 5, 8, 20, 20, 2, limit: -1) fails :bad_limit(-1)
 }
 
 type Width = Int where 1 <= it <= 4
