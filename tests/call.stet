@@ -2,7 +2,7 @@
 //
 //     Call { scan: soft_rim, width: 13, radius: 3, margin: 2 }.retouch()
 
-import glassplate { Retouched }
+import glassplate { Retouched, retouch, retouch_into }
 import ./plain
 
 pub data Call {
@@ -18,23 +18,28 @@ pub data Call {
 }
 
 pub fn Call.retouch(self) -> Retouched {
-  glassplate.retouch(@scan, @width, @height, @radius, @dark, @light, @margin, @mask, @limit)
+  retouch(@scan, @width, @height, @radius, @dark, @light, @margin, @mask, @limit)
 }
 
-pub fn Call.retouch_into(self, edit output: [u8], edit record: [u8]) -> Size {
-  glassplate.retouch_into(
-    @scan,
-    @width,
-    @height,
-    @radius,
-    @dark,
-    @light,
-    @margin,
-    edit output,
-    edit record,
-    @mask,
-    @limit,
-  )
+pub fn Call.retouch_into(self, edit out: [u8], edit record: [u8]) -> Size {
+  Call { scan, width, height, radius, dark, light, margin, mask, limit } = self
+  retouch_into(scan, width, height, radius, dark, light, margin, edit out, edit record, mask, limit)
+}
+
+// Passes `same`, which is a copy of the scan, as both the scan and the output.
+pub fn Call.retouch_as_output(self, edit same: List<u8>, edit other: [u8]) -> Size {
+  require same == @scan
+
+  Call { width, height, radius, dark, light, margin, mask, limit, .. } = self
+  retouch_into(same, width, height, radius, dark, light, margin, edit same, edit other, mask, limit)
+}
+
+// Passes it as both the scan and the record.
+pub fn Call.retouch_as_record(self, edit same: List<u8>, edit other: [u8]) -> Size {
+  require same == @scan
+
+  Call { width, height, radius, dark, light, margin, mask, limit, .. } = self
+  retouch_into(same, width, height, radius, dark, light, margin, edit other, edit same, mask, limit)
 }
 
 // What the plain retouching gives, with no limit.

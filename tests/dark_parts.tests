@@ -1,8 +1,9 @@
 // Beside a dark part of the picture, the exact medians can keep dust and darken sound pixels. These
 // hold the package to what README.md says of that.
 
-import glassplate { median, retouch }
+import glassplate { median }
 import random
+import ./call { Call }
 
 test "dust beside a dark part partly stays, and the record doesn't show what's left" {
   scan: List<u8> = [
@@ -13,7 +14,7 @@ test "dust beside a dark part partly stays, and the record doesn't show what's l
     10, 10, 200, 200, 200,
   ]
 
-  retouched = retouch(scan, 5, 5, 1, 20, 20, 0)
+  retouched = Call { scan, width: 5, height: 5 }.retouch()
   expect retouched.pixels == [
     10, 10, 200, 200, 200,
     10, 10, 10, 200, 200,
@@ -25,7 +26,7 @@ test "dust beside a dark part partly stays, and the record doesn't show what's l
   expect retouched.count == 3 and retouched.record[12] == 0
 
   without_dark_part = scan.map(grey => if grey == 10 { 200 } else { grey })
-  cleared = retouch(without_dark_part, 5, 5, 1, 20, 20, 0)
+  cleared = Call { scan: without_dark_part, width: 5, height: 5 }.retouch()
   expect cleared.pixels == List.filled(25, u8(200)) and cleared.count == 2
 }
 
@@ -35,7 +36,7 @@ test "README.md's speck beside a dark half" {
     if x < 250 { u8(10) } else if x < 257 and 250 <= y < 257 { 0 } else { 200 }
   })
 
-  retouched = retouch(scan, 500, 500, 8, 20, 20, 2)
+  retouched = Call { scan, width: 500, height: 500, radius: 8, margin: 2 }.retouch()
   var unmarked_dust = 0, marked_dust = 0, darkened = 0
   for i, grey in retouched.pixels {
     if scan[i] == 0 and grey == 0 and retouched.record[i] == 0 { unmarked_dust += 1 }
@@ -63,7 +64,7 @@ test "a blemish goes where more than half of its window is background" (
   scan.insert(middle, if is_dust { 0 } else { 255 })
 
   expect 120 <= median(scan, side, side, radius)[middle] < 136
-  expect 120 <= retouch(scan, side, side, radius, 20, 20, 0).pixels[middle] < 136
+  expect 120 <= Call { scan, width: side, height: side, radius }.retouch().pixels[middle] < 136
 }
 
 fn protecting(scan: [u8], grey: u8) -> List<u8> { scan.map(pixel => u8(Int(pixel == grey))) }
@@ -77,7 +78,7 @@ test "a masked border grows into the corners, unless they're masked too" {
     0, 0, 0, 0, 0,
   ]
 
-  retouched = retouch(scan, 5, 5, 1, 20, 20, 0, protecting(scan, 0))
+  retouched = Call { scan, width: 5, height: 5, mask: protecting(scan, 0) }.retouch()
   expect retouched.count == 4
     and retouched.pixels == [
       0, 0, 0, 0, 0,
@@ -87,7 +88,7 @@ test "a masked border grows into the corners, unless they're masked too" {
       0, 0, 0, 0, 0,
     ]
 
-  spared = retouch(scan, 5, 5, 1, 20, 20, 0, protecting(retouched.pixels, 0))
+  spared = Call { scan, width: 5, height: 5, mask: protecting(retouched.pixels, 0) }.retouch()
   expect spared.pixels == scan and spared.count == 0
 }
 
@@ -102,11 +103,11 @@ test "a masked letter's hole is filled, unless it's masked too" {
 
   var mask = protecting(scan, 30), filled = copy scan
   filled[12] = 30
-  retouched = retouch(scan, 5, 5, 1, 20, 20, 0, mask)
+  retouched = Call { scan, width: 5, height: 5, mask }.retouch()
   expect retouched.pixels == filled and retouched.count == 1
 
   mask[12] = 1
-  spared = retouch(scan, 5, 5, 1, 20, 20, 0, mask)
+  spared = Call { scan, width: 5, height: 5, mask }.retouch()
   expect spared.pixels == scan and spared.count == 0
 }
 
@@ -116,7 +117,7 @@ test "README.md's masked border" {
     if 0 < i % 500 < 499 and 0 < i / 500 < 499 { u8(200) } else { 0 }
   })
 
-  retouched = retouch(scan, 500, 500, radius, 20, 20, 0, protecting(scan, 0))
+  retouched = Call { scan, width: 500, height: 500, radius, mask: protecting(scan, 0) }.retouch()
   expect retouched.count == blackened
   expect retouched.pixels.count(grey => grey == 0) == scan.count(grey => grey == 0) + blackened
 }
@@ -151,8 +152,8 @@ test "a dark part that's masked along with all within the radius has no effect o
   }
 
   scan = List.filled_by(picture.size, i => if is_dark[i] { u8(0) } else { picture[i] })
-  with_dark = retouch(scan, width, height, radius, 20, 20, margin, mask)
-  without = retouch(picture, width, height, radius, 20, 20, margin, mask)
+  with_dark = Call { scan, width, height, radius, margin, mask }.retouch()
+  without = Call { scan: picture, width, height, radius, margin, mask }.retouch()
   expect with_dark.record == without.record
   for i, grey in with_dark.pixels { expect is_dark[i] or grey == without.pixels[i] }
 }

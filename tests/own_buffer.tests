@@ -1,25 +1,28 @@
 // A scan that's passed as its own output or record is given just what a separate buffer would be.
 
-import glassplate { Retouched, median, median_into, retouch, retouch_into }
+import glassplate { Retouched, median, median_into }
 import random
+import ./call { Call }
 import ./made_up
 
 test "a scan that's its own output is retouched, unless the call is refused" {
-  var scan: List<u8> = [90, 0, 90], record = [u8(77); 3]
-  expect retouch_into(scan, 3, 1, 1, 20, 20, 0, edit scan, edit record, limit: 0) fails problem
+  call = Call { scan: [90, 0, 90], width: 3 }
+  var scan = copy call.scan, record = [u8(77); 3]
+  expect Call { ..call, limit: 0 }.retouch_as_output(edit scan, edit record) fails problem
     and "{problem}" == "retouching would change 1 pixel, but the limit is 0"
   expect scan == [90, 0, 90] and record == [77; 3]
 
-  expect retouch_into(scan, 3, 1, 1, 20, 20, 0, edit scan, edit record, limit: 1) == 1
+  expect Call { ..call, limit: 1 }.retouch_as_output(edit scan, edit record) == 1
   expect scan == [90, 90, 90] and record == [0, 255, 0]
 }
 
 test "a scan that's its own record becomes the record, unless the call is refused" {
-  var scan: List<u8> = [90, 0, 90], output = [u8(77); 3]
-  expect retouch_into(scan, 3, 1, 1, 20, 20, 0, edit output, edit scan, limit: 0) fails _
+  call = Call { scan: [90, 0, 90], width: 3 }
+  var scan = copy call.scan, output = [u8(77); 3]
+  expect Call { ..call, limit: 0 }.retouch_as_record(edit scan, edit output) fails _
   expect scan == [90, 0, 90] and output == [77; 3]
 
-  expect retouch_into(scan, 3, 1, 1, 20, 20, 0, edit output, edit scan, limit: 1) == 1
+  expect Call { ..call, limit: 1 }.retouch_as_record(edit scan, edit output) == 1
   expect scan == [0, 255, 0] and output == [90, 90, 90]
 }
 
@@ -48,17 +51,18 @@ test "a generated scan that's its own output or record is retouched as any other
   has_limit: Bool,
   seed: u32,
 ) {
-  var rng = random.new(seed), scan = rng.bytes(width * height)
+  var rng = random.new(seed)
+  scan = rng.bytes(width * height)
   mask = made_up.mask(scan.size, edit rng)
-  expected = retouch(scan, width, height, radius, 20, 30, margin, mask)
-  limit = if has_limit { some(expected.count) } else { none }
+  var call = Call { scan, width, height, radius, dark: 20, light: 30, margin, mask }
+  expected = call.retouch()
+  if has_limit { call.limit = expected.count }
 
   var same = copy scan, other = List.filled(scan.size, u8(77))
-  var count =
-    retouch_into(same, width, height, radius, 20, 30, margin, edit same, edit other, mask, limit)
+  var count = call.retouch_as_output(edit same, edit other)
   expect Retouched { pixels: same, record: other, count } == expected
 
-  count =
-    retouch_into(scan, width, height, radius, 20, 30, margin, edit other, edit scan, mask, limit)
-  expect Retouched { pixels: other, record: scan, count } == expected
+  same = copy scan
+  count = call.retouch_as_record(edit same, edit other)
+  expect Retouched { pixels: other, record: same, count } == expected
 }

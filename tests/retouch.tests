@@ -1,6 +1,6 @@
 // Retouching changes only blemishes and their margins, and records what it changed.
 
-import glassplate { Retouched }
+import glassplate { Retouched, retouch, retouch_into }
 import random
 import ./call { Call }
 import ./made_up { five_by_four, soft_rim, two_specks }
@@ -84,6 +84,18 @@ test "a margin is square and stops at the border, whatever the buffers held" {
   var output = List.filled(20, u8(77)), record = List.filled(20, u8(77))
   expect call.retouch_into(edit output, edit record) == 3
   expect output == expected.pixels and record == expected.record
+}
+
+// A Call always passes these two, even if they're none.
+test "the mask and the limit may be left out" {
+  (width, height, radius, dark, light, margin) = (8, 1, 1, 0, 0, 0)
+  expected = Call { scan: two_specks, width, dark, light }.expected()
+  expect retouch(two_specks, width, height, radius, dark, light, margin) == expected
+
+  var output = List.filled(8, u8(77)), record = List.filled(8, u8(77))
+  count =
+    retouch_into(two_specks, width, height, radius, dark, light, margin, edit output, edit record)
+  expect Retouched { pixels: output, record, count } == expected
 }
 
 type Side = Int where 1 <= it <= 16
