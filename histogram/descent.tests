@@ -1,5 +1,5 @@
 import random
-import sim
+import ../tests/heap
 import ../tests/plain
 
 type Side = Int where 1 <= it <= 24
@@ -28,7 +28,7 @@ test "both blocks hold their rows' medians, with each kind of window" (
 // Goes down the whole of a scan that's 8 pixels wide, in blocks of 16 rows.
 fn bytes_to_descend(pixels: [u8], radius: Radius) -> Int {
   height = pixels.size / 8
-  sim.bytes_allocated(() => {
+  heap.bytes_allocated(() => {
     var descent = Descent(Scan(pixels, 8, height), radius, 0, height, 16)
     while descent.end < height { descent.advance() }
   })
@@ -39,13 +39,11 @@ test "only the first block's guess comes from a pixel" {
   flat = List.filled(8 * 512, u8(100))
   specked =
     List.filled_by(flat.size, i => if i > 0 and i % (8 * 16) == 0 { u8(i / 16) } else { 100 })
-  _ = bytes_to_descend(flat, 11)
   expect bytes_to_descend(specked, 11) == bytes_to_descend(flat, 11)
 }
 
 test "more rows take no more memory" {
   radius = each(3, 11, 244)
   flat = List.filled(8 * 1001, u8(100))
-  _ = bytes_to_descend(flat, radius)  // The runner allocates when it first chooses a processor.
   expect bytes_to_descend(flat, radius) == bytes_to_descend(flat[..8 * 32], radius)
 }

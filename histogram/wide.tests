@@ -1,5 +1,5 @@
 import random
-import sim
+import ../tests/heap
 import ../tests/plain
 
 // Filters a scan of one row. Each window is that row's pixels several times over, so it has the
@@ -73,15 +73,11 @@ test "a strip carries on from one band to the next" {
 fn bytes_for_band(width: Size, height: Size, rows: Size, radius: Radius) -> Int {
   pixels = List.filled(width * height, u8(100))
   var band = List.filled(width * rows, u8(0))
-  sim.bytes_allocated(() => filter_band<i32>(Scan(pixels, width, height), radius, 0, edit band))
+  heap.bytes_allocated(() => filter_band<i32>(Scan(pixels, width, height), radius, 0, edit band))
 }
 
 test "a band's memory depends on neither its own height nor the scan's" {
   radius = each(11, 244, scan.max_radius)
-
-  // The test runner allocates when it first chooses a processor.
-  _ = bytes_for_band(2, height: 100, rows: 1, radius)
-
   least = bytes_for_band(2, height: 1, rows: 1, radius)
   expect least > 0
   expect bytes_for_band(2, height: 2_000_000, rows: 1, radius) == least

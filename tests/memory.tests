@@ -1,7 +1,8 @@
 // Working memory follows the scan's width, and nothing else can make it grow.
 
-import glassplate { max_margin, max_radius, median_into, retouch, retouch_into }
-import sim
+import glassplate { Problem, max_margin, max_radius, median_into }
+import ./call { Call }
+import ./heap
 
 // This adds up all of the bands, though only those that are running hold memory at one time.
 fn bytes_used(width: Int, height: Int, radius: Int) -> Int {
@@ -10,7 +11,7 @@ fn bytes_used(width: Int, height: Int, radius: Int) -> Int {
 
 fn bytes_used_on(pixels: [u8], width: Int, height: Int, radius: Int) -> Int {
   var output = List.filled(pixels.size, u8(0))
-  sim.bytes_allocated(() => median_into(pixels, width, height, radius, edit output))
+  heap.bytes_allocated(() => median_into(pixels, width, height, radius, edit output))
 }
 
 test "a narrow window takes no memory for its columns" {
@@ -33,7 +34,6 @@ test "a taller scan takes no more memory, once it has all thirty-two bands" {
 // heights have as many bands as the radius allows.
 test "a taller scan takes exactly as much memory, with each kind of wide window" {
   radius = each(11, 200, 244, max_radius)
-  _ = bytes_used(1, 100, radius)  // The test runner allocates when it first chooses a processor.
   used = [8192, 12_288].map(height => {
     bytes_used_on(List.filled(8 * height, u8(100)), 8, height, radius)
   })
@@ -45,7 +45,7 @@ test "a taller scan takes exactly as much memory, with each kind of wide window"
 test "a scan that needs almost every level takes at most 700 bytes a column" {
   pixels = List.filled_by(1512, x => u8(min((x % 128 - 64).abs() * 4, 255)))
   var output = List.filled(pixels.size, u8(0))
-  used = sim.bytes_allocated(() => median_into(pixels, 1512, 1, 11, edit output))
+  used = heap.bytes_allocated(() => median_into(pixels, 1512, 1, 11, edit output))
   expect 544 * 1512 <= used <= 700 * 1512
 }
 
@@ -54,25 +54,22 @@ fn bytes_to_retouch(width: Int, height: Int, margin: Int, has_mask: Bool) -> Int
   pixels = List.filled(width * height, u8(0))
   mask: [u8]? = if has_mask { pixels[..] } else { none }
   var output = List.filled(pixels.size, u8(0)), record = List.filled(pixels.size, u8(0))
-  used = sim.bytes_allocated(() => {
-    _ = retouch_into(pixels, width, height, 3, 20, 20, margin, edit output, edit record, mask)
-  })
-
-  used - bytes_used_on(pixels, width, height, 3)
+  call = Call { scan: pixels, width, height, radius: 3, margin, mask }
+  used = heap.bytes_allocated(() => { _ = call.retouch_into(edit output, edit record) })
+  used - bytes_used_on(pixels, width, height, call.radius)
 }
 
 test "retouching takes two bytes a column for each of sixteen bands, however tall the scan is" {
   (margin, has_mask) = each((0, false), (max_margin, true))
-  _ = bytes_to_retouch(1, 100, margin, has_mask)  // The runner chooses a processor, as above.
   used = [2048, 6000].map(height => bytes_to_retouch(32, height, margin, has_mask))
   expect used[1] == used[0] and used[0] <= 16 * 2 * 32
 }
 
 test "retouching to new buffers allocates only one output and one record" {
-  _ = bytes_to_retouch(1, 100, 2, false)
   used = [2048, 4096].map(height => {
     pixels = List.filled(32 * height, u8(0))
-    sim.bytes_allocated(() => { _ = retouch(pixels, 32, height, 3, 20, 20, 2) })
+    call = Call { scan: pixels, width: 32, height, radius: 3, margin: 2 }
+    heap.bytes_allocated(() => { _ = call.retouch() })
   })
 
   expect used[1] - used[0] == 2 * 32 * 2048
@@ -82,31 +79,23 @@ test "retouching to new buffers allocates only one output and one record" {
 fn bytes_to_refuse(width: Int, height: Int, radius: Int, margin: Int) -> Int {
   pixels = List.filled_by(width * height, i => if i == 5 * width + 5 { u8(0) } else { 100 })
   var output = List.filled(pixels.size, u8(0)), record = List.filled(pixels.size, u8(0))
-  sim.bytes_allocated(() => {
-    expect retouch_into(
-      pixels,
-      width,
-      height,
-      radius,
-      20,
-      20,
-      margin,
-      edit output,
-      edit record,
-      limit: 0,
-    ) fails :too_many_changes(1, 0)
+  call = Call { scan: pixels, width, height, radius, margin, limit: 0 }
+  var refusal: Problem? = none
+  used = heap.bytes_allocated(() => {
+    _ = call.retouch_into(edit output, edit record) catch problem { refusal = problem }
   })
+
+  expect refusal == :too_many_changes(1, 0)
+  used
 }
 
 // Both heights have as many bands as the radius allows, and each band has at least two full blocks.
 test "counting for a limit takes no more memory for a taller scan" {
   (radius, margin) = each((3, 0), (11, max_margin), (max_radius, 2))
-  _ = bytes_to_refuse(8, 100, radius, margin)  // The runner chooses a processor, as above.
   expect bytes_to_refuse(8, 6144, radius, margin) == bytes_to_refuse(8, 4096, radius, margin)
 }
 
 test "counting takes two blocks of medians and three bytes a column, for each of sixteen bands" {
-  _ = bytes_to_refuse(8, 100, 3, max_margin)
-  used = [32, 64].map(width => bytes_to_refuse(width, 4096, 3, max_margin))
+  used = [32, 64].map(width => bytes_to_refuse(width, height: 4096, radius: 3, max_margin))
   expect used[1] - used[0] == 16 * (2 * 128 + 3) * 32
 }
