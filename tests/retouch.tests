@@ -28,6 +28,21 @@ test "a pixel that's exactly at a threshold stays" {
   expect retouched.count == 2
 }
 
+test "a threshold of 254 is still on" {
+  row = Call { scan: [255, 0, 255, 255, 0, 0, 255, 0], width: 8 }
+  dust = Call { ..row, dark: 254, light: 255 }.retouch()
+  expect dust.pixels == [255, 255, 255, 255, 0, 0, 255, 0] and dust.count == 1
+
+  scratch = Call { ..row, dark: 255, light: 254 }.retouch()
+  expect scratch.pixels == [255, 0, 255, 255, 0, 0, 0, 0] and scratch.count == 1
+}
+
+test "radius 0 changes nothing, whatever the other numbers are" {
+  scan: List<u8> = [0, 255, 0, 255]
+  expect Call { scan, width: 4, radius: 0, dark: 0, light: 0, margin: 100, limit: 0 }.retouch()
+    == Retouched { pixels: scan, record: [0, 0, 0, 0], count: 0 }
+}
+
 test "a margin takes in a soft rim" {
   rim = Call { scan: soft_rim, width: 13, radius: 3 }
   expect Call { ..rim, margin: 0 }.retouch().pixels
@@ -59,6 +74,13 @@ test "a protected pixel starts no margin" {
 test "protected pixels count in a window" {
   expect Call { scan: [200, 0, 200], width: 3, mask: [1, 0, 1] }.retouch()
     == Retouched { pixels: [200, 200, 200], record: [0, 255, 0], count: 1 }
+}
+
+test "a scan can be its own mask" {
+  scan: List<u8> = [90, 0, 90, 90, 250, 90]
+  retouched = Call { scan, width: 6, mask: scan }.retouch()
+  expect retouched.pixels == [90, 90, 90, 90, 250, 90] and retouched.count == 1
+  expect scan == [90, 0, 90, 90, 250, 90]
 }
 
 test "a margin is square and stops at the border, whatever the buffers held" {
