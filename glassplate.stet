@@ -250,7 +250,7 @@ pub fn retouch_into(
 
   job = Job {
     pixels,
-    medians: proof_only(request.medians()),
+    proof_medians: proof_only(request.medians()),
     mask,
     width,
     height,

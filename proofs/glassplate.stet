@@ -87,18 +87,20 @@ spec fn is_job_for(job: Job, request: Request) -> Bool {
     and job.dark_threshold == request.dark_threshold
     and job.light_threshold == request.light_threshold
     and job.margin == request.margin
-    and job.medians.size == job.pixels.size
-    and is_filtered(job.medians, request.pixels, request.width, request.height, request.radius)
+    and job.proof_medians.size == job.pixels.size
+    and is_filtered(
+      job.proof_medians, request.pixels, request.width, request.height, request.radius,
+    )
 }
 
 spec fn is_done(job: Job, output: [u8], record: [u8]) -> Bool {
   size = job.pixels.size
-  job.medians.size == size
+  job.proof_medians.size == size
     and output.size == size
     and record.size == size
     and every i in 0..output.size {
       record[i] == job.mark_at(i % job.width, i / job.width)
-        and output[i] == if record[i] == 0 { job.pixels[i] } else { job.medians[i] }
+        and output[i] == if record[i] == 0 { job.pixels[i] } else { job.proof_medians[i] }
     }
 }
 
@@ -135,24 +137,26 @@ proof fn job_does_no_harm(job: Job, output: [u8], record: [u8]) {
 
 proof fn medians_are_true(job: Job, request: Request) {
   require job.pixels == request.pixels, job.width == request.width, job.height == request.height
-  require 0 <= request.radius <= max_radius, job.medians == request.medians()
+  require 0 <= request.radius <= max_radius, job.proof_medians == request.medians()
   claim job.has_medians(request.radius)
-  claim is_filtered(job.medians, request.pixels, request.width, request.height, request.radius)
+  claim is_filtered(
+    job.proof_medians, request.pixels, request.width, request.height, request.radius,
+  )
 
   scan = Scan(job.pixels, job.width, job.height)
   prove every y in 0..job.height {
     every x in 0..job.width {
-      job.medians.get(y * job.width + x) == model.median(scan, request.radius, x, y)
+      job.proof_medians.get(y * job.width + x) == model.median(scan, request.radius, x, y)
     }
   } by {
     i = y * job.width + x
     prove 0 <= i < job.pixels.size and i % job.width == x and i / job.width == y
-    prove job.medians.get(i) == request.median(x, y)
+    prove job.proof_medians.get(i) == request.median(x, y)
     windows_agree(scan, request.radius, x, y)
     model.span_counts(scan, request.radius, 0, x - request.radius, x + request.radius + 1, y)
   }
 
-  medians_are_sorted_windows(job.medians, scan, request.radius)
+  medians_are_sorted_windows(job.proof_medians, scan, request.radius)
 }
 
 proof fn output_is_medians(output: [u8], request: Request) {

@@ -28,11 +28,12 @@ const min_band_height = 64
 // Counting holds two blocks of medians. Each is whole tiles, and is taller than any margin.
 const block_height = 128
 
-// All that decides whether a pixel changes. The medians needn't all be in memory at once, so the
-// code is passed the ones that it reads.
+// All that decides whether a pixel changes. `proof_medians` doesn't exist at run time, and is only
+// what the claims refer to. The code is passed the medians that it reads, either as a whole buffer
+// (`all_medians`) or a row at a time (`row_medians`).
 pub data Job {
   pixels: [u8],
-  medians: ProofOnly<List<u8>>,
+  proof_medians: ProofOnly<List<u8>>,
   mask: [u8]?,
   width: Size,
   height: Size,
@@ -46,21 +47,21 @@ pub data Job {
     (mask?.size else pixels.size) == pixels.size
 
 // Sets the record to 255 for each pixel that's to change, and to 0 for the others.
-pub fn Job.mark(self, medians: [u8], edit record: [u8]) {
-  require medians.size == @pixels.size, record.size == @pixels.size
-  proved require medians == @medians
+pub fn Job.mark(self, all_medians: [u8], edit record: [u8]) {
+  require all_medians.size == @pixels.size, record.size == @pixels.size
+  proved require all_medians == @proof_medians
   claim every i in 0..record.size { record[i] == @mark_at(i % @width, i / @width) }
 
-  @mark_in_bands(medians, max(@height.ceil_div(band_count), min_band_height), edit record)
+  @mark_in_bands(all_medians, max(@height.ceil_div(band_count), min_band_height), edit record)
 }
 
-fn Job.mark_in_bands(self, medians: [u8], rows_per_band: Size, edit record: [u8]) {
-  require medians.size == @pixels.size, record.size == @pixels.size, rows_per_band > 0
-  proved require medians == @medians
+fn Job.mark_in_bands(self, all_medians: [u8], rows_per_band: Size, edit record: [u8]) {
+  require all_medians.size == @pixels.size, record.size == @pixels.size, rows_per_band > 0
+  proved require all_medians == @proof_medians
   claim every i in 0..record.size { record[i] == @mark_of(i) }
 
   record.parallel_chunks(min(rows_per_band, @height) * @width, (start, edit band) => {
-    @mark_band(medians, start / @width, edit band)
+    @mark_band(all_medians, start / @width, edit band)
     prove every i in 0..band.size { band[i] == @mark_of(start + i) } by {
       @band_is_in_place(band, start, i)
     }
@@ -68,9 +69,9 @@ fn Job.mark_in_bands(self, medians: [u8], rows_per_band: Size, edit record: [u8]
 }
 
 // Fills a band whose first row is `top`.
-fn Job.mark_band(self, medians: [u8], top: Size, edit band: [u8]) {
-  require medians.size == @pixels.size, top + band.size / @width <= @height
-  proved require medians == @medians
+fn Job.mark_band(self, all_medians: [u8], top: Size, edit band: [u8]) {
+  require all_medians.size == @pixels.size, top + band.size / @width <= @height
+  proved require all_medians == @proof_medians
   claim @has_marks(band, top, band.size / @width)
 
   no_mask = List.filled(@width, u8(0))
@@ -81,7 +82,7 @@ fn Job.mark_band(self, medians: [u8], top: Size, edit band: [u8]) {
 
     y = top + row
     while next < min(y + @margin + 1, @height) {
-      @add_row(next, medians.chunk(next, @width), @mask_row(next) else no_mask, edit ages)
+      @add_row(next, all_medians.chunk(next, @width), @mask_row(next) else no_mask, edit ages)
       next += 1
     }
 
@@ -89,7 +90,7 @@ fn Job.mark_band(self, medians: [u8], top: Size, edit band: [u8]) {
     edit marks = band.chunk(row, @width)
     spread(ages, oldest, @margin, edit marks)
     proof @spread_is_square(marks, ages, top - @margin, next, y)
-    @keep_changes(y, medians.chunk(y, @width), @mask_row(y) else no_mask, edit marks)
+    @keep_changes(y, all_medians.chunk(y, @width), @mask_row(y) else no_mask, edit marks)
   }
 }
 
@@ -131,26 +132,26 @@ fn Job.count_band(self, radius: Radius, top: Size, bottom: Size, rows_per_block:
   var ages = List.filled(@width, long_ago), next = max(top - @margin, 0)
   var marks = List.filled(@width, u8(0)), count = 0
   scan = Scan(@pixels, @width, @height)
-  var medians = Descent(scan, radius, next, min(bottom + @margin, @height), rows_per_block)
+  var descent = Descent(scan, radius, next, min(bottom + @margin, @height), rows_per_block)
   for y in top..bottom {
     invariant @are_ages(ages, top - @margin, next), count == @changes_in(top * @width, y * @width)
-    invariant @is_descending(medians, radius, bottom, rows_per_block), next <= medians.end
+    invariant @is_descending(descent, radius, bottom, rows_per_block), next <= descent.end
 
     // The newer block has the last row that was added, so the two of them reach back to row y.
-    invariant medians.middle <= next, medians.first <= y
+    invariant descent.middle <= next, descent.first <= y
 
     while next < min(y + @margin + 1, @height) {
-      invariant @is_descending(medians, radius, bottom, rows_per_block), next <= medians.end
+      invariant @is_descending(descent, radius, bottom, rows_per_block), next <= descent.end
 
-      if next == medians.end { medians.advance() }
-      proof @row_is_true(medians.row(next), radius, next)
-      @add_row(next, medians.row(next), @mask_row(next) else no_mask, edit ages)
+      if next == descent.end { descent.advance() }
+      proof @row_is_true(descent.row(next), radius, next)
+      @add_row(next, descent.row(next), @mask_row(next) else no_mask, edit ages)
       next += 1
     }
 
     spread(ages, u8(next - 1 - (y - @margin)), @margin, edit marks)
     proof @spread_is_square(marks, ages, top - @margin, next, y)
-    @keep_changes(y, medians.row(y), @mask_row(y) else no_mask, edit marks)
+    @keep_changes(y, descent.row(y), @mask_row(y) else no_mask, edit marks)
     proof @row_is_counted(marks, y)
     count += count_marks(marks)
   }
@@ -171,17 +172,17 @@ fn Job.mask_row(self, y: Size) -> [u8]? {
 }
 
 // Moves the columns' ages down to row y.
-simd fn Job.add_row(self, y: Size, medians: [u8], mask: [u8], edit ages: [u8]) {
-  require y < @height, medians.size == @width, mask.size == @width, ages.size == @width
-  proved require @is_median_row(medians, y), @is_mask_row(mask, y)
+simd fn Job.add_row(self, y: Size, row_medians: [u8], mask: [u8], edit ages: [u8]) {
+  require y < @height, row_medians.size == @width, mask.size == @width, ages.size == @width
+  proved require @is_median_row(row_medians, y), @is_mask_row(mask, y)
   claim every x in 0..@width {
     ages[x] == if @is_blemish(x, y) { 0 } else { min((old ages)[x] + 1, long_ago) }
   }
 
   pixels = @pixels.chunk(y, @width)
   for x in 0..ages.size {
-    is_dark = medians[x].saturating_sub(pixels[x]) > @dark_threshold
-    is_light = pixels[x].saturating_sub(medians[x]) > @light_threshold
+    is_dark = row_medians[x].saturating_sub(pixels[x]) > @dark_threshold
+    is_light = pixels[x].saturating_sub(row_medians[x]) > @light_threshold
     ages[x] = if (mask[x] == 0) & (is_dark | is_light) { 0 } else { ages[x].saturating_add(1) }
   }
 }
@@ -206,15 +207,19 @@ fn spread(ages: [u8], oldest: u8, margin: Margin, edit marks: [u8]) {
 }
 
 // Keeps only the marks of row y's unprotected pixels that differ from their medians.
-simd fn Job.keep_changes(self, y: Size, medians: [u8], mask: [u8], edit marks: [u8]) {
-  require y < @height, medians.size == @width, mask.size == @width, marks.size == @width
-  proved require @is_median_row(medians, y), @is_mask_row(mask, y)
+simd fn Job.keep_changes(self, y: Size, row_medians: [u8], mask: [u8], edit marks: [u8]) {
+  require y < @height, row_medians.size == @width, mask.size == @width, marks.size == @width
+  proved require @is_median_row(row_medians, y), @is_mask_row(mask, y)
   proved require every x in 0..@width { (marks[x] != 0) == @is_near_blemish(x, y) }
   claim every x in 0..@width { marks[x] == @mark_at(x, y) }
 
   pixels = @pixels.chunk(y, @width)
   for x in 0..marks.size {
-    marks[x] = if (marks[x] != 0) & (mask[x] == 0) & (pixels[x] != medians[x]) { 255 } else { 0 }
+    marks[x] = if (marks[x] != 0) & (mask[x] == 0) & (pixels[x] != row_medians[x]) {
+      255
+    } else {
+      0
+    }
   }
 }
 
@@ -222,7 +227,7 @@ simd fn Job.keep_changes(self, y: Size, medians: [u8], mask: [u8], edit marks: [
 pub spec fn Job.mark_at(self, x: Int, y: Int) -> u8 {
   opaque
 
-  differs = @pixels.get(y * @width + x) != @medians.get(y * @width + x)
+  differs = @pixels.get(y * @width + x) != @proof_medians.get(y * @width + x)
   if differs and not @is_protected(x, y) and @is_near_blemish(x, y) { 255 } else { 0 }
 }
 
@@ -241,7 +246,8 @@ pub spec fn Job.has_medians(self, radius: Int) -> Bool {
 
   every y in 0..@height {
     every x in 0..@width {
-      @medians.get(y * @width + x) == model.median(Scan(@pixels, @width, @height), radius, x, y)
+      @proof_medians.get(y * @width + x)
+        == model.median(Scan(@pixels, @width, @height), radius, x, y)
     }
   }
 }
@@ -258,7 +264,7 @@ pub spec fn Job.is_blemish(self, x: Int, y: Int) -> Bool {
   opaque
 
   if not (0 <= x < @width and 0 <= y < @height) or @is_protected(x, y) { return false }
-  (pixel, median) = (@pixels[y * @width + x], @medians.get(y * @width + x) else 0)
+  (pixel, median) = (@pixels[y * @width + x], @proof_medians.get(y * @width + x) else 0)
   median - pixel > @dark_threshold or pixel - median > @light_threshold
 }
 

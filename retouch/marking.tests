@@ -9,7 +9,7 @@ type SmallMargin = Int where 0 <= it <= 18
 fn job_for(call: Call, medians: [u8]) -> Job {
   Job {
     pixels: call.scan,
-    medians: proof_only(copy medians),
+    proof_medians: proof_only(copy medians),
     mask: call.mask,
     width: call.width,
     height: call.height,

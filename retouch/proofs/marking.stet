@@ -8,8 +8,8 @@ spec fn Job.mark_of(self, i: Int) -> u8 {
   @mark_at(i % @width, i / @width)
 }
 
-spec fn Job.is_median_row(self, medians: [u8], y: Int) -> Bool {
-  every x in 0..medians.size { @medians.get(y * @width + x) == medians[x] }
+spec fn Job.is_median_row(self, row: [u8], y: Int) -> Bool {
+  every x in 0..row.size { @proof_medians.get(y * @width + x) == row[x] }
 }
 
 spec fn Job.is_mask_row(self, mask: [u8], y: Int) -> Bool {
@@ -62,14 +62,14 @@ proof fn Job.band_is_in_place(self, band: [u8], start: Int, i: Int) {
 
 // The descent is of the job's scan, as far as a band that ends at `bottom` looks. Its blocks are
 // full, until the last.
-spec fn Job.is_descending(self, medians: Descent, radius: Int, bottom: Int, rows: Int) -> Bool {
-  identical(medians.scan, Scan(@pixels, @width, @height))
-    and medians.radius == radius
-    and medians.bottom == min(bottom + @margin, @height)
-    and medians.block_height == rows
-    and (medians.end == medians.bottom
-      or medians.end == medians.middle + rows
-      or medians.end == medians.first)
+spec fn Job.is_descending(self, descent: Descent, radius: Int, bottom: Int, rows: Int) -> Bool {
+  identical(descent.scan, Scan(@pixels, @width, @height))
+    and descent.radius == radius
+    and descent.bottom == min(bottom + @margin, @height)
+    and descent.block_height == rows
+    and (descent.end == descent.bottom
+      or descent.end == descent.middle + rows
+      or descent.end == descent.first)
 }
 
 proof fn Job.row_is_true(self, row: [u8], radius: Int, y: Int) {
