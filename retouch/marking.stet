@@ -74,23 +74,13 @@ fn Job.mark_band(self, all_medians: [u8], top: Size, edit band: [u8]) {
   proved require all_medians == @proof_medians
   claim @has_marks(band, top, band.size / @width)
 
-  no_mask = List.filled(@width, u8(0))
-  var ages = List.filled(@width, long_ago), next = max(top - @margin, 0)
+  var walk = Walk(self, top)
   for row in 0..band.size / @width {
-    // The ages cover each row that's been added, and the rows above this one are finished.
-    invariant @are_ages(ages, top - @margin, next), @has_marks(band, top, row)
+    invariant walk.is_for(self, top), @has_marks(band, top, row)
 
     y = top + row
-    while next < min(y + @margin + 1, @height) {
-      @add_row(next, all_medians.chunk(next, @width), @mask_row(next) else no_mask, edit ages)
-      next += 1
-    }
-
-    oldest = u8(next - 1 - (y - @margin))  // The age of a blemish that's a whole margin above y.
-    edit marks = band.chunk(row, @width)
-    spread(ages, oldest, @margin, edit marks)
-    proof @spread_is_square(marks, ages, top - @margin, next, y)
-    @keep_changes(y, all_medians.chunk(y, @width), @mask_row(y) else no_mask, edit marks)
+    while walk.next < @reach(y) { walk.add_row(all_medians.chunk(walk.next, @width)) }
+    walk.mark_row(y, all_medians.chunk(y, @width), edit band.chunk(row, @width))
   }
 }
 
@@ -128,30 +118,25 @@ fn Job.count_band(self, radius: Radius, top: Size, bottom: Size, rows_per_block:
   proved require @has_medians(radius)
   claim result == @changes_in(top * @width, bottom * @width)
 
-  no_mask = List.filled(@width, u8(0))
-  var ages = List.filled(@width, long_ago), next = max(top - @margin, 0)
-  var marks = List.filled(@width, u8(0)), count = 0
+  var walk = Walk(self, top), marks = List.filled(@width, u8(0)), count = 0
   scan = Scan(@pixels, @width, @height)
-  var descent = Descent(scan, radius, next, min(bottom + @margin, @height), rows_per_block)
+  var descent = Descent(scan, radius, walk.next, @reach(bottom - 1), rows_per_block)
   for y in top..bottom {
-    invariant @are_ages(ages, top - @margin, next), count == @changes_in(top * @width, y * @width)
-    invariant @is_descending(descent, radius, bottom, rows_per_block), next <= descent.end
+    invariant walk.is_for(self, top), count == @changes_in(top * @width, y * @width)
+    invariant @is_descending(descent, radius, bottom, rows_per_block), walk.next <= descent.end
 
     // The newer block has the last row that was added, so the two of them reach back to row y.
-    invariant descent.middle <= next, descent.first <= y
+    invariant descent.middle <= walk.next, descent.first <= y
 
-    while next < min(y + @margin + 1, @height) {
-      invariant @is_descending(descent, radius, bottom, rows_per_block), next <= descent.end
+    while walk.next < @reach(y) {
+      invariant @is_descending(descent, radius, bottom, rows_per_block), walk.next <= descent.end
 
-      if next == descent.end { descent.advance() }
-      proof @row_is_true(descent.row(next), radius, next)
-      @add_row(next, descent.row(next), @mask_row(next) else no_mask, edit ages)
-      next += 1
+      if walk.next == descent.end { descent.advance() }
+      proof @row_is_true(descent.row(walk.next), radius, walk.next)
+      walk.add_row(descent.row(walk.next))
     }
 
-    spread(ages, u8(next - 1 - (y - @margin)), @margin, edit marks)
-    proof @spread_is_square(marks, ages, top - @margin, next, y)
-    @keep_changes(y, descent.row(y), @mask_row(y) else no_mask, edit marks)
+    walk.mark_row(y, descent.row(y), edit marks)
     proof @row_is_counted(marks, y)
     count += count_marks(marks)
   }
@@ -165,6 +150,52 @@ simd fn count_marks(marks: [u8]) -> Size {
   marks.count(mark => mark != 0)
 }
 
+// Row y's marks depend on the blemishes in the rows above this one, as far back as its margin.
+fn Job.reach(self, y: Size) -> Size { min(y + @margin + 1, @height) }
+
+// What's kept on the way down a band. The ages cover the rows in `first..next`. `no_mask` is a
+// row of zeros, for a job that has no mask.
+type Walk { job: Job, ages: List<u8>, no_mask: List<u8>, first: ProofOnly<Int>, next: Size }
+  where ages.size == job.width, no_mask.size == job.width
+  claim @job.are_ages(@ages, @first, @next)
+  claim every byte in @no_mask { byte == 0 }
+
+// Starts a margin above the band whose first row is `top`.
+fn Walk.new(job: Job, top: Size) -> Walk {
+  claim result.is_for(job, top) and result.next == max(top - job.margin, 0)
+
+  Walk {
+    job,
+    ages: List.filled(job.width, long_ago),
+    no_mask: List.filled(job.width, u8(0)),
+    first: proof_only(top - job.margin),
+    next: max(top - job.margin, 0),
+  }
+}
+
+// Takes in the blemishes of row `next`.
+fn Walk.add_row(edit self, row_medians: [u8]) {
+  require @next < @job.height, row_medians.size == @job.width
+  proved require @job.is_median_row(row_medians, @next)
+  claim identical(@job, old @job) and @first == old @first and @next == old @next + 1
+
+  @job.age_columns(@next, row_medians, @job.mask_row(@next) else @no_mask, edit @ages)
+  @next += 1
+}
+
+// Fills row y of the record, once every row that it depends on has been added.
+fn Walk.mark_row(self, y: Size, row_medians: [u8], edit marks: [u8]) {
+  require y < @job.height, @next == @job.reach(y)
+  require row_medians.size == @job.width, marks.size == @job.width
+  proved require @job.is_median_row(row_medians, y), @first <= y - @job.margin
+  claim every x in 0..@job.width { marks[x] == @job.mark_at(x, y) }
+
+  oldest = u8(@next - 1 - (y - @job.margin))  // The age of a blemish that's a whole margin above y.
+  spread(@ages, oldest, @job.margin, edit marks)
+  proof @job.spread_is_square(marks, @ages, @first, @next, y)
+  @job.keep_changes(y, row_medians, @job.mask_row(y) else @no_mask, edit marks)
+}
+
 fn Job.mask_row(self, y: Size) -> [u8]? {
   require y < @height
 
@@ -172,7 +203,7 @@ fn Job.mask_row(self, y: Size) -> [u8]? {
 }
 
 // Moves the columns' ages down to row y.
-simd fn Job.add_row(self, y: Size, row_medians: [u8], mask: [u8], edit ages: [u8]) {
+simd fn Job.age_columns(self, y: Size, row_medians: [u8], mask: [u8], edit ages: [u8]) {
   require y < @height, row_medians.size == @width, mask.size == @width, ages.size == @width
   proved require @is_median_row(row_medians, y), @is_mask_row(mask, y)
   claim every x in 0..@width {
