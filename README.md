@@ -206,7 +206,6 @@ The plain filter:
 
 - **Every pixel is exactly the middle value of its sorted window,** at the edges and corners too, where the nearest pixel is repeated. The result has as many pixels as the scan.
 - **No overflow can spoil a median,** even on a flat scan at the largest radius. Some counts wrap or stop at 255 on purpose, and the proof covers that.
-- No pixel comes out darker than the scan's darkest or lighter than its lightest, so a flat scan stays flat.
 
 Retouching:
 

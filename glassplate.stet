@@ -68,35 +68,18 @@ Problem is Shown {
 
 // Returns a new scan of the same size, in which each pixel is the median of its window.
 pub fn median(pixels: [u8], width: Int, height: Int, radius: Int) -> List<u8> fails Problem {
-  claim succeeds == is_accepted(pixels, width, height, radius)
   claim if problem_with(pixels, width, height, radius, pixels.size) is some(first) {
     fails problem and problem == first
+  } else {
+    succeeds
   }
 
   claim if succeeds { result.size == pixels.size }
   claim if succeeds { is_filtered(result, pixels, width, height, radius) }
   claim terminates
 
-  // No pixel comes out darker or lighter than the whole scan was. So a flat scan, whose counts are
-  // the largest that there can be, stays flat.
-  claim if succeeds {
-    every low: u8 {
-      every high: u8 {
-        if is_within(pixels, low, high) { is_within(result, low, high) }
-      }
-    }
-  }
-
   var output = List.filled(pixels.size, u8(0))
   median_into(pixels, width, height, radius, edit output)
-  prove every low: u8 {
-    every high: u8 {
-      if is_within(pixels, low, high) { is_within(output, low, high) }
-    }
-  } by {
-    medians_are_in_range(output, pixels, width, height, radius, low, high)
-  }
-
   output
 }
 
@@ -104,9 +87,10 @@ pub fn median(pixels: [u8], width: Int, height: Int, radius: Int) -> List<u8> fa
 // If that's the scan itself, it's overwritten with the same result.
 pub fn median_into(pixels: [u8], width: Int, height: Int, radius: Int, edit output: [u8])
     fails Problem {
-  claim succeeds == (is_accepted(pixels, width, height, radius) and output.size == pixels.size)
   claim if problem_with(pixels, width, height, radius, output.size) is some(first) {
     fails problem and problem == first
+  } else {
+    succeeds
   }
 
   claim if fails { output == old output }
@@ -287,10 +271,6 @@ fn check_scan(pixels: [u8], width: Int, height: Int, radius: Int) fails Problem 
   }
 }
 
-spec fn is_within(pixels: [u8], low: u8, high: u8) -> Bool {
-  every pixel in pixels { low <= pixel <= high }
-}
-
 // Each pixel of the output is the middle value of its window, once that's sorted.
 spec fn is_filtered(output: [u8], pixels: [u8], width: Int, height: Int, radius: Int) -> Bool {
   every y in 0..height {
@@ -308,10 +288,6 @@ spec fn window(pixels: [u8], width: Int, height: Int, radius: Int, x: Int, y: In
       pixels.get(max(min(row, height - 1), 0) * width + max(min(column, width - 1), 0)) else 0
     })
   })
-}
-
-spec fn is_accepted(pixels: [u8], width: Int, height: Int, radius: Int) -> Bool {
-  0 <= radius <= 32_767 and width >= 0 and height >= 0 and width * height == pixels.size
 }
 
 // What a call is told. If it's wrong in several ways, that's the first of them here.

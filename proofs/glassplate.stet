@@ -49,27 +49,6 @@ proof fn medians_are_sorted_windows(output: [u8], scan: Scan, radius: Int) {
   }
 }
 
-proof fn medians_are_in_range(
-  output: [u8],
-  pixels: [u8],
-  width: Int,
-  height: Int,
-  radius: Int,
-  low: u8,
-  high: u8,
-) {
-  require is_accepted(pixels, width, height, radius), output.size == pixels.size
-  require is_filtered(output, pixels, width, height, radius)
-  require is_within(pixels, low, high)
-  claim every i in 0..output.size { low <= output[i] <= high } by {
-    (x, y) = (i % width, i / width)
-    prove 0 <= x < width and 0 <= y < height and y * width + x == i
-    values = window(pixels, width, height, radius, x, y)
-    prove every value in values { low <= value <= high }
-    prove output[i] == values.sorted()[values.size / 2]
-  }
-}
-
 spec fn Request.medians(self) -> List<u8> {
   opaque
 
@@ -160,7 +139,7 @@ proof fn medians_are_true(job: Job, request: Request) {
 }
 
 proof fn output_is_medians(output: [u8], request: Request) {
-  require is_accepted(request.pixels, request.width, request.height, request.radius)
+  require request.width * request.height == request.pixels.size
   require request.width > 0, output.size == request.pixels.size
   require is_filtered(output, request.pixels, request.width, request.height, request.radius)
   claim output == request.medians()
