@@ -19,7 +19,7 @@ part definitions, proofs/glassplate
 
 import ./histogram/bands
 import ./histogram/model
-import ./histogram/scan { Scan }
+import ./histogram/scan { Radius, Scan }
 import ./retouch/marking { Job }
 import ./retouch/restoring
 
@@ -220,16 +220,8 @@ pub fn retouch_into(
   claim if succeeds { result == request.change_count() }
 
   check_scan(pixels, width, height, radius)
-  dark = u8.of(dark_threshold) else fail :bad_dark_threshold(dark_threshold)
-  light = u8.of(light_threshold) else fail :bad_light_threshold(light_threshold)
-  if margin < 0 or margin > max_margin { fail :bad_margin(margin) }
-  if limit is some(most) and most < 0 { fail :bad_limit(most) }
-  if mask is some(bytes) and bytes.size != pixels.size {
-    fail :bad_mask_size(bytes.size, pixels.size)
-  }
-
-  if output.size != pixels.size { fail :bad_output_size(output.size, pixels.size) }
-  if record.size != pixels.size { fail :bad_record_size(record.size, pixels.size) }
+  check_settings(dark_threshold, light_threshold, margin, limit)
+  check_buffers(pixels.size, mask, output.size, record.size)
   if pixels.is_empty() { return 0 }
 
   job = Job {
@@ -238,26 +230,16 @@ pub fn retouch_into(
     mask,
     width,
     height,
-    dark_threshold: dark,
-    light_threshold: light,
+    dark_threshold: u8(dark_threshold),
+    light_threshold: u8(light_threshold),
     margin,
   }
 
   proof medians_are_true(job, request)
   proof counts_agree(job, request)
+  if limit is some(most) { check_limit(job, radius, most) }
 
-  // A refusal has to leave the buffers alone, and there's no other room for the medians. So a call
-  // with a limit finds them twice.
-  if limit is some(most) {
-    changes = job.count_changes(radius)
-    if changes > most { fail :too_many_changes(changes, most) }
-  }
-
-  // The output holds every median until the whole record is made, so they take no other memory.
-  median_into(pixels, width, height, radius, edit output)
-  proof output_is_medians(output, request)
-  job.mark(output, edit record)
-  count = restoring.restore(pixels, record, edit output)
+  count = carry_out(job, radius, edit output, edit record)
   proof job_meets_request(job, request, output, record)
   proof job_does_no_harm(job, output, record)
   proof changes_are_counted(job, output, record)
@@ -269,4 +251,39 @@ fn check_scan(pixels: [u8], width: Int, height: Int, radius: Int) fails Problem 
   if width < 0 or height < 0 or width.checked_mul(height) != pixels.size {
     fail :bad_dimensions(width, height, pixels.size)
   }
+}
+
+fn check_settings(dark: Int, light: Int, margin: Int, limit: Int?) fails Problem {
+  if u8.of(dark) is none { fail :bad_dark_threshold(dark) }
+  if u8.of(light) is none { fail :bad_light_threshold(light) }
+  if margin < 0 or margin > max_margin { fail :bad_margin(margin) }
+  if limit is some(most) and most < 0 { fail :bad_limit(most) }
+}
+
+fn check_buffers(needed: Size, mask: [u8]?, output_size: Size, record_size: Size) fails Problem {
+  if mask is some(bytes) and bytes.size != needed { fail :bad_mask_size(bytes.size, needed) }
+  if output_size != needed { fail :bad_output_size(output_size, needed) }
+  if record_size != needed { fail :bad_record_size(record_size, needed) }
+}
+
+// A refusal has to leave the buffers alone, and there's no other room for the medians. So a call
+// with a limit finds them twice.
+fn check_limit(job: Job, radius: Radius, limit: Int) fails Problem {
+  proved require job.has_medians(radius)
+
+  changes = job.count_changes(radius)
+  if changes > limit { fail :too_many_changes(changes, limit) }
+}
+
+// Writes the retouched scan and its record, and returns the count. The output holds every median
+// until the whole record is made, so they take no other memory.
+fn carry_out(job: Job, radius: Radius, edit output: [u8], edit record: [u8]) -> Size {
+  require output.size == job.pixels.size, record.size == job.pixels.size
+  proved require job.has_medians(radius), job.proof_medians.size == job.pixels.size
+  claim is_done(job, output, record) and result == record.count(mark => mark != 0)
+
+  bands.filter(Scan(job.pixels, job.width, job.height), radius, edit output)
+  proof output_is_medians(job, radius, output)
+  job.mark(output, edit record)
+  restoring.restore(job.pixels, record, edit output)
 }
