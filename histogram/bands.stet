@@ -52,22 +52,34 @@ fn filter_in_bands(scan: Scan, radius: Radius, rows_per_band: Size, edit output:
   })
 }
 
+// The ways to find a band's medians. The wide filter's two kinds differ in the type of their gains
+// (see slide.stet). An i16 is quicker, since a vector holds twice as many.
+pub type Filter = copy_rows | narrow | wide_i16 | wide_i32
+
+pub inline fn filter_for(radius: Radius) -> Filter {
+  // The i16 kind ends at radius 243. Past that, a gain might not fit.
+  claim (result == :wide_i32) == (radius > 243)
+
+  if radius == 0 { return :copy_rows }
+  if radius <= narrow.max_radius { return :narrow }
+  if slide.largest_gain(radius) < i16.max_value() { :wide_i16 } else { :wide_i32 }
+}
+
 // Fills a band whose first row is `top`.
 pub inline fn filter_band(scan: Scan, radius: Radius, top: Size, edit band: [u8]) {
   require top + band.size / scan.width <= scan.height
   claim scan.has_medians(band, radius, top, 0, scan.width, 0, band.size / scan.width)
 
-  if radius == 0 {
-    for y in 0..band.size / scan.width {
-      spec before = band
-      band.chunk(y, scan.width).copy_from(scan.row(top + y))
-      proof copied_row_is_filtered(scan, band, before, top, y)
+  match filter_for(radius) {
+    :copy_rows => {
+      for y in 0..band.size / scan.width {
+        spec before = band
+        band.chunk(y, scan.width).copy_from(scan.row(top + y))
+        proof copied_row_is_filtered(scan, band, before, top, y)
+      }
     }
-  } else if radius <= narrow.max_radius {
-    narrow.filter_band(scan, radius, top, edit band)
-  } else if slide.largest_gain(radius) < i16.max_value() {
-    wide.filter_band<i16>(scan, radius, top, edit band)
-  } else {
-    wide.filter_band<i32>(scan, radius, top, edit band)
+    :narrow => narrow.filter_band(scan, radius, top, edit band)
+    :wide_i16 => wide.filter_band<i16>(scan, radius, top, edit band)
+    :wide_i32 => wide.filter_band<i32>(scan, radius, top, edit band)
   }
 }

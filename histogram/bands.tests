@@ -35,3 +35,13 @@ test band_height {
   4000, 2000 => 1008
   100, 8     => 64
 }
+
+test filter_for {
+  0      => :copy_rows
+  1      => :narrow
+  10     => :narrow
+  11     => :wide_i16
+  243    => :wide_i16
+  244    => :wide_i32
+  32_767 => :wide_i32
+}

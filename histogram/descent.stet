@@ -3,14 +3,12 @@
 
 import ./bands
 import ./model
-import ./narrow
 import ./scan { Radius, Scan }
-import ./slide
 import ./wide { Strip }
 
-// Starting a wide window counts a whole window's height of rows, so its counts are kept from one
-// block to the next.
-type Counts = not_kept | short(Strip<i16>) | long(Strip<i32>)
+// Starting a wide window counts a whole window's height of rows, so the wide filter's strip is kept
+// from one block to the next. There's a case for each of its kinds in `bands.Filter`.
+type KeptStrip = not_kept | wide_i16(Strip<i16>) | wide_i32(Strip<i32>)
 
 // The rows are filtered a block at a time, down to `bottom`. The newer block has the medians of the
 // rows in `middle..end`, and the older one has those in `first..middle`.
@@ -24,11 +22,11 @@ pub type Descent {
   pub readonly end: Size,
   older: List<u8>,
   newer: List<u8>,
-  counts: Counts,
+  kept: KeptStrip,
 } where block_height > 0, first <= middle <= end <= bottom <= scan.height
   claim is_block(@older, @scan, @radius, @first, @middle)
   claim is_block(@newer, @scan, @radius, @middle, @end)
-  claim @counts.are_ready(@scan, @radius, @end)
+  claim @kept.is_ready(@scan, @radius, @end)
 
 // It holds no rows yet, and will go down those in `top..bottom`.
 pub fn Descent.new(
@@ -44,12 +42,14 @@ pub fn Descent.new(
   claim result.first == top and result.middle == top and result.end == top
 
   // A single block is filtered in narrower strips, so a long, thin scan takes far less memory.
-  counts: Counts = if radius <= narrow.max_radius or bottom - top <= block_height {
+  kept: KeptStrip = if bottom - top <= block_height {
     :not_kept
-  } else if slide.largest_gain(radius) < i16.max_value() {
-    :short(Strip<i16>(scan, radius, 0, scan.width))
   } else {
-    :long(Strip<i32>(scan, radius, 0, scan.width))
+    match bands.filter_for(radius) {
+      :copy_rows | :narrow => :not_kept
+      :wide_i16 => :wide_i16(Strip<i16>(scan, radius, 0, scan.width))
+      :wide_i32 => :wide_i32(Strip<i32>(scan, radius, 0, scan.width))
+    }
   }
 
   Descent {
@@ -62,7 +62,7 @@ pub fn Descent.new(
     end: top,
     older: [],
     newer: [],
-    counts,
+    kept,
   }
 }
 
@@ -79,10 +79,10 @@ pub fn Descent.advance(edit self) {
   size = (@end - @middle) * @scan.width
   @newer.truncate(size)
   @newer.grow_to(size, 0)
-  match edit @counts {
+  match edit @kept {
     :not_kept => bands.filter_band(@scan, @radius, @middle, edit @newer)
-    :short(strip) => strip.filter(@middle, edit @newer)
-    :long(strip) => strip.filter(@middle, edit @newer)
+    :wide_i16(strip) => strip.filter(@middle, edit @newer)
+    :wide_i32(strip) => strip.filter(@middle, edit @newer)
   }
 }
 
@@ -105,10 +105,10 @@ spec fn is_block(block: [u8], scan: Scan, radius: Int, from: Int, to: Int) -> Bo
     and scan.has_medians(block, radius, from, 0, scan.width, 0, to - from)
 }
 
-spec fn Counts.are_ready(self, scan: Scan, radius: Radius, top: Int) -> Bool {
+spec fn KeptStrip.is_ready(self, scan: Scan, radius: Radius, top: Int) -> Bool {
   match self {
     :not_kept => true
-    :short(strip) => strip.is_ready(scan, radius, 0, scan.width, top)
-    :long(strip) => strip.is_ready(scan, radius, 0, scan.width, top)
+    :wide_i16(strip) => strip.is_ready(scan, radius, 0, scan.width, top)
+    :wide_i32(strip) => strip.is_ready(scan, radius, 0, scan.width, top)
   }
 }
