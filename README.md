@@ -160,7 +160,7 @@ A tile only pays for the levels that it needs. It starts with the fine levels ar
 | wide.stet | Larger radii. Keeps each level of the window where it was last used, and catches it up |
 | descent.stet | Goes down a scan, and holds only its latest medians |
 | slide.stet | Slides one level of the window across a tile |
-| columns.stet, marks.stet | Keep the columns' histograms, and count eight levels of them at once |
+| columns.stet, flags.stet | Keep the columns' histograms, and count eight levels of them at once |
 | scan.stet, tile.stet | Read and write blocks of pixels, and work on vectors |
 | model.stet, proofs/ | Say what each count stands for, and hold the lemmas. None of this runs |
 

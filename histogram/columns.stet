@@ -8,13 +8,13 @@
 
 part proofs/columns
 
-import ./marks
+import ./flags
 import ./model
 import ./scan { Level, Radius, Scan, window_side }
 import ./tile { Position, Row, Tile, lanes }
 
 // Neighboring levels are usually needed together, and eight cost little more to count than one.
-const group_size = marks.level_count
+const group_size = flags.level_count
 const group_count = 256 / group_size
 
 // A count may wrap on its way, as when rows enter a full column before others leave. The result is
@@ -439,10 +439,10 @@ simd fn Rows.add_run(self, from: Size, to: Size, sign: Int, edit levels: [Counts
     invariant @has_counted(digits, from, y)
 
     var rows = [[u8(0); lanes]; 8]
-    for i in 0..8 { rows[i] = @marks_in(y + i) }
+    for i in 0..8 { rows[i] = @flags_in(y + i) }
 
     spec before = digits
-    marks.add_eight(edit digits, rows)
+    flags.add_eight(edit digits, rows)
     proof counts_eight(self, digits, before, rows, from, y)
   }
 
@@ -450,12 +450,12 @@ simd fn Rows.add_run(self, from: Size, to: Size, sign: Int, edit levels: [Counts
     invariant @has_counted(digits, from, y)
 
     spec before = digits
-    row = @marks_in(y)
-    marks.add_one(edit digits, row)
+    row = @flags_in(y)
+    flags.add_one(edit digits, row)
     proof counts_one(self, digits, before, row, from, y)
   }
 
-  counts = marks.by_level(digits)
+  counts = flags.by_level(digits)
   for j in 0..group_size { add_signed(edit levels[j], counts[j], sign) }
 }
 
@@ -466,16 +466,16 @@ inline fn add_signed(edit level: Counts, counts: Row, sign: Int) {
   for k in 0..lanes { level[k] +%= u16(counts[k]) *% u16.wrap(sign) }
 }
 
-inline fn Rows.marks_in(self, y: Size) -> Row {
+inline fn Rows.flags_in(self, y: Size) -> Row {
   require @x < @scan.width, y < unpadded_rows(@scan)
-  claim @are_marks(result, y)
+  claim @are_flags(result, y)
 
   at = y * @scan.stride + @x
   var pixels = [u8(0); lanes]
   for k in 0..lanes { pixels[k] = @scan.pixels[at + k] }
 
   @scan.pixels.prefetch(at + lanes - 1 + rows_ahead * @scan.stride)
-  marks.of(pixels, @base)
+  flags.of(pixels, @base)
 }
 
 simd fn Rows.add_copies(self, y: Size, copies: Int, edit levels: [Counts]) {

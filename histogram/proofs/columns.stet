@@ -13,76 +13,76 @@ inline spec fn Rows.hits(self, j: Int, k: Int, from: Int, to: Int) -> Int {
   model.down(@scan, @base + 1 + j, @x + k, to) - model.down(@scan, @base + 1 + j, @x + k, from)
 }
 
-spec fn Rows.are_marks(self, row: Row, y: Int) -> Bool {
+spec fn Rows.are_flags(self, row: Row, y: Int) -> Bool {
   every k in 0..@used_lanes() {
-    marks.is_marked(row[k], model.pixel(@scan, @x + k, y), @base)
+    flags.is_flagged(row[k], model.pixel(@scan, @x + k, y), @base)
   }
 }
 
-spec fn Rows.has_counted(self, digits: marks.Digits<8>, from: Int, to: Int) -> Bool {
+spec fn Rows.has_counted(self, digits: flags.Digits<8>, from: Int, to: Int) -> Bool {
   opaque
 
   every k in 0..@used_lanes() {
-    every j in 0..group_size { marks.count_of(digits, k, j) == @hits(j, k, from, to) }
+    every j in 0..group_size { flags.count_of(digits, k, j) == @hits(j, k, from, to) }
   }
 }
 
 proof fn counts_one(
   rows: Rows,
-  digits: marks.Digits<8>,
-  before: marks.Digits<8>,
+  digits: flags.Digits<8>,
+  before: flags.Digits<8>,
   row: Row,
   from: Int,
   y: Int,
 ) {
-  require 0 <= y - from < 255, rows.has_counted(before, from, y), rows.are_marks(row, y)
+  require 0 <= y - from < 255, rows.has_counted(before, from, y), rows.are_flags(row, y)
   require every k in 0..lanes {
     every j in 0..group_size {
-      marks.count_of(digits, k, j) == (marks.count_of(before, k, j) + marks.bit(row[k], j)) % 256
+      flags.count_of(digits, k, j) == (flags.count_of(before, k, j) + flags.bit(row[k], j)) % 256
     }
   }
 
   claim rows.has_counted(digits, from, y + 1)
 
   prove every k in 0..rows.used_lanes() {
-    every j in 0..group_size { marks.count_of(digits, k, j) == rows.hits(j, k, from, y + 1) }
+    every j in 0..group_size { flags.count_of(digits, k, j) == rows.hits(j, k, from, y + 1) }
   } by {
     model.down_is_bounded(rows.scan, rows.base + 1 + j, rows.x + k, from, y)
   }
 }
 
-proof fn marked_rows_are_hits(rows: Rows, eight: [Row; 8], y: Int, n: Int, k: Int, j: Int) {
+proof fn flagged_rows_are_hits(rows: Rows, eight: [Row; 8], y: Int, n: Int, k: Int, j: Int) {
   require 0 <= n <= 8, 0 <= k < rows.used_lanes(), 0 <= j < group_size
-  require every i in 0..8 { rows.are_marks(eight[i], y + i) }
+  require every i in 0..8 { rows.are_flags(eight[i], y + i) }
   decreases n
-  claim marks.marked(eight, n, k, j) == rows.hits(j, k, y, y + n)
+  claim flags.flagged(eight, n, k, j) == rows.hits(j, k, y, y + n)
 
-  if n > 0 { marked_rows_are_hits(rows, eight, y, n - 1, k, j) }
+  if n > 0 { flagged_rows_are_hits(rows, eight, y, n - 1, k, j) }
 }
 
 proof fn counts_eight(
   rows: Rows,
-  digits: marks.Digits<8>,
-  before: marks.Digits<8>,
+  digits: flags.Digits<8>,
+  before: flags.Digits<8>,
   eight: [Row; 8],
   from: Int,
   y: Int,
 ) {
   require 0 <= y - from <= 255 - 8, rows.has_counted(before, from, y)
-  require every i in 0..8 { rows.are_marks(eight[i], y + i) }
+  require every i in 0..8 { rows.are_flags(eight[i], y + i) }
   require every k in 0..lanes {
     every j in 0..group_size {
-      marks.count_of(digits, k, j)
-        == (marks.count_of(before, k, j) + marks.marked(eight, 8, k, j)) % 256
+      flags.count_of(digits, k, j)
+        == (flags.count_of(before, k, j) + flags.flagged(eight, 8, k, j)) % 256
     }
   }
 
   claim rows.has_counted(digits, from, y + 8)
 
   prove every k in 0..rows.used_lanes() {
-    every j in 0..group_size { marks.count_of(digits, k, j) == rows.hits(j, k, from, y + 8) }
+    every j in 0..group_size { flags.count_of(digits, k, j) == rows.hits(j, k, from, y + 8) }
   } by {
-    marked_rows_are_hits(rows, eight, y, 8, k, j)
+    flagged_rows_are_hits(rows, eight, y, 8, k, j)
     model.down_is_bounded(rows.scan, rows.base + 1 + j, rows.x + k, from, y)
   }
 }

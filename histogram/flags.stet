@@ -1,10 +1,10 @@
 // Counts eight levels of the histograms at once.
 //
-// A pixel's marks are a byte, with a bit for each of the eight levels that it reaches. They're
+// A pixel's flags are a byte, with a bit for each of the eight levels that it reaches. They're
 // added up as a circuit would do it: a count is a vector for each of its binary digits, and in each
 // lane of those, bit j belongs to level j. So one operation works on 512 counts.
 
-part proofs/marks
+part proofs/flags
 
 import ./tile { Row, lanes }
 
@@ -35,12 +35,12 @@ pub spec fn count_of(counts: Digits<8>, k: Int, j: Int) -> Int {
     + 128 * bit(counts[7][k], j)
 }
 
-// A pixel's marks, by how far it's above the base. AVX-512 is quickest with a table that fills a
+// A pixel's flags, by how far it's above the base. AVX-512 is quickest with a table that fills a
 // vector, and narrower vectors with one of sixteen items.
-const long_table = marks_by_excess<lanes>()
-const short_table = marks_by_excess<16>()
+const long_table = flags_by_excess<lanes>()
+const short_table = flags_by_excess<16>()
 
-fn marks_by_excess<n>() -> [u8; n] {
+fn flags_by_excess<n>() -> [u8; n] {
   var table = [u8(255); n]
   for excess in 0..level_count { table[excess] = u8((1 << excess) - 1) }
   table
@@ -49,32 +49,32 @@ fn marks_by_excess<n>() -> [u8; n] {
 // Sets bit j for each pixel that reaches level `base + 1 + j`.
 pub inline fn of(pixels: Row, base: u8) -> Row {
   claim same as from_long_table
-  claim every k in 0..lanes { is_marked(result[k], pixels[k], base) }
+  claim every k in 0..lanes { is_flagged(result[k], pixels[k], base) }
 
   if has_avx512() or not has_vectors() { return from_long_table(pixels, base) }
-  var marks = [u8(0); lanes]
+  var flags = [u8(0); lanes]
   for k in 0..lanes {
-    marks[k] = short_table[min(pixels[k].saturating_sub(base), level_count)]
+    flags[k] = short_table[min(pixels[k].saturating_sub(base), level_count)]
   }
 
-  marks
+  flags
 }
 
-pub spec fn is_marked(marks: u8, pixel: u8, base: u8) -> Bool {
+pub spec fn is_flagged(flags: u8, pixel: u8, base: u8) -> Bool {
   every j in 0..level_count {
-    bit(marks, j) == if pixel >= base + 1 + j { 1 } else { 0 }
+    bit(flags, j) == if pixel >= base + 1 + j { 1 } else { 0 }
   }
 }
 
 inline fn from_long_table(pixels: Row, base: u8) -> Row {
-  claim every k in 0..lanes { is_marked(result[k], pixels[k], base) }
+  claim every k in 0..lanes { is_flagged(result[k], pixels[k], base) }
 
-  var marks = [u8(0); lanes]
+  var flags = [u8(0); lanes]
   for k in 0..lanes {
-    marks[k] = long_table[min(pixels[k].saturating_sub(base), level_count)]
+    flags[k] = long_table[min(pixels[k].saturating_sub(base), level_count)]
   }
 
-  marks
+  flags
 }
 
 // Adds two digits to a third, and returns the carry.
@@ -89,22 +89,22 @@ inline fn add_digits(edit sum: Row, a: Row, b: Row = [u8(0); lanes]) -> Row {
   carry
 }
 
-// Adds one row of marks to counts that go up to 255.
-pub inline fn add_one(edit counts: Digits<8>, take marks: Row) {
+// Adds one row of flags to counts that go up to 255.
+pub inline fn add_one(edit counts: Digits<8>, take flags: Row) {
   claim every k in 0..lanes {
     every j in 0..level_count {
-      count_of(counts, k, j) == (count_of(old counts, k, j) + bit(marks[k], j)) % 256
+      count_of(counts, k, j) == (count_of(old counts, k, j) + bit(flags[k], j)) % 256
     }
   }
 
-  carry_from<0>(edit counts, marks)
+  carry_from<0>(edit counts, flags)
 }
 
 // Adds eight rows, which is quicker since their carries are paired off on the way.
 pub inline fn add_eight(edit counts: Digits<8>, take rows: [Row; 8]) {
   claim every k in 0..lanes {
     every j in 0..level_count {
-      count_of(counts, k, j) == (count_of(old counts, k, j) + marked(rows, 8, k, j)) % 256
+      count_of(counts, k, j) == (count_of(old counts, k, j) + flagged(rows, 8, k, j)) % 256
     }
   }
 
@@ -115,27 +115,27 @@ pub inline fn add_eight(edit counts: Digits<8>, take rows: [Row; 8]) {
 }
 
 // The number of the first n rows that have bit j set in lane k.
-pub spec fn marked(rows: [Row; 8], n: Int, k: Int, j: Int) -> Int {
+pub spec fn flagged(rows: [Row; 8], n: Int, k: Int, j: Int) -> Int {
   require 0 <= k < lanes, n <= 8
   claim 0 <= result <= max(n, 0)
 
-  if n <= 0 { 0 } else { marked(rows, n - 1, k, j) + bit(rows[n - 1][k], j) }
+  if n <= 0 { 0 } else { flagged(rows, n - 1, k, j) + bit(rows[n - 1][k], j) }
 }
 
 // Adds the first n pairs of rows to a digit, and leaves their carries in the first n rows.
 inline fn add_pairs<n>(edit sum: Row, edit rows: [Row; 8]) {
   claim every k in 0..lanes {
     every j in 0..level_count {
-      bit(sum[k], j) + 2 * marked(rows, n, k, j)
-        == bit((old sum)[k], j) + marked(old rows, 2 * n, k, j)
+      bit(sum[k], j) + 2 * flagged(rows, n, k, j)
+        == bit((old sum)[k], j) + flagged(old rows, 2 * n, k, j)
     }
   }
 
   for i in 0..n {
     invariant every k in 0..lanes {
       every j in 0..level_count {
-        bit(sum[k], j) + 2 * marked(rows, i, k, j)
-          == bit((old sum)[k], j) + marked(old rows, 2 * i, k, j)
+        bit(sum[k], j) + 2 * flagged(rows, i, k, j)
+          == bit((old sum)[k], j) + flagged(old rows, 2 * i, k, j)
       }
     }
 

@@ -1,6 +1,6 @@
 import random
 
-test "a pixel is marked for each level that it reaches" (pixel: u8, base: u8) {
+test "a pixel is flagged for each level that it reaches" (pixel: u8, base: u8) {
   found = of([pixel; lanes], base)[0]
   for j in 0..level_count {
     expect ((found >> j) & 1 == 1) == (pixel >= Int(base) + 1 + j)

@@ -1,6 +1,6 @@
 // Why the circuit adds, one bit of one lane at a time.
 
-part of marks
+part of flags
 
 spec fn adds_up(a: u8, b: u8, c: u8, sum: u8, carry: u8) -> Bool {
   every j in 0..level_count {
