@@ -18,10 +18,17 @@ import ./tile { Position, Row, Tile, lanes }
 // A step's corners add up to between -2 and 2, so the sum of a 64th might not fit in a byte.
 pub const width = lanes - 1
 
-const half = lanes / 2
+// A row's even columns are in its first `half` lanes, and its odd ones are in the rest.
+pub const half = lanes / 2
+
+// The lane of a tile's last column, which is an even one.
+pub const last_lane = (width - 1) / 2
 
 // Signed bytes are slow to widen, so each row's sums are raised by this much.
 const bias = 128
+
+// How much that adds to a gain by a tile's last row.
+pub const total_bias = bias * tile.height
 
 // For each row, a window's median reaches the level if its count grows by more than this.
 pub type Shortfalls = [Shortfall; tile.height]
@@ -30,7 +37,7 @@ pub type Shortfalls = [Shortfall; tile.height]
 type Shortfall = i32
 
 claim every radius: Radius {
-  window_area(radius) / 2 + bias * tile.height <= Shortfall.max_value()
+  window_area(radius) / 2 + total_bias <= Shortfall.max_value()
 }
 
 // A signed integer for how much a window's count has grown since the tile's left edge. Its
@@ -96,7 +103,7 @@ pub inline spec fn column_in(k: Int) -> Int {
 }
 
 // At most, each step adds a full column and takes away an empty one.
-pub fn largest_gain(radius: Radius) -> Int { width * window_side(radius) + bias * tile.height }
+pub fn largest_gain(radius: Radius) -> Int { width * window_side(radius) + total_bias }
 
 // For each of a tile's pixels, the four that change its step from that of the pixel above.
 pub type Corners { top_left: Tile, top_right: Tile, bottom_left: Tile, bottom_right: Tile }
@@ -167,7 +174,7 @@ pub inline fn across<G: Gain>(
   proved require start.has_room(G.limit)
   claim every k in 0..width { edge_gains[k].value() == start.gain(tile.height, k) }
   claim every i in 0..tile.height {
-    model.wraps_to((old shortfalls)[i] - start.gain(i + 1, half - 1), shortfalls[i])
+    model.wraps_to((old shortfalls)[i] - start.gain(i + 1, last_lane), shortfalls[i])
   }
 
   claim start.has_raised(medians, tile.height)
@@ -200,7 +207,7 @@ pub inline fn across<G: Gain>(
   }
 
   for i in 0..tile.height { shortfalls[i] -%= last_gains[i].value() }
-  for k in 0..lanes { edge_gains[k] = gains[k].minus(G.wrap(bias * tile.height)) }
+  for k in 0..lanes { edge_gains[k] = gains[k].minus(G.wrap(total_bias)) }
   tile.sum(reached, width)
 }
 
@@ -232,7 +239,7 @@ inline fn raise<G: Gain>(
 }
 
 // The gain in a tile's last column.
-pub inline fn last_gain<G: Gain>(gains: Gains<G>) -> G { gains[(width - 1) / 2] }
+pub inline fn last_gain<G: Gain>(gains: Gains<G>) -> G { gains[last_lane] }
 
 // Returns a row's gains, from the columns that enter and leave at each step.
 pub inline fn gains_from<G: Gain>(entering: Counts, leaving: Counts) -> Gains<G> {

@@ -120,8 +120,8 @@ pub spec fn is_written(
   }
 }
 
-// Adds 1 to each lane whose value is at least `least`. Counts wrap, so that a count of what entered
-// less what left may be negative, and read as an i8.
+// Adds 1 to each lane whose value is at least `least`. Counts wrap, so if what entered less what
+// left is negative, it's held modulo 256 until the caller adds enough to bring it back in range.
 pub inline fn count_in(edit counts: Row, values: Row, least: u8) {
   claim every k in 0..lanes {
     counts[k] == ((old counts)[k] + Int(values[k] >= least)).floor_mod(256)

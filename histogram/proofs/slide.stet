@@ -162,9 +162,9 @@ pub spec fn Start.gain(self, rows: Int, k: Int) -> Int {
 }
 
 pub spec fn Start.has_room(self, limit: Int) -> Bool {
-  (every i in 0..tile.height { @shortfalls[i] + bias * tile.height <= Shortfall.max_value() })
+  (every i in 0..tile.height { @shortfalls[i] + total_bias <= Shortfall.max_value() })
     and every rows in 0..tile.height + 1 {
-      every k in 0..width { -limit <= @gain(rows, k) <= limit - bias * tile.height }
+      every k in 0..width { -limit <= @gain(rows, k) <= limit - total_bias }
     }
 }
 
@@ -208,7 +208,7 @@ spec fn Start.has_slid<G: Gain>(
   rows <= tile.height
     and @are_gains<G>(rows, gains)
     and (every i in 0..rows {
-      last_gains[i].value() == @gain(i + 1, half - 1) + bias * (i + 1)
+      last_gains[i].value() == @gain(i + 1, last_lane) + bias * (i + 1)
     })
     and (every k in 0..width { reached[k] == @reached(rows, k) })
     and @has_raised(medians, rows)
@@ -375,7 +375,7 @@ pub proof fn gain_is_true(
 
 // `largest_gain` really is a bound, with room for the bias.
 pub proof fn gain_is_bounded(scan: Scan, radius: Radius, grey: Int, x: Int, n: Int, y: Int) {
-  spec most = largest_gain(radius) - bias * tile.height
+  spec most = largest_gain(radius) - total_bias
 
   require 0 <= n <= width
 

@@ -259,7 +259,9 @@ proof fn slide_has_room<G: Gain>(
   }
 
   prove every rows in 0..tile.height + 1 {
-    every k in 0..slide.width { -G.limit <= start.gain(rows, k) <= G.limit - 2048 }
+    every k in 0..slide.width {
+      -G.limit <= start.gain(rows, k) <= G.limit - slide.total_bias
+    }
   } by {
     slide.gain_is_bounded(scan, radius, start.grey, x, slide.column_in(k) + 1, top + rows - 1)
   }
@@ -281,9 +283,9 @@ proof fn side_moves_right<G: Gain>(
 ) {
   require is_true(start, left, scan, radius, x, top),
     are_gains<G>(above, scan, radius, start.grey, x, top - 1)
-  require side.x == x + slide.width, side.corner == left.corner -% above[31].value()
+  require side.x == x + slide.width, side.corner == left.corner -% above[slide.last_lane].value()
   require every i in 0..tile.height {
-    model.wraps_to(left.shortfalls[i] - start.gain(i + 1, 31), side.shortfalls[i])
+    model.wraps_to(left.shortfalls[i] - start.gain(i + 1, slide.last_lane), side.shortfalls[i])
   }
 
   claim side.is_right(scan, radius, start.grey, top)
@@ -424,7 +426,7 @@ proof fn medians_are_raised(
 proof fn settled_tile(medians: Tile, woven: Tile, scan: Scan, radius: Int, x: Int, top: Int) {
   require tile.listed(woven, slide.width) == true_medians(scan, radius, x, top)
   require every i in 0..tile.height {
-    every k in 0..tile.lanes { medians[i][k] == woven[i][k / 2 + k % 2 * 32] }
+    every k in 0..tile.lanes { medians[i][k] == woven[i][k / 2 + k % 2 * slide.half] }
   }
 
   claim scan.are_medians(medians, radius, x, top, slide.width)
@@ -432,7 +434,7 @@ proof fn settled_tile(medians: Tile, woven: Tile, scan: Scan, radius: Int, x: In
   prove every i in 0..tile.height {
     every k in 0..slide.width { medians[i][k] == model.median(scan, radius, x + k, top + i) }
   } by {
-    lane = k / 2 + k % 2 * 32
+    lane = k / 2 + k % 2 * slide.half
     at = tile.height * lane + i
     prove lane < slide.width
       and slide.column_in(lane) == k
