@@ -3,6 +3,7 @@
 import glassplate
 import random
 import glassplate/sample
+import ./timing
 
 const width = 5000
 const height = 4000
@@ -18,19 +19,16 @@ fn main() {
 
   Console.print("Milliseconds for {width} by {height} pixels, the best of five runs")
   Console.print("radius   plate   noise")
-  for radius in radii {
-    cells = [radius, best_time(plate, radius).ms(), best_time(noise, radius).ms()]
+  (plate_times, noise_times) = (time_radii(plate), time_radii(noise))
+  for i, radius in radii {
+    cells = [radius, plate_times[i].ms(), noise_times[i].ms()]
     Console.print(cells.map(cell => "{cell}".pad_start(6)).join("  "))
   }
 }
 
-fn best_time(pixels: [u8], radius: Int) -> Duration {
-  var output = List.filled(pixels.size, u8(0)), best = 24h
-  for _ in 0..5 {
-    start = Clock.monotonic()
+fn time_radii(pixels: [u8]) -> List<Duration> {
+  var output = List.filled(pixels.size, u8(0))
+  timing.best_times(radii, runs: 5, radius => {
     glassplate.median_into(pixels, width, height, radius, edit output)
-    best = min(best, Clock.monotonic() - start)
-  }
-
-  best
+  })
 }

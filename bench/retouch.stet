@@ -3,9 +3,12 @@
 import glassplate
 import random
 import glassplate/sample
+import ../tests/call { Call }
+import ./timing
 
 const width = 5000
 const height = 4000
+const margins = [0, 2, 20, glassplate.max_margin]
 
 fn main() {
   var plate = sample.plate(width, height, seed: 1)
@@ -17,34 +20,21 @@ fn main() {
 
   Console.print("Milliseconds for {width} by {height} pixels at radius 8, the best of five runs")
   Console.print("margin   plate   noise   plate   noise  (the last two have a limit)")
-  for margin in [0, 2, 20, glassplate.max_margin] {
-    var cells: List<Int> = [margin]
-    for limit in [none, some(width * height)] {
-      cells.extend([best_time(plate, margin, limit).ms(), best_time(noise, margin, limit).ms()])
-    }
+  var columns = List<List<Duration>>()
+  for limit in [none, some(width * height)] {
+    columns.extend([time_margins(plate, limit), time_margins(noise, limit)])
+  }
 
+  for i, margin in margins {
+    cells = [margin] + columns.map(times => times[i].ms())
     Console.print(cells.map(cell => "{cell}".pad_start(6)).join("  "))
   }
 }
 
-fn best_time(pixels: [u8], margin: Int, limit: Int?) -> Duration {
-  var output = List.filled(pixels.size, u8(0)), record = List.filled(pixels.size, u8(0)), best = 24h
-  for _ in 0..5 {
-    start = Clock.monotonic()
-    _ = glassplate.retouch_into(
-      pixels,
-      width,
-      height,
-      8,
-      20,
-      20,
-      margin,
-      edit output,
-      edit record,
-      limit: limit,
-    )
-    best = min(best, Clock.monotonic() - start)
-  }
-
-  best
+fn time_margins(scan: [u8], limit: Int?) -> List<Duration> {
+  var output = List.filled(scan.size, u8(0)), record = List.filled(scan.size, u8(0))
+  timing.best_times(margins, runs: 5, margin => {
+    call = Call { scan, width, height, radius: 8, margin, limit }
+    _ = call.retouch_into(edit output, edit record)
+  })
 }

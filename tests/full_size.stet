@@ -6,6 +6,7 @@ import glassplate { max_radius, median }
 import random
 import glassplate/sample
 import ../bench/negative
+import ../bench/timing
 import ./large_retouches
 import ./plain
 
@@ -95,18 +96,13 @@ fn check_flat(radius: Int) {
 
 // tests/work.sh holds the work to a close limit. This catches what that can't see, which is waiting
 // for memory or for one busy core. Each limit is a multiple of radius 8's time, and is about
-// twice what's been measured, since it varies with the machine. The radii take turns, so that a
-// busy spell doesn't fall on just one of them.
+// twice what's been measured, since it varies with the machine.
 fn check_speed(plate: [u8], across: Int, runs: Int, limits: [(Int, Int)]) {
   radii = [8] + limits.map(((radius, _)) => radius)
-  var output = List.filled(plate.size, u8(0)), best = List.filled(radii.size, 24h)
-  for _ in 0..runs {
-    for i, radius in radii {
-      start = Clock.monotonic()
-      glassplate.median_into(plate, across, plate.size / across, radius, edit output)
-      best[i] = min(best[i], Clock.monotonic() - start)
-    }
-  }
+  var output = List.filled(plate.size, u8(0))
+  best = timing.best_times(radii, runs, radius => {
+    glassplate.median_into(plate, across, plate.size / across, radius, edit output)
+  })
 
   for i, (radius, multiple) in limits {
     if best[i + 1] > 10s or best[i + 1] > best[0] * multiple {

@@ -3,6 +3,8 @@
 import error
 import glassplate { max_margin, max_radius, median, median_into, retouch, retouch_into }
 import random
+import ../bench/timing
+import ./call { Call }
 import ./made_up
 import ./plain
 
@@ -114,19 +116,14 @@ fn check_every_pixel(
   }
 }
 
-// Nine in ten pixels of the noise are blemishes. The margins take turns, so that a busy spell
-// doesn't fall on just one of them.
+// Nine in ten pixels of the noise are blemishes.
 fn check_speed(noise: [u8], width: Int) {
   height = noise.size / width
   var output = List.filled(noise.size, u8(0)), record = List.filled(noise.size, u8(0))
-  var best = [24h; 2]
-  for _ in 0..8 {
-    for i, margin in [0, max_margin] {
-      start = Clock.monotonic()
-      _ = retouch_into(noise, width, height, 8, 10, 10, margin, edit output, edit record)
-      best[i] = min(best[i], Clock.monotonic() - start)
-    }
-  }
+  best = timing.best_times([0, max_margin], runs: 8, margin => {
+    call = Call { scan: noise, width, height, radius: 8, dark: 10, light: 10, margin }
+    _ = call.retouch_into(edit output, edit record)
+  })
 
   if best.any(time => time > 750ms) or best[1] > best[0] * 2 {
     fail error.other("margin {max_margin} took {best[1]}, and margin 0 took {best[0]}")
@@ -137,25 +134,10 @@ fn check_speed(noise: [u8], width: Int) {
 fn check_speed_with_limit(pixels: [u8], width: Int, radius: Int) {
   height = pixels.size / width
   var output = List.filled(pixels.size, u8(0)), record = List.filled(pixels.size, u8(0))
-  var best = [24h; 2]
-  for _ in 0..4 {
-    for i, limit in [none, some(pixels.size - 1)] {
-      start = Clock.monotonic()
-      _ = retouch_into(
-        pixels,
-        width,
-        height,
-        radius,
-        20,
-        20,
-        max_margin,
-        edit output,
-        edit record,
-        limit: limit,
-      )
-      best[i] = min(best[i], Clock.monotonic() - start)
-    }
-  }
+  best = timing.best_times([none, some(pixels.size - 1)], runs: 4, limit => {
+    call = Call { scan: pixels, width, height, radius, margin: max_margin, limit }
+    _ = call.retouch_into(edit output, edit record)
+  })
 
   if best[1] > best[0] * 6 {
     fail error.other("radius {radius} took {best[1]} with a limit, and {best[0]} without")
