@@ -1,20 +1,29 @@
 // The part of tests/full_size.stet that runs the optimized retouching.
 
 import error
-import glassplate { max_margin, max_radius, median, median_into, retouch, retouch_into }
+import glassplate { Problem, Retouched, max_margin, max_radius, median, median_into }
 import random
 import ../bench/timing
 import ./call { Call }
 import ./made_up
-import ./plain
 
 pub fn check(plate: [u8], width: Int) {
   var rng = random.new(2)
-  check_every_pixel(plate, width, radius: 8, dark: 25, light: 30, margin: 2, mask: none)
+  height = plate.size / width
+  check_call(Call { scan: plate, width, height, radius: 8, dark: 25, light: 30, margin: 2 })
 
-  specks = made_up.specked(plate.size, 500, edit rng)
+  scan = made_up.specked(plate.size, speck_count: 500, edit rng)
   mask = made_up.mask(plate.size, edit rng)
-  check_every_pixel(specks, width, radius: 16, dark: 25, light: 30, margin: max_margin, mask: mask)
+  check_call(Call {
+    scan,
+    width,
+    height,
+    radius: 16,
+    dark: 25,
+    light: 30,
+    margin: max_margin,
+    mask,
+  })
 
   check_own_buffer(plate, width)
   check_generated_scans(edit rng)
@@ -34,16 +43,17 @@ fn check_own_buffer(plate: [u8], width: Int) {
     fail error.other("a scan that's its own output is filtered wrongly")
   }
 
-  expected = retouch(plate, width, height, 8, 20, 20, 2)
+  call = Call { scan: plate, width, height, radius: 8, margin: 2 }
+  expected = call.retouch()
   var other = List.filled(plate.size, u8(77))
   scan = copy plate
-  var count = retouch_into(scan, width, height, 8, 20, 20, 2, edit scan, edit other)
+  var count = call.retouch_as_output(edit scan, edit other)
   if scan != expected.pixels or other != expected.record or count != expected.count {
     fail error.other("a scan that's its own output is retouched wrongly")
   }
 
   scan = copy plate
-  count = retouch_into(scan, width, height, 8, 20, 20, 2, edit other, edit scan)
+  count = call.retouch_as_record(edit scan, edit other)
   if other != expected.pixels or scan != expected.record or count != expected.count {
     fail error.other("a scan that's its own record is retouched wrongly")
   }
@@ -52,68 +62,48 @@ fn check_own_buffer(plate: [u8], width: Int) {
 fn check_generated_scans(edit rng: random.Rng) {
   for _ in 0..400 {
     (width, height) = (1 + rng.below(1 << rng.between(1, 9)), 1 + rng.below(1 << rng.between(1, 9)))
-    pixels = made_up.specked(width * height, rng.below(20), edit rng)
-    mask = made_up.mask_if(rng.chance(0.5), pixels.size, edit rng)
+    scan = made_up.specked(width * height, rng.below(20), edit rng)
+    mask = made_up.mask_if(rng.chance(0.5), scan.size, edit rng)
     (dark, light) = (rng.between(15, 140), rng.between(15, 140))
     margin = rng.between(0, max_margin) >> rng.below(5)
-    check_every_pixel(pixels, width, rng.below(20), dark, light, margin, mask)
+    check_call(Call { scan, width, height, radius: rng.below(20), dark, light, margin, mask })
   }
 }
 
 // The medians are the filter's own, which tests/full_size.stet checks.
-fn check_every_pixel(
-  pixels: [u8],
-  width: Int,
-  radius: Int,
-  dark: Int,
-  light: Int,
-  margin: Int,
-  mask: [u8]?,
-) {
-  height = pixels.size / width
-  var output = List.filled(pixels.size, u8(77)), record = List.filled(pixels.size, u8(77))
-  count =
-    retouch_into(pixels, width, height, radius, dark, light, margin, edit output, edit record, mask)
+fn check_call(call: Call) {
+  expected = call.expected_from(median(call.scan, call.width, call.height, call.radius))
+  check_every_pixel(call, expected)
+  check_every_pixel(Call { ..call, limit: expected.count }, expected)
+  if expected.count > 0 { check_refusal(call, expected.count) }
+}
 
-  medians = median(pixels, width, height, radius)
-  is_right = output == plain.retouched(pixels, medians, width, dark, light, margin, mask)
-    and record == plain.record(pixels, output)
-    and count == record.count(mark => mark == 255)
+fn check_every_pixel(call: Call, expected: Retouched) {
+  var pixels = List.filled(call.scan.size, u8(77)), record = List.filled(call.scan.size, u8(77))
+  count = call.retouch_into(edit pixels, edit record)
+  if (Retouched { pixels, record, count }) != expected {
+    fail error.other("{describe(call)} is retouched wrongly")
+  }
+}
 
-  if not is_right {
-    fail error.other("a scan of {width} by {height} is retouched wrongly at margin {margin}")
+// A limit that's one too small has to be told the count, and write nothing.
+fn check_refusal(call: Call, count: Size) {
+  var output = List.filled(call.scan.size, u8(77)), record = List.filled(call.scan.size, u8(77))
+  var refusal: Problem? = none
+  limit = count - 1
+  _ = Call { ..call, limit }.retouch_into(edit output, edit record) catch problem {
+    refusal = problem
   }
 
-  // A limit that's one too small has to write nothing, and the count itself has to give the same.
-  var again = List.filled(pixels.size, u8(77)), its_record = List.filled(pixels.size, u8(77))
-  for limit in max(count - 1, 0)..=count {
-    is_untouched = again.all(byte => byte == 77) and its_record.all(byte => byte == 77)
-    var is_refused = false
-    told = retouch_into(
-      pixels,
-      width,
-      height,
-      radius,
-      dark,
-      light,
-      margin,
-      edit again,
-      edit its_record,
-      mask,
-      limit,
-    ) catch :too_many_changes(found, _) {
-      is_refused = true
-      found
-    }
-
-    if not is_untouched or told != count or is_refused != (count > limit) {
-      fail error.other("a scan of {width} by {height} is counted wrongly at margin {margin}")
-    }
+  is_untouched = output.all(byte => byte == 77) and record.all(byte => byte == 77)
+  if refusal != :too_many_changes(count, limit) or not is_untouched {
+    fail error.other("{describe(call)} isn't refused as it should be at limit {limit}")
   }
+}
 
-  if again != output or its_record != record {
-    fail error.other("a limit changed the retouching of a scan of {width} by {height}")
-  }
+fn describe(call: Call) -> Text {
+  limit = if call.limit is some(most) { " and limit {most}" } else { "" }
+  "a scan of {call.width} by {call.height} at margin {call.margin}{limit}"
 }
 
 // Nine in ten pixels of the noise are blemishes.
