@@ -4,10 +4,10 @@
 # minute.
 set -e
 
-stet build tests/full_size.stet -o tmp/full_size
+stet build large/main.stet -o tmp/full_size
 tmp/full_size largest
 STET_CORES=1 tmp/full_size largest
 
-sh tests/work.sh plate 5000 4000 230 1024 2048 32767
-sh tests/work.sh ramp 2000 1600 260 11 127
-sh tests/work.sh ramp 2000 1600 1100 512 1024 2048 32767
+sh large/work.sh plate 5000 4000 230 1024 2048 32767
+sh large/work.sh ramp 2000 1600 260 11 127
+sh large/work.sh ramp 2000 1600 1100 512 1024 2048 32767

@@ -2,7 +2,7 @@
 # Limits how much more work a wider window is. `stet eval` counts the work, so the answer
 # is the same on any machine, however busy. It doesn't count waiting for memory.
 #
-#     sh tests/work.sh plate|stripes|ramp WIDTH HEIGHT PERCENT RADIUS...
+#     sh large/work.sh plate|stripes|ramp WIDTH HEIGHT PERCENT RADIUS...
 #
 # Each radius may take PERCENT of the work that radius 8 takes.
 set -e

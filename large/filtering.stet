@@ -1,33 +1,20 @@
-// Runs the optimized filter, with its vector code and threads, on scans of twenty million pixels.
-// Given the argument `largest`, it also times the largest radius, and a scan of 115 million.
+// Compares the optimized filter with the plain medians.
 
 import error
 import glassplate { max_radius, median }
 import random
-import glassplate/sample
 import ../bench/negative
-import ../bench/timing
-import ./large_retouches
-import ./plain
+import ../tests/plain
 
-const width = 5000
-const height = 4000
+pub fn check(plate: [u8], width: Int, height: Int) {
+  for radius in [1, 2, 8, 16] { check_lines(plate, width, height, radius) }
+  for radius in [127, 128, 243, 244, 1500, max_radius] {
+    check_points(plate, width, height, radius)
+  }
 
-fn main() {
-  var plate = sample.plate(width, height, seed: 7)
-  sample.blemish(edit plate, width, height, seed: 7)
-
-  for radius in [1, 2, 8, 16] { check_lines(plate, radius) }
-  for radius in [127, 128, 243, 244, 1500, max_radius] { check_points(plate, radius) }
-  for radius in [10, 127, 128, 243, max_radius] { check_flat(radius) }
+  for radius in [10, 127, 128, 243, max_radius] { check_flat(width, height, radius) }
   check_busy_scans()
   check_generated_scans()
-  large_retouches.check(plate, width)
-  check_speed(plate, width, runs: 30, limits: [(127, 6), (1024, 13)])
-  if Env.args() is ["largest"] {
-    check_speed(plate, width, runs: 30, limits: [(max_radius, 24)])
-    check_speed(sample.plate(12_000, 9600, seed: 7), 12_000, runs: 4, limits: [(5000, 32)])
-  }
 }
 
 // Compares every pixel of scans that have several strips, and several bands.
@@ -62,7 +49,7 @@ fn check_every_pixel(pixels: [u8], across: Int, down: Int, radius: Int) {
 }
 
 // Sorts the windows along all four edges, and along a cross that goes through every band.
-fn check_lines(plate: [u8], radius: Int) {
+fn check_lines(plate: [u8], width: Int, height: Int, radius: Int) {
   cleaned = median(plate, width, height, radius)
   var points = List<(Int, Int)>()
   for x in 0..width { points.extend([(x, 0), (x, height / 2), (x, height - 1)]) }
@@ -74,7 +61,7 @@ fn check_lines(plate: [u8], radius: Int) {
   }
 }
 
-fn check_points(plate: [u8], radius: Int) {
+fn check_points(plate: [u8], width: Int, height: Int, radius: Int) {
   cleaned = median(plate, width, height, radius)
   for y in [0, height / 2 - 1, height / 2, height - 1] {
     for x in [0, 3600, width - 1] {
@@ -85,28 +72,11 @@ fn check_points(plate: [u8], radius: Int) {
   }
 }
 
-fn check_flat(radius: Int) {
+fn check_flat(width: Int, height: Int, radius: Int) {
   for grey in [u8(0), 119, 255] {
     flat = List.filled(width * height, grey)
     if median(flat, width, height, radius) != flat {
       fail error.other("a flat scan of {grey} changed at radius {radius}")
-    }
-  }
-}
-
-// tests/work.sh holds the work to a close limit. This catches what that can't see, which is waiting
-// for memory or for one busy core. Each limit is a multiple of radius 8's time, and is about
-// twice what's been measured, since it varies with the machine.
-fn check_speed(plate: [u8], across: Int, runs: Int, limits: [(Int, Int)]) {
-  radii = [8] + limits.map(((radius, _)) => radius)
-  var output = List.filled(plate.size, u8(0))
-  best = timing.best_times(radii, runs, radius => {
-    glassplate.median_into(plate, across, plate.size / across, radius, edit output)
-  })
-
-  for i, (radius, multiple) in limits {
-    if best[i + 1] > 10s or best[i + 1] > best[0] * multiple {
-      fail error.other("radius {radius} took {best[i + 1]}, and radius 8 took {best[0]}")
     }
   }
 }

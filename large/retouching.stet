@@ -1,42 +1,26 @@
-// The part of tests/full_size.stet that runs the optimized retouching.
+// Compares the optimized retouching with the plain one.
 
 import error
-import glassplate { Problem, Retouched, max_margin, max_radius, median, median_into }
+import glassplate { Problem, Retouched, max_margin, median, median_into }
 import random
-import ../bench/timing
-import ./call { Call }
-import ./made_up
+import ../tests/call { Call }
+import ../tests/made_up
 
-pub fn check(plate: [u8], width: Int) {
+pub fn check(plate: [u8], width: Int, height: Int) {
   var rng = random.new(2)
-  height = plate.size / width
   check_call(Call { scan: plate, width, height, radius: 8, dark: 25, light: 30, margin: 2 })
 
   scan = made_up.specked(plate.size, speck_count: 500, edit rng)
   mask = made_up.mask(plate.size, edit rng)
-  check_call(Call {
-    scan,
-    width,
-    height,
-    radius: 16,
-    dark: 25,
-    light: 30,
-    margin: max_margin,
-    mask,
-  })
+  specks = Call { scan, width, height, radius: 16, dark: 25, light: 30, margin: max_margin, mask }
+  check_call(specks)
 
-  check_own_buffer(plate, width)
+  check_own_buffer(plate, width, height)
   check_generated_scans(edit rng)
-  check_speed(rng.bytes(plate.size), width)
-
-  // On the tall scan, starting a wide window again for every few rows would stand out most.
-  check_speed_with_limit(plate, 100, max_radius)
-  check_speed_with_limit(plate, width, 8)
 }
 
 // If a band could see what another had written to the scan, it would show here.
-fn check_own_buffer(plate: [u8], width: Int) {
-  height = plate.size / width
+fn check_own_buffer(plate: [u8], width: Int, height: Int) {
   var scan = copy plate
   median_into(scan, width, height, 8, edit scan)
   if scan != median(plate, width, height, 8) {
@@ -70,7 +54,7 @@ fn check_generated_scans(edit rng: random.Rng) {
   }
 }
 
-// The medians are the filter's own, which tests/full_size.stet checks.
+// The medians are the filter's own, which filtering.stet checks.
 fn check_call(call: Call) {
   expected = call.expected_from(median(call.scan, call.width, call.height, call.radius))
   check_every_pixel(call, expected)
@@ -104,32 +88,4 @@ fn check_refusal(call: Call, count: Size) {
 fn describe(call: Call) -> Text {
   limit = if call.limit is some(most) { " and limit {most}" } else { "" }
   "a scan of {call.width} by {call.height} at margin {call.margin}{limit}"
-}
-
-// Nine in ten pixels of the noise are blemishes.
-fn check_speed(noise: [u8], width: Int) {
-  height = noise.size / width
-  var output = List.filled(noise.size, u8(0)), record = List.filled(noise.size, u8(0))
-  best = timing.best_times([0, max_margin], runs: 8, margin => {
-    call = Call { scan: noise, width, height, radius: 8, dark: 10, light: 10, margin }
-    _ = call.retouch_into(edit output, edit record)
-  })
-
-  if best.any(time => time > 750ms) or best[1] > best[0] * 2 {
-    fail error.other("margin {max_margin} took {best[1]}, and margin 0 took {best[0]}")
-  }
-}
-
-// It's usually under three times as long, and the rest is room for a busy machine.
-fn check_speed_with_limit(pixels: [u8], width: Int, radius: Int) {
-  height = pixels.size / width
-  var output = List.filled(pixels.size, u8(0)), record = List.filled(pixels.size, u8(0))
-  best = timing.best_times([none, some(pixels.size - 1)], runs: 4, limit => {
-    call = Call { scan: pixels, width, height, radius, margin: max_margin, limit }
-    _ = call.retouch_into(edit output, edit record)
-  })
-
-  if best[1] > best[0] * 6 {
-    fail error.other("radius {radius} took {best[1]} with a limit, and {best[0]} without")
-  }
 }
