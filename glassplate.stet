@@ -283,7 +283,6 @@ fn carry_out(job: Job, radius: Radius, edit output: [u8], edit record: [u8]) -> 
   claim is_done(job, output, record) and result == record.count(mark => mark != 0)
 
   bands.filter(Scan(job.pixels, job.width, job.height), radius, edit output)
-  proof output_is_medians(job, radius, output)
   job.mark(output, edit record)
   restoring.restore(job.pixels, record, edit output)
 }

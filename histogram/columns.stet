@@ -173,8 +173,6 @@ pub inline fn Columns.growth(self, grey: Level, from: Position, to: Position) ->
   claim every i in 0..tile.height { model.wraps_to(@grown(grey, from, to, i), result[i]) }
 
   width = @scan.width
-  spec inside = within(0, from, to)
-  spec outside = within(width, from, to)
   var growth = [i32(0); tile.height], start = max(from, 0)
   while start < min(to, width) {
     invariant max(from, 0) <= start <= max(max(from, 0), min(to, width))
@@ -187,7 +185,6 @@ pub inline fn Columns.growth(self, grey: Level, from: Position, to: Position) ->
     start = end
   }
 
-  prove every i in 0..tile.height { model.wraps_to(@grown(grey, inside, outside, i), growth[i]) }
   if from < 0 { @add_growth(grey, 0, 1, min(to, 0) - from, edit growth) }
 
   if to > width {
@@ -377,34 +374,19 @@ inline fn Rows.add(self, from: Int, to: Int, sign: Int, edit levels: [Counts]) {
   for start in max(from, 0)..end by max_run {
     invariant @has_added(levels, old levels, first, within(start, first, padded), sign)
 
-    spec before = levels
     @add_run(start, min(start + max_run, end), sign, edit levels)
-    proof additions_join(
-      self,
-      levels,
-      before,
-      old levels,
-      first,
-      start,
-      min(start + max_run, end),
-      sign,
-    )
   }
 
   for y in max(from, padded_from)..min(to, height) {
     invariant @has_added(levels, old levels, first, within(y, padded, last), sign)
 
-    spec before = levels
     @add_copies(y, sign, edit levels)
-    proof additions_join(self, levels, before, old levels, first, y, y + 1, sign)
   }
 
-  prove @has_added(levels, old levels, first, last, sign)
   if from < 0 {
     spec before = levels
     @add_copies(0, sign * (min(to, 0) - from), edit levels)
     proof copies_are_rows(self, levels, before, 0, from, first, sign)
-    proof additions_join(self, levels, before, old levels, from, first, last, sign)
   }
 
   prove @has_added(levels, old levels, from, last, sign)

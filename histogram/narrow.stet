@@ -40,7 +40,6 @@ pub simd fn filter_band(scan: Scan, radius: Radius, top: Size, edit band: [u8]) 
 
   for y in 0..band.size / scan.width by tile.height {
     invariant patch.radius == radius
-    invariant scan.has_medians(band, radius, top, 0, scan.width, 0, y)
 
     var guess = scan.row(top + y)[0]
 
@@ -113,14 +112,13 @@ simd fn raise<radius>(
   half = u8(scan.window_area(radius) / 2)
   var columns = [u8(0); lanes], reached = [u8(0); lanes]
   for y in 0..2 * radius {
-    invariant place.has_counted(columns, radius, grey, 0, y)
-
     spec before = columns
     tile.count_in(edit columns, pixels[y], grey)
     proof row_enters(place, pixels, columns, before, radius, grey, 0, y)
   }
 
   for y in 0..tile.height {
+    // The columns hold all of row y's window but its last row, which enters below.
     invariant place.has_counted(columns, radius, grey, y, y + 2 * radius)
     invariant place.has_raised(medians, old medians, radius, grey, y)
     invariant place.has_reached(reached, radius, grey, y)

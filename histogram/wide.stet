@@ -150,7 +150,6 @@ pub simd fn Strip.filter(edit self, top: Size, edit band: [u8]) {
         top + y,
         left - origin + number * slide.width,
       )
-      invariant scan.has_medians(band, radius, top, 0, left, 0, rows)
       invariant scan.has_medians(band, radius, top, left, right, 0, y)
       invariant scan.has_medians(
         band,
@@ -248,7 +247,6 @@ simd fn Slider.slide_level(edit self, grey: Level) -> Int {
     read_gains<G>(edit @columns, @radius, grey, @x, edit lid.gains)
   }
 
-  prove side.x == @x and side.is_right(scan, @radius, grey, @top)
   spec (left, above) = (side, lid.gains)
   spec start = slide.Start.of<G>(@corners, grey, lid.gains, side.shortfalls, @medians)
   proof slide_has_room<G>(start, left, above, scan, @radius, @x, @top)

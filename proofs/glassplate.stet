@@ -138,29 +138,6 @@ proof fn medians_are_true(job: Job, request: Request) {
   medians_are_sorted_windows(job.proof_medians, scan, request.radius)
 }
 
-proof fn output_is_medians(job: Job, radius: Int, output: [u8]) {
-  spec scan = Scan(job.pixels, job.width, job.height)
-
-  require job.has_medians(radius), job.proof_medians.size == job.pixels.size
-  require output.size == job.pixels.size
-  require every y in 0..job.height {
-    every x in 0..job.width {
-      output.get(y * job.width + x) == model.median(scan, radius, x, y)
-    }
-  }
-
-  claim output == job.proof_medians
-
-  prove every i in 0..output.size { output.get(i) == job.proof_medians.get(i) } by {
-    (x, y) = (i % job.width, i / job.width)
-    prove 0 <= x < job.width and 0 <= y < job.height and y * job.width + x == i
-    prove output.get(y * job.width + x) == model.median(scan, radius, x, y)
-    prove job.proof_medians.get(y * job.width + x) == model.median(scan, radius, x, y) by {
-      unfold job.has_medians(radius)
-    }
-  }
-}
-
 proof fn counts_agree(job: Job, request: Request) {
   require is_job_for(job, request)
   claim job.changes_in(0, job.pixels.size) == request.change_count()

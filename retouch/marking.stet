@@ -62,9 +62,6 @@ fn Job.mark_in_bands(self, all_medians: [u8], rows_per_band: Size, edit record: 
 
   record.parallel_chunks(min(rows_per_band, @height) * @width, (start, edit band) => {
     @mark_band(all_medians, start / @width, edit band)
-    prove every i in 0..band.size { band[i] == @mark_of(start + i) } by {
-      @band_is_in_place(band, start, i)
-    }
   })
 }
 
@@ -76,7 +73,8 @@ fn Job.mark_band(self, all_medians: [u8], top: Size, edit band: [u8]) {
 
   var walk = Walk(self, top)
   for row in 0..band.size / @width {
-    invariant walk.is_for(self, top), @has_marks(band, top, row)
+    // The rows above this one are finished.
+    invariant @has_marks(band, top, row)
 
     y = top + row
     while walk.next < @reach(y) { walk.add_row(all_medians.chunk(walk.next, @width)) }
@@ -129,8 +127,6 @@ fn Job.count_band(self, radius: Radius, top: Size, bottom: Size, rows_per_block:
     invariant descent.middle <= walk.next, descent.first <= y
 
     while walk.next < @reach(y) {
-      invariant @is_descending(descent, radius, bottom, rows_per_block), walk.next <= descent.end
-
       if walk.next == descent.end { descent.advance() }
       proof @row_is_true(descent.row(walk.next), radius, walk.next)
       walk.add_row(descent.row(walk.next))

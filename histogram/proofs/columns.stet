@@ -134,24 +134,6 @@ spec fn is_sum(level: Counts, before: Counts, counts: Row, sign: Int) -> Bool {
   every k in 0..lanes { is_wrapped(level[k], before[k] + signed(sign, counts[k])) }
 }
 
-// Two neighboring ranges can be added in either order.
-proof fn additions_join(
-  rows: Rows,
-  levels: [Counts],
-  between: [Counts],
-  before: [Counts],
-  from: Int,
-  middle: Int,
-  to: Int,
-  sign: Int,
-) {
-  require (rows.has_added(between, before, from, middle, sign)
-      and rows.has_added(levels, between, middle, to, sign))
-    or (rows.has_added(between, before, middle, to, sign)
-      and rows.has_added(levels, between, from, middle, sign))
-  claim rows.has_added(levels, before, from, to, sign)
-}
-
 proof fn copies_are_rows(
   rows: Rows,
   levels: [Counts],

@@ -117,12 +117,6 @@ proof fn sorted_reaches(values: [u8], at: Int, grey: Int) {
   }
 
   claim (values[at] >= grey) == (values.count(value => value >= grey) >= values.size - at)
-
-  cut = if values[at] >= grey { at } else { at + 1 }
-  prove values == values[..cut] + values[cut..]
-  if values[at] >= grey {
-    prove values[cut..].count(value => value >= grey) == values.size - at
-  }
 }
 
 proof fn middle_reaches(values: [u8], grey: Int) {

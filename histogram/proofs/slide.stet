@@ -343,10 +343,8 @@ proof fn run_is_true(
 
   if n > 0 {
     run_is_true(corners, scan, radius, grey, x, y, row, n - 1)
-    (i, k) = (row / 2 * 2 + (n - 1) % 2, (n - 1) / 2 * 2 + row % 2)
     (left, right, top, bottom) =
       (x - radius - 2 + n, x + radius + n - 1, y + row - radius - 1, y + row + radius)
-    prove k / 2 * 2 + i % 2 == n - 1 and i / 2 * 2 + k % 2 == row
 
     model.step_down(scan, radius, grey, left, y + row)
   }

@@ -121,12 +121,7 @@ proof fn fours_add_up(whole: Tile, i: Int, fours: Int) {
   decreases fours
   claim whole[i][..4 * fours].sum() == total(whole, 16 * i + fours) - total(whole, 16 * i)
 
-  if fours > 0 {
-    fours_add_up(whole, i, fours - 1)
-    (row, k) = (whole[i], 4 * (fours - 1))
-
-    prove row[..k + 4] == row[..k] + [row[k], row[k + 1], row[k + 2], row[k + 3]]
-  }
+  if fours > 0 { fours_add_up(whole, i, fours - 1) }
 }
 
 proof fn ends_as_sums(whole: Tile, rows: Tile, i: Int) {

@@ -58,12 +58,6 @@ spec fn Job.has_marks(self, band: [u8], top: Int, rows: Int) -> Bool {
   }
 }
 
-proof fn Job.band_is_in_place(self, band: [u8], start: Int, i: Int) {
-  require start >= 0, start % @width == 0, band.size % @width == 0, 0 <= i < band.size
-  require @has_marks(band, start / @width, band.size / @width)
-  claim band[i] == @mark_of(start + i)
-}
-
 // The descent is of the job's scan, as far as a band that ends at `bottom` looks. Its blocks are
 // full, until the last.
 spec fn Job.is_descending(self, descent: Descent, radius: Int, bottom: Int, rows: Int) -> Bool {
