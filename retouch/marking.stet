@@ -146,14 +146,14 @@ simd fn count_marks(marks: [u8]) -> Size {
   marks.count(mark => mark != 0)
 }
 
-// Row y's marks depend on the blemishes in the rows above this one, as far back as its margin.
+// Returns the first row that's too far below row y to matter to its marks.
 fn Job.reach(self, y: Size) -> Size { min(y + @margin + 1, @height) }
 
-// What's kept on the way down a band. The ages cover the rows in `first..next`. `no_mask` is a
-// row of zeros, for a job that has no mask.
-type Walk { job: Job, ages: List<u8>, no_mask: List<u8>, first: ProofOnly<Int>, next: Size }
+// What's kept on the way down a band. The ages cover the rows in `proof_first..next`, though only
+// the claims need the first of those. `no_mask` is a row of zeros, for a job that has no mask.
+type Walk { job: Job, ages: List<u8>, no_mask: List<u8>, proof_first: ProofOnly<Int>, next: Size }
   where ages.size == job.width, no_mask.size == job.width
-  claim @job.are_ages(@ages, @first, @next)
+  claim @job.are_ages(@ages, @proof_first, @next)
   claim every byte in @no_mask { byte == 0 }
 
 // Starts a margin above the band whose first row is `top`.
@@ -164,7 +164,7 @@ fn Walk.new(job: Job, top: Size) -> Walk {
     job,
     ages: List.filled(job.width, long_ago),
     no_mask: List.filled(job.width, u8(0)),
-    first: proof_only(top - job.margin),
+    proof_first: proof_only(top - job.margin),
     next: max(top - job.margin, 0),
   }
 }
@@ -173,7 +173,7 @@ fn Walk.new(job: Job, top: Size) -> Walk {
 fn Walk.add_row(edit self, row_medians: [u8]) {
   require @next < @job.height, row_medians.size == @job.width
   proved require @job.is_median_row(row_medians, @next)
-  claim identical(@job, old @job) and @first == old @first and @next == old @next + 1
+  claim identical(@job, old @job) and @proof_first == old @proof_first and @next == old @next + 1
 
   @job.age_columns(@next, row_medians, @job.mask_row(@next) else @no_mask, edit @ages)
   @next += 1
@@ -183,12 +183,12 @@ fn Walk.add_row(edit self, row_medians: [u8]) {
 fn Walk.mark_row(self, y: Size, row_medians: [u8], edit marks: [u8]) {
   require y < @job.height, @next == @job.reach(y)
   require row_medians.size == @job.width, marks.size == @job.width
-  proved require @job.is_median_row(row_medians, y), @first <= y - @job.margin
+  proved require @job.is_median_row(row_medians, y), @proof_first <= y - @job.margin
   claim every x in 0..@job.width { marks[x] == @job.mark_at(x, y) }
 
   oldest = u8(@next - 1 - (y - @job.margin))  // The age of a blemish that's a whole margin above y.
   spread(@ages, oldest, @job.margin, edit marks)
-  proof @job.spread_is_square(marks, @ages, @first, @next, y)
+  proof @job.spread_is_square(marks, @ages, @proof_first, @next, y)
   @job.keep_changes(y, row_medians, @job.mask_row(y) else @no_mask, edit marks)
 }
 

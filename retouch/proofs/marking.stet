@@ -25,7 +25,7 @@ spec fn Job.are_ages(self, ages: [u8], first: Int, next: Int) -> Bool {
 }
 
 spec fn Walk.is_for(self, job: Job, top: Int) -> Bool {
-  identical(@job, job) and @first == top - job.margin
+  identical(@job, job) and @proof_first == top - job.margin
 }
 
 spec fn is_reached(ages: [u8], oldest: Int, margin: Int, x: Int) -> Bool {
