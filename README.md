@@ -147,58 +147,6 @@ This saves a marred plate as blemished.pgm, the filtered one as cleaned.pgm, the
     stet build demo/main.stet -o tmp/demo
     cd tmp && ./demo
 
-## How it works
-Each column has a histogram of the rows that the window covers, and the window slides along a row by adding the column that enters and subtracting the one that leaves. The histograms hold running totals: *level* g counts the pixels whose grey is at least g, and a median is at least g if that's more than half of its window. A vector holds one level of 64 columns, so one pass answers that question for a whole *tile*, which is 16 rows of about 60 pixels.
-
-A tile only pays for the levels that it needs. It starts with the fine levels around its neighbor's median. Where those don't settle it, as at an edge, the coarse levels (every sixteenth) locate the other medians, and fine levels are brought up to date only there.
-
-| In histogram/ | What it does |
-|-|-|
-| bands.stet | Shares bands of rows among the cores |
-| search.stet | Chooses the coarse and fine levels that a tile needs |
-| narrow.stet | Radii 1 to 10, where the columns' counts stay in a register and a window is added up directly |
-| wide.stet | Larger radii. Keeps each level of the window where it was last used, and catches it up |
-| descent.stet | Goes down a scan, and holds only its latest medians |
-| slide.stet | Slides one level of the window across a tile |
-| columns.stet, flags.stet | Keep the columns' histograms, and count eight levels of them at once |
-| scan.stet, tile.stet | Read and write blocks of pixels, and work on vectors |
-| model.stet, proofs/ | Say what each count stands for, and hold the lemmas. None of this runs |
-
-Retouching first filters the scan into the output. Then retouch/marking.stet makes the record, by keeping how many rows ago each column last had a blemish, and retouch/restoring.stet puts back the pixels that aren't marked. With a limit, it first counts the marks without keeping them, from medians that it finds 128 rows at a time.
-
-## Speed and memory
-These times are for a built program, on a four-core Intel Xeon with AVX-512, and vary by a third or more when it's busy. With only AVX2 they're about twice as long. To measure your own machine, run `stet build bench/batch.stet -o tmp/bench && tmp/bench`, or the same with bench/main.stet or bench/retouch.stet.
-
-bench/batch.stet filters an archive's forty scans, of 1,180 million pixels in all, in about 0.7 s. Its negatives have a town and a wood, for edges and fine detail. bench/main.stet times the sample plate, which is mostly smooth, and noise. The ramp goes from black at the left to white at the right. These are milliseconds for 5,000 by 4,000 pixels:
-
-| Radius | 2 | 4 | 8 | 16 | 40 | 100 | 200 |
-|-|-:|-:|-:|-:|-:|-:|-:|
-| A busy negative, four cores | 11 | 9 | 8 | 12 | 11 | 12 | 13 |
-
-| Radius | 1 | 8 | 32 | 127 | 512 | 2,048 | 32,767 |
-|-|-:|-:|-:|-:|-:|-:|-:|
-| A sample plate, one core | 25 | 14 | 25 | 31 | 53 | 58 | 52 |
-| A sample plate, four cores | 6 | 3 | 6 | 8 | 13 | 24 | 20 |
-| Pure noise, four cores | 56 | 25 | 9 | 6 | 10 | 19 | 20 |
-| A ramp, four cores | 2 | 4 | 8 | 9 | 19 | 57 | 86 |
-
-- **The picture sets the cost,** by how many different medians a tile has. The slowest ones tried, a steep sawtooth and a fine checkerboard at radius 11, took 125 to 180 ms on four cores.
-- **A wide window costs more, up to a ceiling.** Each level that's needed is counted over all that the window covers. So at a radius of thousands, the sample plate takes 4 to 11 times as long as at radius 8, or up to 17 times at 12,000 by 9,600. A ramp needs every level, and takes about 25 times as long, or 40 at that larger size. The cost stops growing once the window covers the whole scan, both across and down. No wide window took more than about 10 ns a pixel on four cores, on scans of at least 500 pixels each way.
-- **A tile is the least that's done.** A call on a few pixels takes 2 to 8 microseconds, and a scan that's one pixel wide or tall takes up to 500 ns a pixel. A scan of up to 64 rows uses only one core.
-- **`median_into` saves about a tenth,** if you reuse its buffer.
-
-Up to radius 10, the working memory is a few kilobytes of stack. Past that, each core works on a strip of about 1,536 columns, or four windows if that's more, along with the columns that its windows reach. It takes about 190 bytes for each column, and 16 more for each eight levels that are used there, up to 700. Past radius 243, add 130. For the batch, that's about 1 MB a core.
-
-Retouching adds two bytes a column for each core, and about 12 ms to the filter's time for 5,000 by 4,000 pixels. These are milliseconds for `retouch_into` at radius 8:
-
-| Margin | 0 | 2 | 20 | 100 |
-|-|-:|-:|-:|-:|
-| A sample plate, one core | 45 | 47 | 47 | 54 |
-| A sample plate, four cores | 15 | 15 | 15 | 14 |
-| Pure noise, which is mostly blemishes, four cores | 39 | 38 | 37 | 41 |
-
-A call with a limit takes about twice as long, or up to three times at margin 100, and a refusal saves the time of a call without one. The slowest shape tried, 78,125 by 256 at margin 100, took five times as long. Counting takes 259 bytes a column for each core. Past radius 10 it also keeps the filter's working memory for the scan's whole width, and not just for a strip. For a plate that's 5,000 across, a limit typically adds 5 to 10 MB on four cores, however tall it is.
-
 ## What's proved
 These hold for every scan, radius, threshold, margin, mask and limit, with or without AVX-512. The claims are in glassplate.stet.
 
@@ -225,13 +173,12 @@ In these rules, a blemish is any unprotected pixel that's past a threshold. Noth
 The proofs say nothing about time or memory. They cover the source code, and trust the compiler, the standard library, and that sharing a loop among cores doesn't change its result.
 
 ## What's only tested
-- **The machine code.** The optimized builds, with and without AVX-512, are compared with a plain median at every pixel of busy scans and of 400 generated ones, and at twenty million pixels along the edges and across the bands. The AVX-512 build is also run on one core.
-- **Retouching's machine code.** The same builds are compared with a plain retouching, which is given the filter's medians, at every pixel of 400 generated scans and of two with twenty million pixels. Each is also retouched with its count as the limit, and refused at one less.
-- **A scan as its own output or record.** The compiler makes the copy, so the proofs don't see it. Such calls are compared with ones that have separate buffers, on generated scans, and in the same builds at twenty million pixels. test/overlap.sh checks the calls that the compiler has to refuse.
-- **How much more work a wider window is.** large/work.sh counts the work, which is the same on every run, at radii up to the largest. It may be at most twice radius 8's on sample plates of up to 2,000 by 1,600, 4 times on stripes, and 22.5 times on a long, thin ramp.
-- **Time,** in a built program. A sample plate of twenty million pixels has to take under ten seconds. Radii 127 and 1,024 may take 6 and 13 times as long as radius 8, which leaves room for a busy machine. Retouching twenty million pixels of noise may take 0.75 s, and margin 100 twice as long as margin 0. A call with a limit may take 6 times as long as one without.
-- **The largest scans and windows,** by slow/largest.sh, which you have to run by hand. On a sample plate of twenty million pixels it allows 2.3 times the work, and radius 32,767 may take 24 times as long as radius 8. On 12,000 by 9,600, radius 5,000 may take 32 times as long. On a ramp of 2,000 by 1,600 it allows 11 times the work.
-- **Memory.** A taller scan or band has to allocate exactly as much as a shorter one that needs the same levels, and there are limits on the bytes for each column. That goes for retouching too, and for counting its changes.
-- **The wording of each `Problem`.** On generated problems of every kind, the message has to give exactly the problem's numbers, in plain digits.
-- **What goes and what stays.** A blemish has to go from generated windows that are just over half background. The numbers under "What can go wrong" are tested too, and so is its advice on masks, on generated scans.
-- The sample plates.
+- **The machine code** is compared with a plain median and a plain retouching, both with and without AVX-512, and on one core. That's done on hundreds of generated scans and on scans of twenty million pixels, with and without a limit.
+- **A scan that's its own output or record** is compared with a call that has separate buffers. The compiler makes the copy, so the proofs don't see it. A script checks the calls that the compiler has to refuse.
+- **Time and work** are held to limits in a built program, which [DESIGN.md](DESIGN.md#the-limits-that-the-tests-set) lists. The largest scans and windows are only timed by slow/largest.sh, which you have to run by hand.
+- **Memory** is measured, and a taller scan has to allocate exactly as much as a shorter one like it.
+- **A problem's message** has to give exactly the problem's numbers, in plain digits.
+- **What goes and what stays** is tested on small scans, along with the numbers and the advice on masks under "What can go wrong".
+- **The sample plates** have to repeat with their seeds, and the filter has to clear most of their blemishes.
+
+To check all of this, run `stet prove --thorough` and then `stet test --thorough --scripts`.

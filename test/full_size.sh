@@ -27,7 +27,7 @@ start sh large/work.sh plate 40000 32 115 11 127 1024 5000 32767
 start sh large/work.sh plate 64 20000 160 11 127 1024 5000 32767
 start sh large/work.sh stripes 40000 32 400 11 127 1024 5000 32767
 
-# A ramp's work does grow with the radius, until the window covers the scan. See README.md.
+# A ramp's work does grow with the radius, until the window covers the scan. See DESIGN.md.
 start sh large/work.sh ramp 40000 32 270 11 127 1024
 start sh large/work.sh ramp 40000 32 2250 32767
 
