@@ -57,6 +57,9 @@ A call with a limit takes about twice as long, or up to three times at margin 10
 
 The thinnest plates come nearest to a second. A ramp of 100 by 200,000, at radius 2,048 and margin 100, took 0.43 s on four cores, 0.82 s without AVX-512, and 1.1 s on one core.
 
+## How the numbers behave on the demo's plate
+With no margin, thresholds of 20 change 99% of its marred pixels and 0.15% of its sound ones, while thresholds of 8 change 9% of the sound ones. At thresholds of 20, margin 1 changes 1.7% of the sound pixels, and margin 2 changes 3.5%.
+
 ## The limits that the tests set
 | What's measured | Its limit | Where |
 |-|-|-|
