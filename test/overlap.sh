@@ -5,11 +5,12 @@ set -e
 
 check_call() {
   cat > tmp/overlap.stet <<END
-import glassplate
+import glassplate { retouch_into }
 
 fn main() {
   var scan: List<u8> = [90, 0, 90], mask: List<u8> = [1, 0, 1], other: List<u8> = [7, 7, 7]
-  _ = glassplate.retouch_into(scan, 3, 1, 1, 20, 20, 0, edit $1, edit $2, mask)
+  (width, height, radius, dark, light, margin) = (3, 1, 1, 20, 20, 0)
+  _ = retouch_into(scan, width, height, radius, dark, light, margin, edit $1, edit $2, mask)
 }
 END
   stet check tmp/overlap.stet 2>&1
